@@ -1,0 +1,139 @@
+// Every box in the shop, and where it is.
+import random
+import ./room { FloorX, Point }
+import ./shoes { Pair, Style }
+
+// A box is known by the number of its own slot on the wall, so no two can share a slot.
+pub type BoxId = Int where 0 <= it < room.slot_count
+
+pub type Place = shelf | arms | floor(x: FloorX) | sold
+
+// A box has just one place, so there's no way to write down a box that's in two, or in none.
+pub data ShoeBox { pair: Pair, place: Place }
+
+pub type Stock {
+  pub readonly boxes: List<ShoeBox>,
+  // The order of the pile in her arms, from the bottom up.
+  pub readonly armload: List<BoxId>,
+}
+  // No box is ever added or lost.
+  claim @boxes.size == room.slot_count
+  // The pile has each box that's in her arms once, and has no box that's anywhere else.
+  claim every id in 0..room.slot_count {
+    @armload.count(held => held == id) == (if @boxes[id].place == :arms { 1 } else { 0 })
+  }
+
+// A full wall, with a bay for each style.
+pub fn Stock.new(seed: Int) -> Stock {
+  claim every box in result.boxes { box.place == :shelf }
+
+  var rng = random.new(seed), pairs = List<Pair>()
+  for style in Style.all { pairs.append(fill_bay(style, edit rng)) }
+  boxes = List.filled_by(room.slot_count, id => ShoeBox { pair: pairs[id], place: :shelf })
+  Stock { boxes, armload: [] }
+}
+
+// A bay has two pairs of each size. Larger sizes tend to be higher, but nobody has tidied in years.
+fn fill_bay(style: Style, edit rng: random.Rng) -> List<Pair> {
+  var ranked = List<(Int, Pair)>()
+  for half_sizes in shoes.smallest_size..=shoes.largest_size {
+    for _ in 0..2 {
+      ranked.push((half_sizes + rng.below(7), Pair { style, half_sizes }))
+    }
+  }
+
+  ranked.sort_by(entry => entry.0)
+  List.filled_by(ranked.size, slot => {
+    (column, row) = (slot / room.rows, slot % room.rows)
+    ranked[row * room.columns_per_bay + column].1
+  })
+}
+
+// A pair is in stock until the last of its boxes is sold, wherever those boxes are.
+pub fn Stock.has(self, pair: Pair) -> Bool {
+  @boxes.any(box => box.pair == pair and box.place != :sold)
+}
+
+// The middle of a box, if it's somewhere that she could take it from.
+pub fn Stock.center(self, id: BoxId) -> Point? {
+  match @boxes[id].place {
+    :shelf => room.slot_center(id)
+    :floor(x) => room.floor_center(x)
+    :arms | :sold => none
+  }
+}
+
+spec fn is_reachable(stock: Stock, id: BoxId, hand: Point) -> Bool {
+  stock.center(id) is some(center) and center.squared_distance(hand) <= room.reach * room.reach
+}
+
+spec fn gap(stock: Stock, id: BoxId, hand: Point) -> Int {
+  (stock.center(id) else hand).squared_distance(hand)
+}
+
+// The rule for a grab: it gets a reachable box that no other is nearer than, if there is one.
+pub spec fn is_right_choice(stock: Stock, hand: Point, choice: BoxId?) -> Bool {
+  match choice {
+    none => every id in 0..room.slot_count { not is_reachable(stock, id, hand) }
+    some(chosen) => is_reachable(stock, chosen, hand) and every id in 0..room.slot_count {
+      if is_reachable(stock, id, hand) { gap(stock, chosen, hand) <= gap(stock, id, hand) }
+    }
+  }
+}
+
+// The box that a grab would take. A tie goes to the box with the lower number.
+pub fn Stock.nearest(self, hand: Point) -> BoxId? {
+  claim is_right_choice(self, hand, result)
+
+  var nearest: BoxId? = none
+  var to_beat = room.reach * room.reach + 1
+  for id in 0..room.slot_count {
+    invariant match nearest {
+      none => to_beat == room.reach * room.reach + 1
+      some(best) => is_reachable(self, best, hand) and to_beat == gap(self, best, hand)
+    }
+
+    invariant every seen in 0..id {
+      if is_reachable(self, seen, hand) { to_beat <= gap(self, seen, hand) }
+    }
+
+    center = @center(id) else continue
+    distance = center.squared_distance(hand)
+    if distance < to_beat { (nearest, to_beat) = (id, distance) }
+  }
+
+  nearest
+}
+
+// One box has gone to `place`, and every other is where it was.
+pub spec fn is_one_move(before: Stock, after: Stock, moved: BoxId, place: Place) -> Bool {
+  every id in 0..room.slot_count {
+    after.boxes[id].pair == before.boxes[id].pair
+      and after.boxes[id].place == (if id == moved { place } else { before.boxes[id].place })
+  }
+}
+
+// Puts the reachable box that's nearest her hand on top of her armload.
+pub fn Stock.grab(edit self, hand: Point) -> BoxId? {
+  claim is_right_choice(old self, hand, result)
+  claim match result {
+    some(id) => is_one_move(old self, self, id, :arms) and @armload == old @armload + [id]
+    none => identical(self, old self)
+  }
+
+  id = try @nearest(hand)
+  @boxes[id].place = :arms
+  @armload.push(id)
+  id
+}
+
+// Moves the top box of her armload to the floor, to a buyer or back to its shelf.
+pub fn Stock.release_top(edit self, place: Place) -> BoxId {
+  proved require not @armload.is_empty() and place != :arms
+  claim old @armload == @armload + [result] and (old @boxes)[result].place == :arms
+  claim is_one_move(old self, self, result, place)
+
+  id = @armload.pop() else panic("her arms are empty")
+  @boxes[id].place = place
+  id
+}
