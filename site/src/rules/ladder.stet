@@ -1,0 +1,117 @@
+// The rolling ladder, and the clerk on it. Speeds are in units of length for each tick.
+import ./controls { Controls }
+import ./room { Point }
+
+pub const top_speed = 4000
+pub const friction = 3
+pub const brake_strength = 60
+pub const kick_ticks = 30
+pub const climb_speed = 2000
+pub const slide_speed = 4000
+const kick_strength = 900
+
+pub type Stance = standing | climbing | sliding | braking
+
+// What made the ladder's speed jump during a tick.
+pub type Knock = kick | bump(speed: Int)
+
+pub type Ladder {
+  pub readonly x: Int = 380 * room.pixel,
+  pub readonly speed: Int = 0,
+  // How far her feet are above the bottom rung.
+  pub readonly height: Int = 0,
+  pub readonly stance: Stance = :standing,
+  // The ticks until her leg is ready to kick again.
+  pub readonly kick_wait: Int = 0,
+}
+  // The ladder stays on its rail, and she stays on the ladder.
+  claim room.left_bumper <= @x <= room.right_bumper and -top_speed <= @speed <= top_speed
+  claim 0 <= @height <= room.top_rung * room.rung_gap
+
+pub fn Ladder.new() -> Ladder { Ladder {} }
+
+pub fn Ladder.is_on_bottom_rung(self) -> Bool { @height == 0 }
+
+pub fn Ladder.hand(self) -> Point {
+  Point { x: @x + room.hand_offset, y: @height + room.hand_height }
+}
+
+// Plays one tick.
+pub fn Ladder.advance(edit self, controls: Controls) -> Knock? {
+  // Above the bottom rung she can't kick, and nothing that she does makes the ladder faster.
+  claim if old @height > 0 { result != some(:kick) and @speed.abs() <= (old @speed).abs() }
+
+  // Nor can she brake there, so only friction and the bumpers slow it.
+  claim if old @height > 0 and result is none { (@speed - old @speed).abs() <= friction }
+
+  // On the bottom rung, a kick with a rested leg always happens.
+  claim if old @height == 0 and old @kick_wait == 0 and not controls.down {
+    controls.left == controls.right or result is not none
+  }
+
+  has_kicked = @use_feet(controls)
+  impact = @roll()
+  @climb(controls)
+  if impact is some(speed) { :bump(speed) } else if has_kicked { :kick } else { none }
+}
+
+// Returns whether she kicked. One foot can't do both, so braking wins over kicking.
+fn Ladder.use_feet(edit self, controls: Controls) -> Bool {
+  @kick_wait = max(@kick_wait - 1, 0)
+  if not @is_on_bottom_rung() { return false }
+  if controls.down {
+    @speed = slowed(@speed, brake_strength)
+    return false
+  }
+
+  if controls.heading() == 0 or @kick_wait > 0 { return false }
+  @speed = (@speed + controls.heading() * kick_strength).clamp(-top_speed, top_speed)
+  @kick_wait = kick_ticks
+  true
+}
+
+// Returns how fast the ladder hit a bumper, if it did.
+fn Ladder.roll(edit self) -> Int? {
+  @speed = slowed(@speed, friction)
+  unhindered = @x + @speed
+  @x = unhindered.clamp(room.left_bumper, room.right_bumper)
+  if @x == unhindered { return none }
+  impact = @speed.abs()
+  @speed = -@speed / 4
+  impact
+}
+
+fn slowed(speed: Int, loss: Int) -> Int {
+  if speed > 0 { max(speed - loss, 0) } else { min(speed + loss, 0) }
+}
+
+// If the keys are let go between two rungs, she carries on to the next one.
+fn Ladder.climb(edit self, controls: Controls) {
+  rung_below = @height / room.rung_gap * room.rung_gap
+  is_between_rungs = @height > rung_below
+  if controls.down and @is_on_bottom_rung() {
+    @stance = :braking
+  } else if controls.down or (is_between_rungs and @stance == :sliding) {
+    @stance = :sliding
+    @height = max(@height - slide_speed, if is_between_rungs { rung_below } else { 0 })
+  } else if (controls.up or is_between_rungs) and @height < room.top_rung * room.rung_gap {
+    @stance = :climbing
+    @height = min(@height + climb_speed, rung_below + room.rung_gap)
+  } else {
+    @stance = :standing
+  }
+}
+
+// No order is ever impossible to fill: wherever a box is, on the wall or on the floor, there's a
+// place on the rail and a rung from which it's in reach.
+pub proof fn every_box_can_be_reached(slot: Int, floor_x: room.FloorX) {
+  require 0 <= slot < room.slot_count
+  claim can_be_reached(room.slot_center(slot)) and can_be_reached(room.floor_center(floor_x))
+}
+
+spec fn can_be_reached(box: Point) -> Bool {
+  x = (box.x - room.hand_offset).clamp(room.left_bumper, room.right_bumper)
+  rung = ((box.y - room.hand_height) / room.rung_gap).clamp(0, room.top_rung)
+  hand = Ladder { x, height: rung * room.rung_gap }.hand()
+  box.squared_distance(hand) <= room.reach * room.reach
+}
