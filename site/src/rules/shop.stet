@@ -1,0 +1,123 @@
+// The shop's trade: who is waiting for what, and what has been sold.
+import random
+import ./customer { Customer }
+import ./room { FloorX, Point }
+import ./shoes { Pair }
+import ./stock { BoxId, ShoeBox, Stock, is_one_move, is_right_choice }
+
+pub const counter_spots = 4
+
+pub data Sale { customer: Customer, key box: BoxId, tip: Int, was_flying: Bool }
+
+// What became of a box that she put on the counter.
+pub type Handover = sold(Sale) | reshelved(BoxId)
+
+pub type Shop {
+  pub readonly seed: Int,
+  pub readonly stock: Stock,
+  pub readonly waiting: List<Customer> = [],
+  pub readonly sales: List<Sale> = [],
+  pub readonly walkouts: Int = 0,
+  admitted: Int = 0,
+  // The boxes whose latest grab was from a shelf, on the fly.
+  snatched: Set<BoxId> = Set(),
+}
+  // An order stays in stock for as long as its customer waits.
+  claim every customer in @waiting { @stock.has(customer.order) }
+  // No two customers wait for the same pair, so one can't buy the last box from under the other.
+  claim every later in 0..@waiting.size {
+    every earlier in 0..later { @waiting[earlier].order != @waiting[later].order }
+  }
+  // Each sold box is in the sales once, and no other box is there at all.
+  claim every id in 0..room.slot_count {
+    @sales.count(sale => sale.box == id) == (if @stock.boxes[id].place == :sold { 1 } else { 0 })
+  }
+  // Nobody leaves with the wrong shoes.
+  claim every sale in @sales { @stock.boxes[sale.box].pair == sale.customer.order }
+
+pub fn Shop.new(seed: Int) -> Shop { Shop { seed, stock: Stock(seed) } }
+
+pub fn Shop.customer_for(self, pair: Pair) -> Customer? {
+  @waiting.first_where(customer => customer.order == pair)
+}
+
+fn Shop.can_be_ordered(self, box: ShoeBox) -> Bool {
+  box.place != :sold and @waiting.all(customer => customer.order != box.pair)
+}
+
+// The seed and the customer's number point at a box. If that can't be ordered, the next one that
+// can is chosen, so two runs of a shift get mostly the same orders however differently they're
+// played.
+fn Shop.choose_order(self) -> Pair? {
+  claim if result is some(pair) {
+    @stock.has(pair) and @waiting.all(other => other.order != pair)
+  }
+
+  claim (result is none) == @stock.boxes.all(box => not @can_be_ordered(box))
+
+  var rng = random.stream(@seed, @admitted + 1)
+  start = rng.below(room.slot_count)
+  if @stock.boxes[start..].first_where(box => @can_be_ordered(box)) is some(box) { return box.pair }
+  @stock.boxes.first_where(box => @can_be_ordered(box))?.pair
+}
+
+// Lets the next customer in, if there's room at the counter and something left to order.
+pub fn Shop.admit(edit self, now: Int) -> Customer? {
+  claim if result is some(customer) {
+    @stock.has(customer.order) and @waiting == old @waiting + [customer]
+  }
+
+  claim identical(@stock, old @stock)
+
+  spot = try @free_spot()
+  customer = Customer { number: @admitted, spot, order: try @choose_order(), arrived_at: now }
+  @admitted += 1
+  @waiting.push(customer)
+  customer
+}
+
+fn Shop.free_spot(self) -> Int? {
+  for spot in 0..counter_spots {
+    if @waiting.all(customer => customer.spot != spot) { return spot }
+  }
+
+  none
+}
+
+// Sends away a customer whose patience has run out, if there is one.
+pub fn Shop.lose_impatient(edit self, now: Int) -> Customer? {
+  index = try @waiting.find_where(customer => customer.patience_left(now) == 0)
+  @walkouts += 1
+  @waiting.remove(index)
+}
+
+pub fn Shop.grab(edit self, hand: Point, is_flying: Bool) -> BoxId? {
+  claim is_right_choice(old @stock, hand, result)
+  claim if result is some(id) { is_one_move(old @stock, @stock, id, :arms) }
+
+  is_from_shelf = @stock.nearest(hand) is some(nearest) and @stock.boxes[nearest].place == :shelf
+  id = try @stock.grab(hand)
+  if is_flying and is_from_shelf { @snatched.add(id) } else { @snatched.swap_remove(id) }
+  id
+}
+
+pub fn Shop.was_snatched(self, id: BoxId) -> Bool { @snatched.has(id) }
+
+pub fn Shop.drop_top(edit self, x: FloorX) -> BoxId? {
+  if @stock.armload.is_empty() { return none }
+  @stock.release_top(:floor(x))
+}
+
+// Sells the top box of her armload to whoever ordered it, or else sends it back to its shelf.
+pub fn Shop.hand_over_top(edit self, now: Int, pairs_before: Int) -> Handover? {
+  top = try @stock.armload.last()
+  pair = @stock.boxes[top].pair
+  buyer = @waiting.find_where(customer => customer.order == pair)
+  index = buyer else return :reshelved(@stock.release_top(:shelf))
+  was_flying = @was_snatched(top)
+  customer = @waiting.remove(index)
+  box = @stock.release_top(:sold)
+  sale = Sale { customer, box, tip: customer.tip(now, was_flying, pairs_before), was_flying }
+  @sales.push(sale)
+  :sold(sale)
+}
