@@ -1,0 +1,81 @@
+import ./receipt { Receipt }
+
+// In shift 2, two of the first orders are straight above where her hand starts: box 12 at rung 4,
+// and box 19 at rung 11.
+
+fn Shift.hold(edit self, controls: Controls, ticks: Int) {
+  for _ in 0..ticks { _ = @advance(controls) }
+}
+
+fn Shift.climb_and_grab(edit self, rungs: Int) {
+  @hold(Controls { up: true }, rungs * 24)
+  @hold(Controls { grab: true }, 1)
+}
+
+test "an armload is sold once she's down at the counter, and a wrong box goes back" {
+  var shift = Shift(2)
+  for rungs in [4, 1, 6] { shift.climb_and_grab(rungs) }
+  shift.hold(Controls { down: true }, 11 * 12 - 1)
+  expect shift.shop.stock.armload == [12, 13, 19]
+  expect shift.advance(Controls {}) is [:sold(_), :reshelved(13), :sold(_)]
+  expect Receipt(shift.shop) == Receipt { pairs: 2, shoes: 40, tips: 25, boxes_on_floor: 0 }
+}
+
+test "nothing is sold away from the counter, or on the way past it" {
+  var shift = Shift(2)
+  shift.hold(Controls { right: true }, 1)
+  shift.climb_and_grab(4)
+  shift.hold(Controls {}, 300)
+  shift.hold(Controls { down: true }, 100)
+  expect not shift.is_on_rug() and shift.shop.stock.armload.size == 1
+  shift.hold(Controls { left: true }, 70)
+  expect shift.is_on_rug() and shift.shop.stock.armload.size == 1
+  shift.hold(Controls { down: true }, 30)
+  expect shift.shop.stock.armload.is_empty()
+}
+
+test "a grab is on the fly only if the ladder is still rolling fast" {
+  (kicks, is_flying) = each((1, false), (2, true))
+  var shift = Shift(2)
+  shift.hold(Controls { right: true }, kicks * 30)
+  shift.climb_and_grab(2)
+  expect shift.shop.was_snatched(shift.shop.stock.armload[0]) == is_flying
+}
+
+test "a crash spills her box, and she can pick it up" {
+  var shift = Shift(2)
+  shift.hold(Controls { right: true }, 240)
+  shift.climb_and_grab(2)
+  shift.hold(Controls {}, 70)
+  expect shift.shop.stock.armload.is_empty() and Receipt(shift.shop).boxes_on_floor == 1
+  shift.hold(Controls { down: true }, 240)
+  shift.hold(Controls { right: true }, 1)
+  shift.hold(Controls {}, 60)
+  expect shift.advance(Controls { grab: true }) is [:grabbed(_)]
+  expect Receipt(shift.shop).boxes_on_floor == 0
+}
+
+test "no shelf is in reach from the bottom rung" {
+  var shift = Shift(2)
+  expect shift.advance(Controls { grab: true }) == [:missed]
+}
+
+test "an idle shift ends after two minutes, having lost its customers" {
+  var shift = Shift(2)
+  shift.hold(Controls {}, 14_399)
+  expect not shift.is_over() and shift.seconds_left() == 1
+  shift.hold(Controls {}, 9)
+
+  // They came in at 0, 0, 0, 2, 40, 42, 44, 46 and 80 seconds.
+  expect shift.is_over() and shift.seconds_left() == 0 and shift.shop.walkouts == 9
+}
+
+test "whatever she does, every box is accounted for" (seed: Seed, moves: List<(Controls, u8)>) {
+  var shift = Shift(seed)
+  for (controls, ticks) in moves {
+    shift.hold(controls, ticks)
+    sums = Receipt(shift.shop)
+    shelved = shift.shop.stock.boxes.count(box => box.place == :shelf)
+    expect shelved + shift.shop.stock.armload.size + sums.boxes_on_floor + sums.pairs == 180
+  }
+}
