@@ -1,4 +1,5 @@
-import test_tabs { css, open_tab }
+import test_tabs { css, open_tab, wait }
+import ./helpers { armload, climb, grab, hold, ladder_x, position, rung }
 
 with test_tabs
 
@@ -7,4 +8,55 @@ test "the wall has six bays of thirty boxes, each under its price" {
   expect tab.count(css(".shelved .carton")) == 180
   expect tab.count(css(".shelved .carton.style-boots")) == 30
   expect tab.texts(css(".style-boots .sign-words")) == ["Boots $60"]
+}
+
+test "she kicks off, climbs while she coasts, and slides down to stop" {
+  tab = open_tab("/")
+  hold(tab, "right", 700ms)
+  kicked_to = ladder_x(tab)
+  climb(tab, 5)
+  expect rung(tab) == 5.0 and ladder_x(tab) > kicked_to + 250.0
+  hold(tab, "down", 1s)
+  stopped_at = ladder_x(tab)
+  wait(1s)
+  expect rung(tab) == 0.0 and ladder_x(tab) == stopped_at
+}
+
+test "kicking from one rung up gets her nowhere" {
+  tab = open_tab("/")
+  climb(tab, 1)
+  hold(tab, "right", 1s)
+  expect ladder_x(tab) == 380.0
+}
+
+test "a grab moves the marked box from the wall to her arms, once for each press" {
+  tab = open_tab("/")
+  expect tab.count(css(".reach")) == 0
+  climb(tab, 4)
+  expect position(tab, ".reach") == (420.0, 426.0)
+  tab.key_down("space")
+  wait(300ms)
+  tab.key_repeat("space")
+  wait(300ms)
+  expect armload(tab) == ["6½"] and tab.count(css(".shelved .carton")) == 179
+  expect position(tab, ".reach") == (420.0, 474.0)
+}
+
+test "a crash puts her box on the floor" {
+  tab = open_tab("/")
+  hold(tab, "right", 2s)
+  hold(tab, "up", 300ms)
+  grab(tab)
+  expect armload(tab).size == 1
+  wait(1s)
+  expect armload(tab).is_empty() and tab.count(css(".shelved .carton")) == 179
+  expect position(tab, ".fallen > g") == (1406.0, 672.0)
+}
+
+test "with two keys down for one move, letting go of one doesn't stop it" {
+  tab = open_tab("/")
+  tab.key_down("w")
+  hold(tab, "up", 100ms)
+  wait(3s)
+  expect rung(tab) == 11.0
 }

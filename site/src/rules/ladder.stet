@@ -23,6 +23,8 @@ pub type Ladder {
   pub readonly stance: Stance = :standing,
   // The ticks until her leg is ready to kick again.
   pub readonly kick_wait: Int = 0,
+  // The way that she last kicked: 1 for right, and -1 for left.
+  pub readonly facing: Int = 1,
 }
   // The ladder stays on its rail, and she stays on the ladder.
   claim room.left_bumper <= @x <= room.right_bumper and -top_speed <= @speed <= top_speed
@@ -67,6 +69,7 @@ fn Ladder.use_feet(edit self, controls: Controls) -> Bool {
   if controls.heading() == 0 or @kick_wait > 0 { return false }
   @speed = (@speed + controls.heading() * kick_strength).clamp(-top_speed, top_speed)
   @kick_wait = kick_ticks
+  @facing = controls.heading()
   true
 }
 

@@ -26,7 +26,7 @@ pub view Carton(pair: Pair) {
     <text
       x="12.5"
       y="9.5"
-      textLength={if size.char_count() > 2 { 24 }}
+      textLength={if size.char_count() > 2 { 22 }}
       lengthAdjust="spacingAndGlyphs"
     >
       {size}

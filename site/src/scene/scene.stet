@@ -1,14 +1,21 @@
 // The picture of a shift.
 import ../rules/shift { Shift }
 import ./backdrop { Backdrop }
-import ./boxes { ShelvedBoxes }
+import ./boxes { FallenBoxes, Reach, ShelvedBoxes }
+import ./clerk { Rider }
 import ./drawing
 
+// It has two layers, so that the browser needn't paint the whole wall again whenever she moves.
 pub view Scene(shift: Shift) {
-  <div class="scene">
-    <svg viewBox="0 0 {drawing.width} {drawing.height}" role="img" aria-label="The stock wall">
+  <div class="scene" role="img" aria-label="A clerk on a rolling ladder, at a wall of shoe boxes">
+    <svg viewBox="0 0 {drawing.width} {drawing.height}" aria-hidden="true">
       <Backdrop/>
       <ShelvedBoxes boxes={shift.shop.stock.boxes}/>
+    </svg>
+    <svg class="moving" viewBox="0 0 {drawing.width} {drawing.height}" aria-hidden="true">
+      <Rider shift={shift}/>
+      <FallenBoxes boxes={shift.shop.stock.boxes}/>
+      <Reach shift={shift}/>
     </svg>
   </div>
 }

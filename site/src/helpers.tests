@@ -1,0 +1,34 @@
+// Steps and questions that the page tests share.
+import test_tabs { BrowserTab, css, wait }
+
+pub fn hold(tab: BrowserTab, key: Str, time: Duration) {
+  tab.key_down(key)
+  wait(time)
+  tab.key_up(key)
+}
+
+// A rung takes 200 ms. The key is let go partway up the last one, which she finishes by herself.
+pub fn climb(tab: BrowserTab, rungs: Int) {
+  hold(tab, "up", 200ms * rungs - 80ms)
+  wait(200ms)
+}
+
+pub fn grab(tab: BrowserTab) {
+  tab.press("space")
+  wait(100ms)
+}
+
+// Where a shape is drawn, from the "translate(X Y)" that its transform begins with.
+pub fn position(tab: BrowserTab, selector: Str) -> (F64, F64) {
+  transform = tab.attribute(css(selector), "transform") else panic("it has no transform")
+  (inside, _) = (transform.strip_prefix("translate(") else panic("it isn't moved")).cut(')')
+  [x, y] = inside.words().list().filter_map(word => word.to_float()) else panic("it has no x and y")
+  (x, y)
+}
+
+pub fn ladder_x(tab: BrowserTab) -> F64 { position(tab, ".moving > .ladder").0 }
+
+pub fn rung(tab: BrowserTab) -> F64 { (674.0 - position(tab, ".moving > .ladder .clerk").1) / 48.0 }
+
+// The sizes on the boxes in her arms, from the bottom up.
+pub fn armload(tab: BrowserTab) -> List<Text> { tab.texts(css(".moving > .ladder .armload text")) }

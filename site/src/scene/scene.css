@@ -1,0 +1,3 @@
+.scene { position: relative; aspect-ratio: 1440 / 740; }
+svg { position: absolute; inset: 0; width: 100%; height: 100%; }
+.moving { will-change: transform; }
