@@ -1,6 +1,7 @@
 import ./game
 import ./input
-import ./scene/scene { Scene }
+import ./panels/scoreboard { Scoreboard }
+import ./panels/stage { Stage }
 
 fn press_key(event: KeyEvent) {
   if event.ctrl or event.meta or event.alt { return }
@@ -11,6 +12,10 @@ fn press_key(event: KeyEvent) {
 
 view Page() {
   <main class="dark" on.keydown={press_key(event)} on.keyup={input.release(event.code)}>
-    <Scene shift={game.current}/>
+    <header>
+      <h1>"The Rolling Shoe Ladder"</h1>
+      <Scoreboard shift={game.current}/>
+    </header>
+    <Stage shift={game.current}/>
   </main>
 }

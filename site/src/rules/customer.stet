@@ -24,6 +24,8 @@ pub fn Customer.patience_left(self, now: Int) -> Int {
   (@arrived_at + patience - now).clamp(0, patience)
 }
 
+pub fn Customer.is_restless(self, now: Int) -> Bool { @patience_left(now) <= patience / 4 }
+
 // They tip for speed, for a box that was snatched on the fly, and for each pair that came off the
 // same armload before theirs.
 pub fn Customer.tip(self, now: Int, was_flying: Bool, pairs_before: Int) -> Int {

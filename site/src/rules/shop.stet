@@ -37,8 +37,11 @@ pub type Shop {
 
 pub fn Shop.new(seed: Int) -> Shop { Shop { seed, stock: Stock(seed) } }
 
-pub fn Shop.customer_for(self, pair: Pair) -> Customer? {
-  @waiting.first_where(customer => customer.order == pair)
+// The customer that she should fetch this box for, if she isn't carrying their pair already.
+pub fn Shop.wanted_by(self, id: BoxId) -> Customer? {
+  box = @stock.boxes[id]
+  if box.place == :sold or @stock.is_carried(box.pair) { return none }
+  @waiting.first_where(customer => customer.order == box.pair)
 }
 
 fn Shop.can_be_ordered(self, box: ShoeBox) -> Bool {

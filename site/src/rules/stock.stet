@@ -54,6 +54,8 @@ pub fn Stock.has(self, pair: Pair) -> Bool {
   @boxes.any(box => box.pair == pair and box.place != :sold)
 }
 
+pub fn Stock.is_carried(self, pair: Pair) -> Bool { @armload.any(id => @boxes[id].pair == pair) }
+
 // The middle of a box, if it's somewhere that she could take it from.
 pub fn Stock.center(self, id: BoxId) -> Point? {
   match @boxes[id].place {

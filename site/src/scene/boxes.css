@@ -1,1 +1,5 @@
-.reach { fill: none; stroke: white; stroke-width: 4; stroke-linecap: round; stroke-linejoin: round; }
+.shelved .box:not(.wanted) { opacity: 0.66; }
+.glow { fill: white; stroke: white; stroke-width: 2; filter: drop-shadow(0 0 9px #fff3b0); }
+
+.reach { fill: none; stroke: white; stroke-width: 3; stroke-linecap: round; stroke-linejoin: round; }
+.reach.is-wanted { stroke: #6dff8f; stroke-width: 7; }

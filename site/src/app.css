@@ -1,0 +1,17 @@
+main {
+  display: grid;
+  grid-template: auto minmax(0, 1fr) auto / minmax(0, 1fr);
+  height: 100dvh;
+  background: var(--night);
+  color: var(--paper);
+}
+
+header {
+  display: grid;
+  grid-template-columns: 1fr auto 1fr;
+  align-items: center;
+  gap: 0.25rem 1rem;
+  padding: 0.5rem 1rem;
+}
+
+h1 { margin: 0; color: var(--brass); font: italic 700 1.4rem / 1.1 var(--font-heading); }
