@@ -8,7 +8,7 @@ pub const brake_strength = 60
 pub const kick_ticks = 30
 pub const climb_speed = 2000
 pub const slide_speed = 4000
-const kick_strength = 900
+pub const kick_strength = 900
 
 pub type Stance = standing | climbing | sliding | braking
 
