@@ -4,6 +4,14 @@ main {
   height: 100dvh;
   background: var(--night);
   color: var(--paper);
+  outline: none;
+}
+
+/* In a small window the welcome scrolls, where the game never does. */
+.welcoming {
+  grid-template-rows: auto minmax(15rem, 1fr) auto;
+  height: auto;
+  min-height: 100dvh;
 }
 
 header {
@@ -15,3 +23,5 @@ header {
 }
 
 h1 { margin: 0; color: var(--brass); font: italic 700 1.4rem / 1.1 var(--font-heading); }
+
+.tools { display: flex; justify-content: end; }

@@ -1,21 +1,68 @@
+// A game in which a shoe clerk coasts along a wall of boxes on a rolling ladder.
+import icons { Icon }
+import widgets/shortcuts { Command }
+import widgets/tooltips
 import ./game
 import ./input
+import ./panels/pause { PauseDialog }
 import ./panels/scoreboard { Scoreboard }
 import ./panels/stage { Stage }
+import ./panels/welcome { Welcome }
+
+type Shortcut = pause
+
+const commands: List<Command<Shortcut>> = [
+  Command { id: Shortcut.pause, label: "Pause", keys: "p" },
+  Command { id: Shortcut.pause, label: "Pause", keys: "escape" },
+]
+
+var listener = shortcuts.Listener()
 
 fn press_key(event: KeyEvent) {
-  if event.ctrl or event.meta or event.alt { return }
-  button = input.button_for(event.code) else return
-  event.prevent_default()
-  if not event.repeat { game.press(event.code, button) }
+  is_plain = not (event.ctrl or event.meta or event.alt)
+  if game.is_at_work and is_plain and input.button_for(event.code) is some(button) {
+    event.prevent_default()
+    if not event.repeat { game.press(event.code, button) }
+    return
+  }
+
+  match @listener.press(event, commands) {
+    some(:pause) => game.pause()
+    none => {}
+  }
 }
 
 view Page() {
-  <main class="dark" on.keydown={press_key(event)} on.keyup={input.release(event.code)}>
+  <main
+    class="dark"
+    class.welcoming={game.phase == :welcome}
+    on.keydown={press_key(event)}
+    on.keyup={input.release(event.code)}
+  >
     <header>
       <h1>"The Rolling Shoe Ladder"</h1>
       <Scoreboard shift={game.current}/>
+      <Tools/>
     </header>
     <Stage shift={game.current}/>
+    if game.phase == :welcome { <Welcome/> }
+    if game.phase == :paused { <PauseDialog/> }
+    <tooltips.Tooltips/>
   </main>
+}
+
+view Tools() {
+  <div class="tools">
+    if game.phase != :welcome {
+      <button
+        class="ghost icon"
+        aria-label="Pause"
+        data-tip="Pause"
+        data-tip-keys="P"
+        on.click={game.pause()}
+      >
+        <Icon name={icons.pause}/>
+      </button>
+    }
+  </div>
 }

@@ -1,17 +1,17 @@
-import test_tabs { css, open_tab, wait }
-import ./helpers { armload, climb, grab, hold, ladder_x, position, rung }
+import test_tabs { css, wait }
+import ./helpers { armload, climb, clock_in, grab, hold, ladder_x, position, rung }
 
 with test_tabs
 
 test "the wall has six bays of thirty boxes, each under its price" {
-  tab = open_tab("/")
+  tab = clock_in()
   expect tab.count(css(".shelved .carton")) == 180
   expect tab.count(css(".shelved .carton.style-boots")) == 30
   expect tab.texts(css(".style-boots .sign-words")) == ["Boots $60"]
 }
 
 test "she kicks off, climbs while she coasts, and slides down to stop" {
-  tab = open_tab("/")
+  tab = clock_in()
   hold(tab, "right", 700ms)
   kicked_to = ladder_x(tab)
   climb(tab, 5)
@@ -23,14 +23,14 @@ test "she kicks off, climbs while she coasts, and slides down to stop" {
 }
 
 test "kicking from one rung up gets her nowhere" {
-  tab = open_tab("/")
+  tab = clock_in()
   climb(tab, 1)
   hold(tab, "right", 1s)
   expect ladder_x(tab) == 380.0
 }
 
 test "a grab moves the marked box from the wall to her arms, once for each press" {
-  tab = open_tab("/")
+  tab = clock_in()
   expect tab.count(css(".reach")) == 0
   climb(tab, 4)
   expect position(tab, ".reach") == (420.0, 426.0)
@@ -43,7 +43,7 @@ test "a grab moves the marked box from the wall to her arms, once for each press
 }
 
 test "a crash puts her box on the floor" {
-  tab = open_tab("/")
+  tab = clock_in()
   hold(tab, "right", 2s)
   hold(tab, "up", 300ms)
   grab(tab)
@@ -54,7 +54,7 @@ test "a crash puts her box on the floor" {
 }
 
 test "with two keys down for one move, letting go of one doesn't stop it" {
-  tab = open_tab("/")
+  tab = clock_in()
   tab.key_down("w")
   hold(tab, "up", 100ms)
   wait(3s)

@@ -1,27 +1,74 @@
 // The shift that's being played, and the clock that drives it.
+import ./address
 import ./input { Button }
+import ./rules/autopilot
 import ./rules/controls { ticks_per_second }
-import ./rules/shift { Shift }
+import ./rules/shift { Seed, Shift }
 
 const tick_ms = 1000.0 / F64(ticks_per_second)
 
 // After a stall, the shift picks up where it was and doesn't rush to catch up.
 const longest_frame_ms = 250.0
 
-// While it's `ready`, the player can read the first orders, and the clock waits for their first
-// move.
-pub type Phase = ready | playing | closed
+// The autopilot plays during the `welcome`. When a shift is `ready`, the player can read the first
+// orders, and the clock waits for their first move.
+pub type Phase = welcome | ready | playing | paused | closed
 
-pub var phase = Phase.ready
-pub var current = Shift(2)
+pub var phase = Phase.welcome
+pub var current = Shift(address.seed)
+
+pub live is_at_work = @phase is :ready | :playing
+
+var prefers_stillness = Window.matches_media("(prefers-reduced-motion: reduce)")
+live is_clock_running = @phase == :playing or (@phase == :welcome and not @prefers_stillness)
+
+fn open_shop(seed: Seed, next: Phase) {
+  @current = Shift(seed)
+  @phase = next
+  input.release_all()
+}
+
+pub fn clock_in(seed: Seed) {
+  address.choose(seed)
+  open_shop(seed, :ready)
+}
+
+pub fn start_over() { open_shop(address.seed, :ready) }
+
+pub fn leave() { open_shop(address.seed, :welcome) }
 
 pub fn press(holder: Str, button: Button) {
   if @phase == :ready { @phase = :playing }
   if @phase == :playing { input.press(holder, button) }
 }
 
-task keep_time {
+// A key that's let go during a pause isn't reported, so they're all let go now.
+pub fn pause() {
+  if @is_at_work { @phase = :paused }
+  input.release_all()
+}
+
+pub fn resume() {
+  if @phase == :paused {
+    @phase = if @current.tick == 0 { :ready } else { :playing }
+  }
+}
+
+task follow_address {
+  restart on address.seed
+
+  if address.seed != @current.shop.seed { leave() }
+}
+
+task pause_when_away {
   run while @phase == :playing
+
+  await Window.wait_for(["blur", "visibilitychange"])
+  pause()
+}
+
+task keep_time {
+  run while @is_clock_running
 
   var last_frame = await Window.next_frame()
   var owed_ms = 0.0
@@ -31,9 +78,9 @@ task keep_time {
     last_frame = now
 
     // Rounding to the nearest tick gives each frame the same number, even if frame times jitter.
-    while owed_ms > tick_ms / 2.0 and @phase == :playing {
+    while owed_ms > tick_ms / 2.0 and @is_clock_running {
       owed_ms -= tick_ms
-      play_tick()
+      if @phase == :welcome { demonstrate() } else { play_tick() }
     }
   }
 }
@@ -41,4 +88,9 @@ task keep_time {
 fn play_tick() {
   _ = @current.advance(input.take_controls())
   if @current.is_over() { @phase = :closed }
+}
+
+fn demonstrate() {
+  _ = @current.advance(autopilot.steer(@current))
+  if @current.is_over() { leave() }
 }

@@ -1,5 +1,13 @@
 // Steps and questions that the page tests share.
-import test_tabs { BrowserTab, css, wait }
+import test_tabs { BrowserTab, css, open_tab, wait }
+
+// In shift 2, two of the first orders are straight above where her hand starts: Slippers 6½ at rung
+// 4, and Slippers 12 at rung 11.
+pub fn clock_in() -> BrowserTab {
+  tab = open_tab("/?shift=2")
+  tab.click("Clock in")
+  tab
+}
 
 pub fn hold(tab: BrowserTab, key: Str, time: Duration) {
   tab.key_down(key)

@@ -1,10 +1,10 @@
-import test_tabs { css, open_tab, wait }
-import ../helpers { climb, grab, hold }
+import test_tabs { css, wait }
+import ../helpers { climb, clock_in, grab, hold }
 
 with test_tabs
 
 test "the orders are called out, and both boxes of each are lit" {
-  tab = open_tab("/")
+  tab = clock_in()
   expect tab.texts(css(".orders strong")) == ["Sandals 11!", "Slippers 6½!", "Slippers 12!"]
   expect tab.texts(css(".wanted .style-slippers text")) == ["6½", "6½", "12", "12"]
   expect tab.texts(css(".wanted .style-sandals text")) == ["11", "11"]
@@ -12,7 +12,7 @@ test "the orders are called out, and both boxes of each are lit" {
 }
 
 test "an order is ticked while she carries it, and paid for at the counter" {
-  tab = open_tab("/")
+  tab = clock_in()
   climb(tab, 4)
   grab(tab)
   expect tab.texts(css("li:has(.carried) strong")) == ["Slippers 6½!"]
@@ -23,7 +23,7 @@ test "an order is ticked while she carries it, and paid for at the counter" {
 }
 
 test "a customer gets restless for the last ten seconds, and then leaves" {
-  tab = open_tab("/")
+  tab = clock_in()
   tab.set_frame_rate(5)
   tab.press("down")
   wait(30.5s)

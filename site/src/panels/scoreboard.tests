@@ -1,9 +1,10 @@
-import test_tabs { css, open_tab, wait }
+import test_tabs { css, wait }
+import ../helpers { clock_in }
 
 with test_tabs
 
 test "the clock waits for the first move" {
-  tab = open_tab("/")
+  tab = clock_in()
   wait(5s)
   expect tab.texts(css(".clock")) == ["2:00"]
   tab.press("right")

@@ -1,0 +1,49 @@
+import test_tabs { css, wait }
+import ../helpers { armload, climb, clock_in, grab, hold, ladder_x, rung }
+
+with test_tabs
+
+test "a break stops the clock and the ladder, which then rolls on" {
+  tab = clock_in()
+  hold(tab, "right", 500ms)
+  key = each("p", "escape")
+  tab.press(key)
+  x = ladder_x(tab)
+  wait(5s)
+  expect tab.is_visible("Back to work") and ladder_x(tab) == x
+  tab.press(key)
+  wait(1s)
+  expect tab.texts(css(".clock")) == ["1:59"] and ladder_x(tab) > x
+}
+
+test "leaving the tab takes a break, and a key that was down doesn't stick" {
+  tab = clock_in()
+  tab.key_down("up")
+  wait(300ms)
+  tab.hide()
+  tab.show()
+  tab.click("Back to work")
+  wait(2s)
+  expect rung(tab) == 2.0
+}
+
+test "starting over puts everything back, and waits for a move even after another break" {
+  tab = clock_in()
+  climb(tab, 6)
+  grab(tab)
+  tab.click("Pause")
+  tab.click("Start over")
+  tab.click("Pause")
+  tab.click("Back to work")
+  wait(2s)
+  expect rung(tab) == 0.0 and armload(tab).is_empty() and tab.texts(css(".clock")) == ["2:00"]
+}
+
+test "Space grabs, and doesn't press the Pause button that has the focus" {
+  tab = clock_in()
+  climb(tab, 4)
+  tab.click("Pause")
+  tab.click("Back to work")
+  grab(tab)
+  expect armload(tab) == ["6½"] and not tab.is_visible("Back to work")
+}

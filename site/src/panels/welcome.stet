@@ -1,0 +1,67 @@
+// How to play, and which shift to work. It sits under the autopilot's demonstration.
+import widgets/shortcuts { KeyCaps }
+import ../address
+import ../game
+import ../rules/shift { Seed }
+
+pub view Welcome() {
+  <section class="welcome">
+    <Lessons/>
+    <TimeCard/>
+  </section>
+}
+
+// Each lesson lights up as the clerk above acts it out.
+view Lessons() {
+  live ladder = game.current.ladder
+
+  <div>
+    <h2>"Fetch the lit boxes to the counter before closing time."</h2>
+    <ol>
+      <li class.now={@ladder.kick_wait > 0}>
+        <h3>"Kick off" <KeyCaps keys="left"/><KeyCaps keys="right"/></h3>
+        "Only the bottom rung is low enough to push from."
+      </li>
+      <li class.now={@ladder.stance == :climbing}>
+        <h3>"Climb" <KeyCaps keys="up"/></h3>
+        "Go up while you coast. There's no steering up there."
+      </li>
+      <li class.now={@ladder.stance == :standing and not @ladder.is_on_bottom_rung()}>
+        <h3>"Snatch" <KeyCaps keys="space"/></h3>
+        "On the fly, it earns a tip. Each box adds to the sway."
+      </li>
+      <li class.now={@ladder.stance is :sliding | :braking}>
+        <h3>"Slide, brake" <KeyCaps keys="down"/></h3>
+        "Stop on the rug to sell. Brake in taps, or a tall pile spills."
+      </li>
+    </ol>
+  </div>
+}
+
+view TimeCard() {
+  var number: Seed? = address.seed
+
+  task follow_address {
+    restart on address.seed
+
+    @number = address.seed
+  }
+
+  fn pick(seed: Seed) {
+    @number = seed
+    address.choose(seed)
+  }
+
+  <form on.submit={if @number is some(seed) { game.clock_in(seed) }}>
+    <div class="choice">
+      <label>"Shift no." <input inputmode="numeric" required value={edit @number}/></label>
+      <button type="button" class="ghost small" on.click={pick(address.todays_seed)}>
+        "Today's"
+      </button>
+      <button type="button" class="ghost small" on.click={pick(1 + Random.below(9999))}>
+        "Random"
+      </button>
+    </div>
+    <button class="primary" autofocus>"Clock in"</button>
+  </form>
+}

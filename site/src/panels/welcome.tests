@@ -1,0 +1,39 @@
+import test_tabs { css, open_tab, wait }
+import ../helpers { ladder_x }
+
+with test_tabs
+
+test "the demonstration plays, and clocking in leaves nothing of it" {
+  tab = open_tab("/?shift=2")
+  wait(12s)
+  expect tab.texts(css(".till")) != ["$0"]
+  tab.press("enter")
+  wait(1s)
+  expect tab.texts(css(".clock, .till")) == ["2:00", "$0"] and ladder_x(tab) == 380.0
+  expect tab.count(css(".shelved .carton")) == 180
+}
+
+test "an address with no proper shift gets today's" {
+  tab = open_tab(each("/", "/?shift=0", "/?shift=soon", "/?shift=100000000"))
+  expect tab.value("Shift no.") == "20270301"
+}
+
+test "a typed number picks the shift, and Back returns to the one before" {
+  tab = open_tab("/?shift=2")
+  tab.type("Shift no.", "7")
+  tab.click("Clock in")
+  expect tab.address() == "/?shift=7" and not tab.is_visible("Clock in")
+  expect tab.texts(css(".orders strong")) == ["Heels 6!", "Heels 8½!", "Boots 9½!"]
+  tab.back()
+  expect tab.value("Shift no.") == "2"
+}
+
+test "a bad number starts nothing, and the buttons replace it" {
+  tab = open_tab("/")
+  tab.type("Shift no.", each("", "0", "ten"))
+  tab.click("Clock in")
+  tab.click("Today's")
+  expect tab.value("Shift no.") == "20270301"
+  tab.click("Random")
+  expect tab.address() == "/?shift={tab.value("Shift no.")}"
+}
