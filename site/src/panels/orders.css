@@ -62,7 +62,7 @@ strong { grid-area: order; font: 700 1.25em / 1.1 var(--font-heading); }
 .swatch.carried { background: #1c7a45; color: white; }
 
 progress { --bar: #2f8a6b; grid-area: bar; width: 100%; height: 0.3em; background: #e2d5b8; }
-progress::-webkit-progress-value { background: var(--bar); transition: width 1s linear; }
+progress::-webkit-progress-value { background: var(--bar); }
 progress::-moz-progress-bar { background: var(--bar); }
 .restless progress { --bar: var(--red); }
 .restless .bubble { background: #ffd9cc; }

@@ -23,10 +23,12 @@ pub view Backdrop() {
       <path d="M0 0h40v17h40v17H40V17H0z" fill="#3d4a42"/>
     </pattern>
   </defs>
-  <rect width={drawing.width} height={floor_line} fill="url(#wallpaper)"/>
-  <rect y="570" width={drawing.width} height="120" fill="#173833"/>
-  <rect y="566" width={drawing.width} height="6" class="wood"/>
-  <rect y={floor_line} width={drawing.width} height="50" fill="url(#tiles)"/>
+
+  // The wall and the floor run on past the drawing's edges, to fill a window of any shape.
+  <rect x="-1280" y="-500" width="4000" height="1070" fill="url(#wallpaper)"/>
+  <rect x="-1280" y="570" width="4000" height="120" fill="#173833"/>
+  <rect x="-1280" y="566" width="4000" height="6" class="wood"/>
+  <rect x="-1280" y={floor_line} width="4000" height="550" fill="url(#tiles)"/>
   <rect x="322" y="6" width="1096" height="684" rx="6" class="wood"/>
   for style in Style.all { <Bay style={style}/> }
   <Rail/>

@@ -1,4 +1,5 @@
-.shelved .box:not(.wanted) { opacity: 0.66; }
+/* Darker colors are much cheaper to paint than 180 see-through groups. */
+.shelved .box:not(.wanted) { --dimmed: 30%; }
 .glow { fill: white; stroke: white; stroke-width: 2; filter: drop-shadow(0 0 9px #fff3b0); }
 
 .reach { fill: none; stroke: white; stroke-width: 3; stroke-linecap: round; stroke-linejoin: round; }

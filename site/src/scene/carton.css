@@ -1,6 +1,7 @@
-.side { fill: var(--style); }
-.lid { fill: color-mix(in oklab, var(--style), black 20%); }
-.shoe { fill: color-mix(in oklab, var(--style), black 58%); }
+.carton { --cardboard: color-mix(in oklab, var(--style), #24150e var(--dimmed, 0%)); }
+.side { fill: var(--cardboard); }
+.lid { fill: color-mix(in oklab, var(--cardboard), black 20%); }
+.shoe { fill: color-mix(in oklab, var(--cardboard), black 58%); }
 
 text {
   fill: var(--ink);

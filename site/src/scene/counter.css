@@ -10,5 +10,5 @@
   .fidgeting { animation: fidget 0.25s infinite alternate; }
 }
 
-@keyframes walk-in { from { translate: -240px 0; } }
+@keyframes walk-in { from { translate: -240px 0; opacity: 0; } }
 @keyframes fidget { to { translate: 0 -3px; } }

@@ -8,11 +8,11 @@ pub view Counter(waiting: List<Customer>, now: Int) {
       <Shopper customer={customer} mood={if customer.is_restless(now) { :cross } else { :calm }}/>
     </g>
   }
-  <rect class="front" y="636" width="240" height="58"/>
-  for x in [10, 87, 164] {
+  <rect class="front" x="-231" y="636" width="471" height="58"/>
+  for x in -221..240 by 77 {
     <rect class="panel" x={x} y="648" width="66" height="34" rx="2"/>
   }
-  <rect class="top" x="-4" y="627" width="252" height="11" rx="4"/>
+  <rect class="top" x="-239" y="627" width="487" height="11" rx="4"/>
   <path class="bell" d="M222 627a10 11 0 0 1 8-11v-3h4v3a10 11 0 0 1 8 11z"/>
 }
 
