@@ -22,3 +22,5 @@ body { background: var(--night); }
 .style-sandals { --style: #8fcaa0; }
 .style-heels { --style: #b9a0de; }
 .style-boots { --style: #e8946a; }
+
+dialog { border: 1px solid #2a5c53; background: var(--night); color: var(--paper); }

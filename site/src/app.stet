@@ -4,6 +4,7 @@ import widgets/shortcuts { Command }
 import widgets/tooltips
 import ./game
 import ./input
+import ./panels/closing { ClosingDialog }
 import ./panels/pause { PauseDialog }
 import ./panels/scoreboard { Scoreboard }
 import ./panels/stage { Stage }
@@ -44,9 +45,10 @@ view Page() {
       <Scoreboard shift={game.current}/>
       <Tools/>
     </header>
-    <Stage shift={game.current}/>
+    <Stage/>
     if game.phase == :welcome { <Welcome/> }
     if game.phase == :paused { <PauseDialog/> }
+    if game.phase == :closed { <ClosingDialog/> }
     <tooltips.Tooltips/>
   </main>
 }

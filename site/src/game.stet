@@ -2,10 +2,12 @@
 import ./address
 import ./input { Button }
 import ./rules/autopilot
-import ./rules/controls { ticks_per_second }
+import ./rules/controls { Controls, ticks_per_second }
 import ./rules/shift { Seed, Shift }
+import ./scene/flourishes { News }
 
 const tick_ms = 1000.0 / F64(ticks_per_second)
+const news_ticks = ticks_per_second * 3 / 2
 
 // After a stall, the shift picks up where it was and doesn't rush to catch up.
 const longest_frame_ms = 250.0
@@ -16,6 +18,8 @@ pub type Phase = welcome | ready | playing | paused | closed
 
 pub var phase = Phase.welcome
 pub var current = Shift(address.seed)
+pub var recent = List<News>()
+var news_count = 0
 
 pub live is_at_work = @phase is :ready | :playing
 
@@ -24,6 +28,7 @@ live is_clock_running = @phase == :playing or (@phase == :welcome and not @prefe
 
 fn open_shop(seed: Seed, next: Phase) {
   @current = Shift(seed)
+  @recent = []
   @phase = next
   input.release_all()
 }
@@ -86,11 +91,21 @@ task keep_time {
 }
 
 fn play_tick() {
-  _ = @current.advance(input.take_controls())
+  advance(input.take_controls())
   if @current.is_over() { @phase = :closed }
 }
 
 fn demonstrate() {
-  _ = @current.advance(autopilot.steer(@current))
+  advance(autopilot.steer(@current))
   if @current.is_over() { leave() }
+}
+
+fn advance(asked: Controls) {
+  happenings = @current.advance(asked)
+  tick = @current.tick
+  if @recent.first() is some(oldest) and tick - oldest.tick > news_ticks { _ = @recent.remove(0) }
+  for happening in happenings {
+    @news_count += 1
+    @recent.push(News { id: @news_count, happening, tick, hand: @current.ladder.hand() })
+  }
 }

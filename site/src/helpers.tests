@@ -26,6 +26,28 @@ pub fn grab(tab: BrowserTab) {
   wait(100ms)
 }
 
+// Sells shift 2's first pair of slippers, for $30.
+pub fn sell_one_pair(tab: BrowserTab) {
+  climb(tab, 4)
+  grab(tab)
+  hold(tab, "down", 600ms)
+}
+
+// Sells both pairs from one armload, for $30 and $35.
+pub fn sell_two_pairs(tab: BrowserTab) {
+  climb(tab, 4)
+  grab(tab)
+  climb(tab, 7)
+  grab(tab)
+  hold(tab, "down", 1300ms)
+}
+
+pub fn wait_for_closing(tab: BrowserTab) {
+  tab.set_frame_rate(4)
+  wait(121s)
+  tab.set_frame_rate(60)
+}
+
 // Where a shape is drawn, from the "translate(X Y)" that its transform begins with.
 pub fn position(tab: BrowserTab, selector: Str) -> (F64, F64) {
   transform = tab.attribute(css(selector), "transform") else panic("it has no transform")

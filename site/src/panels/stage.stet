@@ -1,13 +1,13 @@
 // The scene with its orders, as large as the window allows.
-import ../rules/shift { Shift }
+import ../game
 import ../scene/scene { Scene }
 import ./orders { Orders }
 
-pub view Stage(shift: Shift) {
+pub view Stage() {
   <div class="stage">
     <div class="frame">
-      <Orders shift={shift}/>
-      <Scene shift={shift}/>
+      <Orders shift={game.current}/>
+      <Scene shift={game.current} recent={game.recent}/>
     </div>
   </div>
 }

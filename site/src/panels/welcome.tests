@@ -4,6 +4,7 @@ import ../helpers { ladder_x }
 with test_tabs
 
 test "the demonstration plays, and clocking in leaves nothing of it" {
+  set_time_limit(120s)
   tab = open_tab("/?shift=2")
   wait(12s)
   expect tab.texts(css(".till")) != ["$0"]

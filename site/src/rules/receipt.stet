@@ -26,5 +26,15 @@ pub fn Receipt.total(self) -> Int {
   @takings() - @fines()
 }
 
+// The autopilot takes about $1,900.
+pub table rank(total: Int) -> Str {
+  ..=199      => "Saturday help"
+  200..=499   => "Stockroom junior"
+  500..=899   => "Steady climber"
+  900..=1399  => "High roller"
+  1400..=1899 => "Aerialist"
+  else        => "Sole proprietor"
+}
+
 expect Receipt { pairs: 2, shoes: 80, tips: 17, boxes_on_floor: 3 }.total() == 67
 expect Receipt { pairs: 1, shoes: 20, tips: 4, boxes_on_floor: 3 }.fines() == 24

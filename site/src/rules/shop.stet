@@ -9,6 +9,8 @@ pub const counter_spots = 4
 
 pub data Sale { customer: Customer, key box: BoxId, tip: Int, was_flying: Bool }
 
+pub fn Sale.paid(self) -> Int { @customer.order.style.price + @tip }
+
 // What became of a box that she put on the counter.
 pub type Handover = sold(Sale) | reshelved(BoxId)
 
@@ -44,8 +46,12 @@ pub fn Shop.wanted_by(self, id: BoxId) -> Customer? {
   @waiting.first_where(customer => customer.order == box.pair)
 }
 
+pub fn Shop.is_ordered(self, pair: Pair) -> Bool {
+  @waiting.any(customer => customer.order == pair)
+}
+
 fn Shop.can_be_ordered(self, box: ShoeBox) -> Bool {
-  box.place != :sold and @waiting.all(customer => customer.order != box.pair)
+  box.place != :sold and not @is_ordered(box.pair)
 }
 
 // The seed and the customer's number point at a box. If that can't be ordered, the next one that

@@ -65,6 +65,15 @@ pub fn Stock.center(self, id: BoxId) -> Point? {
   }
 }
 
+pub fn Stock.on_floor(self) -> List<(BoxId, Point)> {
+  var fallen = List<(BoxId, Point)>()
+  for id, box in @boxes {
+    if box.place is :floor(x) { fallen.push((id, room.floor_center(x))) }
+  }
+
+  fallen
+}
+
 spec fn is_reachable(stock: Stock, id: BoxId, hand: Point) -> Bool {
   stock.center(id) is some(center) and center.squared_distance(hand) <= room.reach * room.reach
 }

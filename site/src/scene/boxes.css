@@ -4,3 +4,10 @@
 
 .reach { fill: none; stroke: white; stroke-width: 3; stroke-linecap: round; stroke-linejoin: round; }
 .reach.is-wanted { stroke: #6dff8f; stroke-width: 7; }
+
+@media (prefers-reduced-motion: no-preference) {
+  .fallen .box { animation: tumble 0.45s cubic-bezier(0.4, 0, 0.9, 0.6); }
+  .returning .box { animation: tumble 0.6s ease-out; }
+}
+
+@keyframes tumble { from { translate: var(--from-x) var(--from-y); rotate: -1turn; } }

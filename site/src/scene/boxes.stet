@@ -1,29 +1,51 @@
 // The boxes that are on the wall and on the floor.
-import ../rules/room
+import ../rules/room { Point }
 import ../rules/shift { Shift }
 import ../rules/shop { Shop }
 import ../rules/stock { BoxId }
 import ./carton { Carton }
-import ./drawing { move_to }
+import ./drawing { move_to, pixels }
 import ./face { Face }
 
-pub view ShelvedBoxes(shop: Shop) {
+const counter_top = Point { x: 230 * room.pixel, y: 80 * room.pixel }
+
+// Those that are `returning` have just been tossed back from the counter.
+pub view ShelvedBoxes(shop: Shop, returning: List<BoxId>) {
   <g class="shelved">
     for id, box in shop.stock.boxes key id {
       if box.place == :shelf {
-        <g transform={move_to(room.slot_center(id))}><StockBox shop={shop} id={id}/></g>
+        <Placed at={room.slot_center(id)} from={counter_top} class.returning={returning.has(id)}>
+          <StockBox shop={shop} id={id}/>
+        </Placed>
       }
     }
   </g>
 }
 
-pub view FallenBoxes(shop: Shop) {
+pub view FallenBoxes(shop: Shop, hand: Point) {
+  live fallen = shop.stock.on_floor()
+
   <g class="fallen">
-    for id, box in shop.stock.boxes key id {
-      if box.place is :floor(x) {
-        <g transform={move_to(room.floor_center(x))}><StockBox shop={shop} id={id}/></g>
-      }
+    for (id, center) in @fallen key id {
+      <Placed at={center} from={Point { ..hand, x: hand.x - 2 * room.hand_offset }}>
+        <StockBox shop={shop} id={id}/>
+      </Placed>
     }
+  </g>
+}
+
+// The style sheet animates a box's flight to its place, so that it's only ever drawn once.
+view Placed(at: Point, from: Point, children: view(), ...g) {
+  // This is a var so that it keeps its first value.
+  var start = from
+
+  <g
+    transform={move_to(at)}
+    style.--from-x="{pixels(@start.x - at.x)}px"
+    style.--from-y="{pixels(at.y - @start.y)}px"
+    ...
+  >
+    children()
   </g>
 }
 

@@ -7,8 +7,10 @@
 
 @media (prefers-reduced-motion: no-preference) {
   .arriving { animation: walk-in 0.7s ease-out; }
+  .leaving { animation: walk-out 0.8s 0.5s ease-in forwards; }
   .fidgeting { animation: fidget 0.25s infinite alternate; }
 }
 
 @keyframes walk-in { from { translate: -240px 0; opacity: 0; } }
+@keyframes walk-out { to { translate: -240px 0; opacity: 0; } }
 @keyframes fidget { to { translate: 0 -3px; } }

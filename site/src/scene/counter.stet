@@ -1,8 +1,19 @@
 // The counter, and the customers behind it.
 import ../rules/customer { Customer }
+import ./carton { Carton }
 import ./face { Face, Mood, coat_color }
+import ./flourishes { News }
 
-pub view Counter(waiting: List<Customer>, now: Int) {
+pub fn spot_x(spot: Int) -> Int { 194 - 54 * spot }
+
+pub view Counter(waiting: List<Customer>, recent: List<News>, now: Int) {
+  for news in recent {
+    match news.happening {
+      :sold(sale) => <g class="leaving"><Shopper customer={sale.customer} mood={:pleased}/></g>
+      :walked_out(leaver) => <g class="leaving"><Shopper customer={leaver} mood={:cross}/></g>
+      else => continue
+    }
+  }
   for customer in waiting {
     <g class="arriving">
       <Shopper customer={customer} mood={if customer.is_restless(now) { :cross } else { :calm }}/>
@@ -17,11 +28,14 @@ pub view Counter(waiting: List<Customer>, now: Int) {
 }
 
 view Shopper(customer: Customer, mood: Mood) {
-  <g transform="translate({194 - 54 * customer.spot} {570 + customer.number % 3 * 5})">
+  <g transform="translate({spot_x(customer.spot)} {570 + customer.number % 3 * 5})">
     <g class.fidgeting={mood == :cross}>
       <path class="coat" d="M-23 70V36c0-26 46-26 46 0v34z" fill={coat_color(customer.number)}/>
       <path class="collar" d="M-9 17L0 36l9-19z"/>
       <Face number={customer.number} mood={mood}/>
+      if mood == :pleased {
+        <g transform="translate(0 36) scale(0.8)"><Carton pair={customer.order}/></g>
+      }
     </g>
   </g>
 }

@@ -5,21 +5,25 @@ import ./boxes { FallenBoxes, Reach, ShelvedBoxes }
 import ./clerk { Rider }
 import ./counter { Counter }
 import ./drawing
+import ./flourishes { Flourishes, News }
 
 // It has two layers, so that the browser needn't paint the whole wall again whenever she moves.
-pub view Scene(shift: Shift) {
+pub view Scene(shift: Shift, recent: List<News>) {
   live shop = shift.shop
+  live returning =
+    recent.filter_map(news => if news.happening is :reshelved(id) { some(id) } else { none })
 
   <div class="scene" role="img" aria-label="A clerk on a rolling ladder, at a wall of shoe boxes">
     <svg viewBox="0 0 {drawing.width} {drawing.height}" aria-hidden="true">
       <Backdrop/>
-      <ShelvedBoxes shop={@shop}/>
+      <ShelvedBoxes shop={@shop} returning={@returning}/>
     </svg>
     <svg class="moving" viewBox="0 0 {drawing.width} {drawing.height}" aria-hidden="true">
-      <Counter waiting={@shop.waiting} now={shift.tick}/>
+      <Counter waiting={@shop.waiting} recent={recent} now={shift.tick}/>
       <Rider shift={shift}/>
-      <FallenBoxes shop={@shop}/>
+      <FallenBoxes shop={@shop} hand={shift.ladder.hand()}/>
       <Reach shift={shift}/>
+      <Flourishes recent={recent} shop={@shop}/>
     </svg>
   </div>
 }

@@ -1,0 +1,45 @@
+import test_tabs { css, wait }
+import ../helpers { climb, clock_in, grab, hold, sell_two_pairs, wait_for_closing }
+
+with test_tabs
+
+test "the receipt lists each sale, and fines a box that's left on the floor" {
+  set_time_limit(120s)
+  tab = clock_in()
+  sell_two_pairs(tab)
+
+  // She snatches the boots on the fly, and rides back to the rug.
+  hold(tab, "right", 600ms)
+  climb(tab, 7)
+  wait(1600ms)
+  grab(tab)
+  hold(tab, "down", 1s)
+  hold(tab, "left", 600ms)
+  wait(5s)
+
+  // Then she takes another box, and crashes.
+  hold(tab, "right", 2s)
+  hold(tab, "up", 300ms)
+  grab(tab)
+  wait_for_closing(tab)
+  expect tab.texts(css(".receipt tbody tr")) == [
+    "Slippers 12 Miss Quill 20 10",
+    "Slippers 6½ Mr. Okafor 20 15",
+    "Boots 7½ ★ Dr. Varga 60 23",
+  ]
+  expect tab.texts(css(".receipt dl div"))
+    == ["3 pairs $100", "Tips $48", "1 box on the floor −$10", "Total $138"]
+  expect tab.texts(css(".receipt footer p")) == ["★ 1 on the fly · 9 walked out", "Saturday help"]
+}
+
+test "a shift with no sales says so, and a late jab at Space doesn't close its receipt" {
+  set_time_limit(120s)
+  tab = clock_in()
+  tab.key_down("right")
+  wait_for_closing(tab)
+  tab.press("space")
+  expect tab.is_visible("No sales. Bring a lit box down, and stop on the rug.")
+  expect tab.texts(css(".receipt dl div")) == ["0 pairs $0", "Tips $0", "Total $0"]
+  tab.click("Pick another shift")
+  expect tab.is_visible("Clock in")
+}

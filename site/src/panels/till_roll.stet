@@ -1,0 +1,74 @@
+// The printed receipt.
+import fields
+import extra/data_table { column }
+import ../rules/receipt { Receipt }
+import ../rules/room
+import ../rules/shop { Sale, Shop }
+
+pub view TillRoll(shop: Shop) {
+  live sums = Receipt(shop)
+
+  <article class="receipt light">
+    <header>
+      <h3>"Rung & Daughter"</h3>
+      <p>"Fine shoes from high places"</p>
+      <p>"Shift no. {shop.seed}"</p>
+    </header>
+    if shop.sales.is_empty() {
+      <p class="no-sales">"No sales. Bring a lit box down, and stop on the rug."</p>
+    } else {
+      <SalesTable sales={shop.sales}/>
+    }
+    <dl>
+      <div>
+        <dt>{@sums.pairs.with_noun("pair", "pairs")}</dt><dd>"${@sums.shoes.with_commas()}"</dd>
+      </div>
+      <div><dt>"Tips"</dt><dd>"${@sums.tips.with_commas()}"</dd></div>
+      if @sums.boxes_on_floor > 0 {
+        <div>
+          <dt>"{@sums.boxes_on_floor.with_noun("box", "boxes")} on the floor"</dt>
+          <dd>"−${@sums.fines().with_commas()}"</dd>
+        </div>
+      }
+      <div class="total"><dt>"Total"</dt><dd>"${@sums.total().with_commas()}"</dd></div>
+    </dl>
+    <footer>
+      <p>"★ {shop.sales.count(sale => sale.was_flying)} on the fly · {shop.walkouts} walked out"</p>
+      <p class="stamp">{receipt.rank(@sums.total())}</p>
+    </footer>
+  </article>
+}
+
+data Line { box: Int, shoes: Text, buyer: Text, price: Int, tip: Int }
+Line is fields.Fields
+
+fn line_for(sale: Sale) -> Line {
+  order = sale.customer.order
+  shoes = if sale.was_flying { "{order.label()} ★" } else { order.label() }
+  Line {
+    box: sale.box,
+    shoes,
+    buyer: sale.customer.name(),
+    price: order.style.price,
+    tip: sale.tip,
+  }
+}
+
+view SalesTable(sales: List<Sale>) {
+  live columns = [
+    column("shoes", "Shoes", sortable: false),
+    column("buyer", "Sold to", sortable: false),
+    column("price", "Price", sortable: false, numeric: true),
+    column("tip", "Tip", sortable: false, numeric: true),
+  ]
+
+  // One page has room for every box in the shop.
+  live table = data_table.table(
+    sales.map(line_for),
+    line => "{line.box}",
+    @columns,
+    data_table.Query { page_size: room.slot_count },
+  )
+
+  <data_table.Table table={@table} label="Sales" cards={false} class="sales"/>
+}

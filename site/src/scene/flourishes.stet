@@ -1,0 +1,39 @@
+// Words that float up for a moment after something happens.
+import ../rules/room { Point, pixel }
+import ../rules/shift { Happening, flying_speed }
+import ../rules/shop { Shop }
+import ./counter { spot_x }
+import ./drawing { move_to }
+
+// Something that has just happened, and where her hand was then.
+pub data News { key id: Int, happening: Happening, tick: Int, hand: Point }
+
+pub view Flourishes(recent: List<News>, shop: Shop) {
+  for news in recent {
+    above_hand = Point { x: min(news.hand.x, room.right_bumper), y: news.hand.y + 30 * pixel }
+    match news.happening {
+      :sold(sale) => <Shout at={over_spot(sale.customer.spot)} words="+${sale.paid()}"/>
+      :walked_out(leaver) => <Shout at={over_spot(leaver.spot)} words="Hmph!" is_bad={true}/>
+      :grabbed(id) if shop.was_snatched(id) and shop.is_ordered(shop.stock.boxes[id].pair) => <Shout
+        at={above_hand}
+        words="On the fly!"
+      />
+      :missed => <Shout at={above_hand} words="Can't reach" is_bad={true}/>
+      :bumped(speed) if speed >= flying_speed => <Shout
+        at={above_hand}
+        words="Clang!"
+        is_bad={true}
+      />
+      else => continue
+    }
+  }
+}
+
+// Neighbors' words are at different heights, since an armload may be sold all at once.
+fn over_spot(spot: Int) -> Point {
+  Point { x: (spot_x(spot) + 12) * pixel, y: (135 + spot % 2 * 28) * pixel }
+}
+
+view Shout(at: Point, words: Str, is_bad: Bool = false) {
+  <g transform={move_to(at)}><text class="shout" class.bad={is_bad}>{words}</text></g>
+}
