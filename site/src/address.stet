@@ -1,4 +1,5 @@
 // The page's address says which shift is on, so that a reload or a link gets the same one.
+import browser
 import locale
 import router
 import ./rules/shift { Seed }
@@ -7,6 +8,9 @@ import ./rules/shift { Seed }
 pub var todays_seed = seed_of_today()
 
 pub live seed = named_seed() else @todays_seed
+
+// A friend's tape is in the fragment, which isn't sent to the server, since it can be long.
+pub live tape: Text? = router.fragment().strip_prefix("ghost=").map(text => Text(text))
 
 fn seed_of_today() -> Seed {
   date = locale.local_date(Clock.now()) else return 1
@@ -17,4 +21,10 @@ fn named_seed() -> Seed? { Seed.of(try router.query("shift")?.to_int()) }
 
 pub fn choose(chosen: Seed) {
   if chosen != @seed { router.push("?shift={chosen}") }
+}
+
+pub fn dismiss_ghost() { router.push("?shift={@seed}") }
+
+pub fn challenge_link(own_tape: Str) -> Text {
+  "{window.location.origin}{window.location.pathname}?shift={@seed}#ghost={own_tape}"
 }

@@ -1,6 +1,7 @@
 // A game in which a shoe clerk coasts along a wall of boxes on a rolling ladder.
 import icons { Icon }
 import widgets/shortcuts { Command }
+import widgets/toasts
 import widgets/tooltips
 import ./game
 import ./input
@@ -42,7 +43,7 @@ view Page() {
   >
     <header>
       <h1>"The Rolling Shoe Ladder"</h1>
-      <Scoreboard shift={game.current}/>
+      <Scoreboard shift={game.current} ghost={game.ghost_shift}/>
       <Tools/>
     </header>
     <Stage/>
@@ -50,6 +51,7 @@ view Page() {
     if game.phase == :paused { <PauseDialog/> }
     if game.phase == :closed { <ClosingDialog/> }
     <tooltips.Tooltips/>
+    <toasts.ToastList/>
   </main>
 }
 

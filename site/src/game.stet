@@ -1,9 +1,12 @@
 // The shift that's being played, and the clock that drives it.
 import ./address
 import ./input { Button }
+import ./rivals { Rival }
 import ./rules/autopilot
 import ./rules/controls { Controls, ticks_per_second }
+import ./rules/receipt { Receipt }
 import ./rules/shift { Seed, Shift }
+import ./rules/tape { Tape }
 import ./scene/flourishes { News }
 
 const tick_ms = 1000.0 / F64(ticks_per_second)
@@ -18,9 +21,12 @@ pub type Phase = welcome | ready | playing | paused | closed
 
 pub var phase = Phase.welcome
 pub var current = Shift(address.seed)
+pub var recording = Tape()
+pub var rival: Rival? = none
 pub var recent = List<News>()
 var news_count = 0
 
+pub live ghost_shift = @rival.map(racing => racing.ghost.shift)
 pub live is_at_work = @phase is :ready | :playing
 
 var prefers_stillness = Window.matches_media("(prefers-reduced-motion: reduce)")
@@ -28,6 +34,8 @@ live is_clock_running = @phase == :playing or (@phase == :welcome and not @prefe
 
 fn open_shop(seed: Seed, next: Phase) {
   @current = Shift(seed)
+  @recording = Tape()
+  @rival = if next == :ready { rivals.next } else { none }
   @recent = []
   @phase = next
   input.release_all()
@@ -91,8 +99,17 @@ task keep_time {
 }
 
 fn play_tick() {
-  advance(input.take_controls())
-  if @current.is_over() { @phase = :closed }
+  asked = input.take_controls()
+  @recording.record(asked)
+  advance(asked)
+  if edit @rival is some(racing) { racing.ghost.advance() }
+  if @current.is_over() { close_shop() }
+}
+
+fn close_shop() {
+  @phase = :closed
+  input.release_all()
+  rivals.remember(@current.shop.seed, Receipt(@current.shop).total(), @recording.to_text())
 }
 
 fn demonstrate() {

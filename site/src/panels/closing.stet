@@ -1,6 +1,10 @@
 // The end of a shift.
 import widgets/dialog
+import widgets/toasts
+import ../address
 import ../game
+import ../rivals { Rival }
+import ../rules/receipt { Receipt }
 import ./till_roll { TillRoll }
 
 pub view ClosingDialog() {
@@ -10,9 +14,43 @@ pub view ClosingDialog() {
       <TillRoll shop={game.current.shop}/>
     </div>
     <div class="stack next">
-      <h2>"Closing time"</h2>
-      <button type="button" class="primary" on.click={game.start_over()}>"Work it again"</button>
-      <button type="button" on.click={game.leave()}>"Pick another shift"</button>
+      total = Receipt(game.current.shop).total()
+      <h2>"You took ${total.with_commas()}"</h2>
+      <p class="verdict">{verdict(total, game.rival)}</p>
+      <button type="button" class="primary" on.click={game.start_over()}>
+        if rivals.next is some(next) { "Race {next.name()}" } else { "Work it again" }
+      </button>
+      <Challenge/>
+      <button type="button" class="ghost" on.click={game.leave()}>"Pick another shift"</button>
     </div>
   </dialog.AlertDialog>
+}
+
+fn verdict(total: Int, raced: Rival?) -> Text {
+  rival = raced else return "Next time, your ghost will work this shift beside you."
+  lead = total - rival.ghost.total
+  if lead == 0 { return "You tied with {rival.name()}." }
+  "You {if lead > 0 { "beat" } else { "lost to" }} {rival.name()} by ${lead.abs().with_commas()}."
+}
+
+// If the browser won't copy the link, it's shown for the player to copy.
+view Challenge() {
+  var uncopied: Text? = none
+
+  action copy_link() {
+    skip if running
+
+    link = address.challenge_link(game.recording.to_text())
+    if await Clipboard.write(link) {
+      toasts.show("Link copied. Whoever opens it will race this run.", kind: :success)
+    } else {
+      @uncopied = link
+    }
+  }
+
+  if @uncopied is some(link) {
+    <label>"Send this link" <input readonly autofocus value={link}/></label>
+  } else {
+    <button type="button" on.click={copy_link()}>"Challenge a friend"</button>
+  }
 }

@@ -16,6 +16,7 @@ dd {
 }
 
 .till { color: var(--brass); }
+.ghost-till { color: var(--ghost); }
 .urgent dd { color: #ff8a70; }
 
 svg { display: block; height: 1.1em; margin: auto; }

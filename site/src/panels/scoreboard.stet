@@ -1,21 +1,26 @@
 // The figures above the scene.
 import ../rules/receipt { Receipt }
 import ../rules/shift { Shift }
+import ../rules/shop { Shop }
 import ../rules/sway { tipping_lean }
 
-pub view Scoreboard(shift: Shift) {
+pub view Scoreboard(shift: Shift, ghost: Shift?) {
   live seconds = shift.seconds_left()
-  live takings = Receipt(shift.shop).takings()
 
   <dl class="scoreboard">
     <div class.urgent={@seconds <= 10}>
       <dt>"Closing in"</dt>
       <dd class="clock">"{@seconds / 60}:{(@seconds % 60).zero_pad(2)}"</dd>
     </div>
-    <div><dt>"Till"</dt><dd class="till">"${@takings.with_commas()}"</dd></div>
+    <div><dt>"Till"</dt><dd class="till"><Takings shop={shift.shop}/></dd></div>
+    if ghost is some(haunting) {
+      <div><dt>"Ghost"</dt><dd class="ghost-till"><Takings shop={haunting.shop}/></dd></div>
+    }
     <div><dt>"Sway"</dt><dd><SwayGauge percent={shift.lean() * 100 / tipping_lean}/></dd></div>
   </dl>
 }
+
+view Takings(shop: Shop) { "${Receipt(shop).takings().with_commas()}" }
 
 // A box falls when the needle reaches either end.
 view SwayGauge(percent: Int) {

@@ -7,7 +7,7 @@ pub view Stage() {
   <div class="stage">
     <div class="frame">
       <Orders shift={game.current}/>
-      <Scene shift={game.current} recent={game.recent}/>
+      <Scene shift={game.current} ghost={game.ghost_shift} recent={game.recent}/>
     </div>
   </div>
 }

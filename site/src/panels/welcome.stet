@@ -2,6 +2,7 @@
 import widgets/shortcuts { KeyCaps }
 import ../address
 import ../game
+import ../rivals
 import ../rules/shift { Seed }
 
 pub view Welcome() {
@@ -63,5 +64,22 @@ view TimeCard() {
       </button>
     </div>
     <button class="primary" autofocus>"Clock in"</button>
+    <RivalNote/>
   </form>
+}
+
+view RivalNote() {
+  <p class="rival">
+    if rivals.is_link_broken {
+      "This link's ghost can't be read. It may have been cut short. "
+    }
+    if rivals.next is some(next) {
+      "You'll race {next.name()}, who took ${next.ghost.total.with_commas()}. "
+      if next.is_friend {
+        <button type="button" class="link" on.click={address.dismiss_ghost()}>"Dismiss"</button>
+      }
+    } else {
+      "Finish this shift, and you can race its ghost."
+    }
+  </p>
 }

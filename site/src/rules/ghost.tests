@@ -1,5 +1,4 @@
 import ./autopilot
-import ./controls { Controls }
 
 // A whole shift of the autopilot's, and the text of its tape.
 pub fn autopilot_run(seed: Seed) -> (Shift, Text) {

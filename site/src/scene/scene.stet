@@ -8,7 +8,7 @@ import ./drawing
 import ./flourishes { Flourishes, News }
 
 // It has two layers, so that the browser needn't paint the whole wall again whenever she moves.
-pub view Scene(shift: Shift, recent: List<News>) {
+pub view Scene(shift: Shift, ghost: Shift?, recent: List<News>) {
   live shop = shift.shop
   live returning =
     recent.filter_map(news => if news.happening is :reshelved(id) { some(id) } else { none })
@@ -20,6 +20,7 @@ pub view Scene(shift: Shift, recent: List<News>) {
     </svg>
     <svg class="moving" viewBox="0 0 {drawing.width} {drawing.height}" aria-hidden="true">
       <Counter waiting={@shop.waiting} recent={recent} now={shift.tick}/>
+      if ghost is some(haunting) { <g class="specter"><Rider shift={haunting}/></g> }
       <Rider shift={shift}/>
       <FallenBoxes shop={@shop} hand={shift.ladder.hand()}/>
       <Reach shift={shift}/>

@@ -1,0 +1,103 @@
+import test_tabs { BrowserTab, css, open_blank_tab, open_tab, wait }
+import ./helpers { clock_in, position, sell_one_pair, sell_two_pairs, wait_for_closing }
+
+with test_tabs
+
+// She climbs four rungs, grabs, slides down, and sells for $30.
+const one_sale_link = "/?shift=2#ghost=e96q1i14303"
+
+fn verdict(tab: BrowserTab) -> List<Text> {
+  wait_for_closing(tab)
+  tab.texts(css(".closing h2, .verdict"))
+}
+
+test "a finished shift becomes a ghost, which a better run replaces" {
+  set_time_limit(180s)
+  tab = clock_in()
+  sell_one_pair(tab)
+  expect verdict(tab) == ["You took $30", "Next time, your ghost will work this shift beside you."]
+  tab.click("Race your ghost")
+  expect tab.texts(css(".till, .ghost-till")) == ["$0", "$0"]
+  sell_two_pairs(tab)
+  expect tab.texts(css(".till, .ghost-till")) == ["$65", "$30"]
+  expect verdict(tab) == ["You took $65", "You beat your ghost by $35."]
+  tab.reload()
+  expect tab.texts(css(".rival")) == ["You'll race your ghost, who took $65."]
+
+  // She haunts only her own shift.
+  tab.type("Shift no.", "3")
+  tab.click("Clock in")
+  expect tab.count(css(".specter, .ghost-till")) == 0
+}
+
+test "of two tabs that work a shift at once, the better run is kept, though it ends first" {
+  set_time_limit(180s)
+  (better, worse) = (clock_in(), clock_in())
+  sell_two_pairs(better)
+  better.set_frame_rate(4)
+  sell_one_pair(worse)
+  wait_for_closing(worse)
+  worse.reload()
+  expect worse.texts(css(".rival")) == ["You'll race your ghost, who took $65."]
+}
+
+test "a friend who opens the copied link races that run" {
+  set_time_limit(180s)
+  tab = clock_in()
+  sell_two_pairs(tab)
+  wait_for_closing(tab)
+  tab.click("Challenge a friend")
+  link = tab.copied() else panic("nothing was copied")
+  (_, some(query)) = link.cut('?') else panic("the link names no shift")
+  expect link.starts_with("http")
+
+  friend = open_tab("/?{query}", browser: "friend")
+  expect friend.texts(css(".rival")) == ["You'll race your friend's ghost, who took $65. Dismiss"]
+  friend.click("Clock in")
+  sell_one_pair(friend)
+  expect verdict(friend) == ["You took $30", "You lost to your friend's ghost by $35."]
+}
+
+test "the ghost keeps to the player's clock, and leaves their boxes alone" {
+  tab = open_tab(one_sale_link)
+  tab.click("Clock in")
+  wait(2s)
+  tab.press("down")
+  wait(420ms)
+  tab.press("p")
+  wait(2s)
+
+  // That's two rungs up, give or take a frame.
+  expect (position(tab, ".specter .clerk").1 - 578.0).abs() <= 4.0
+  tab.press("p")
+  wait(1s)
+  expect tab.texts(css(".till, .ghost-till")) == ["$0", "$30"]
+  expect tab.count(css(".shelved .carton")) == 180
+}
+
+test "a friend's ghost can be dismissed, and a damaged one is explained" {
+  tab = open_tab(one_sale_link)
+  tab.click("Dismiss")
+  expect tab.texts(css(".rival")) == ["Finish this shift, and you can race its ghost."]
+  tab.visit("/?shift=2#ghost=e96q1i14")
+  expect tab.has_text(css(".rival"), "This link's ghost can't be read.")
+}
+
+test "typing the number of a shift that has a ghost brings her too" {
+  tab = open_blank_tab()
+  tab.store(:local, "best-runs", `[{"seed":2,"total":30,"tape":"e96q1i14303"}]`)
+  tab.visit("/")
+  tab.type("Shift no.", "2")
+  tab.click("Clock in")
+  expect tab.count(css(".specter, .ghost-till")) == 2
+}
+
+test "with no room to save, there's still a ghost to race" {
+  set_time_limit(180s)
+  tab = clock_in()
+  tab.set_storage_full(true)
+  sell_one_pair(tab)
+  wait_for_closing(tab)
+  tab.click("Race your ghost")
+  expect tab.count(css(".specter")) == 1
+}
