@@ -6,6 +6,7 @@ import widgets/tooltips
 import ./game
 import ./input
 import ./panels/closing { ClosingDialog }
+import ./panels/pad { Pad }
 import ./panels/pause { PauseDialog }
 import ./panels/scoreboard { Scoreboard }
 import ./panels/stage { Stage }
@@ -47,7 +48,7 @@ view Page() {
       <Tools/>
     </header>
     <Stage/>
-    if game.phase == :welcome { <Welcome/> }
+    if game.phase == :welcome { <Welcome/> } else { <Pad/> }
     if game.phase == :paused { <PauseDialog/> }
     if game.phase == :closed { <ClosingDialog/> }
     <tooltips.Tooltips/>

@@ -1,0 +1,33 @@
+// The one piece of advice that suits this moment.
+import ./shift { Shift }
+import ./sway { tipping_lean }
+
+pub table Advice | words: Str {
+  start | "The clock starts with your first move."
+  too_high | "Too high to kick! Slide down to the bottom rung."
+  grab | "That's the one. Snatch it!"
+  steady | "Steady! The pile is about to go."
+  brake | "Slide down and brake on the rug to sell."
+  deliver | "Ride back to the rug to sell, or risk another box."
+  unwanted | "Nobody's waiting for that. Stop on the rug to send it back."
+  tidy | "Grab fallen boxes from the bottom rung, or they're $10 each at closing."
+  climb | "Climb while you coast."
+  stalled | "Stalled. Slide down for another kick."
+  kick | "Kick toward a lit box."
+}
+
+// `is_kicking` is whether the player is trying to kick.
+pub fn advise(shift: Shift, is_kicking: Bool) -> Advice {
+  is_aloft = not shift.ladder.is_on_bottom_rung()
+  if shift.tick == 0 { return :start }
+  if shift.box_in_reach() is some(id) and shift.shop.wanted_by(id) is not none { return :grab }
+  if is_aloft and is_kicking { return :too_high }
+  if shift.lean().abs() > tipping_lean * 3 / 4 { return :steady }
+  if shift.shop.waiting.any(customer => shift.shop.stock.is_carried(customer.order)) {
+    return if shift.is_on_rug() { :brake } else { :deliver }
+  }
+
+  if not shift.shop.stock.armload.is_empty() { return :unwanted }
+  if not shift.shop.stock.on_floor().is_empty() { return :tidy }
+  if shift.ladder.speed != 0 { :climb } else if is_aloft { :stalled } else { :kick }
+}
