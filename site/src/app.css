@@ -25,3 +25,12 @@ header {
 h1 { margin: 0; color: var(--brass); font: italic 700 1.4rem / 1.1 var(--font-heading); }
 
 .tools { display: flex; justify-content: end; }
+
+@media (orientation: portrait) {
+  .welcoming { grid-template-rows: auto minmax(23rem, 1fr) auto; }
+}
+
+@media (max-width: 46rem), (max-height: 30rem) {
+  header { gap: 0.5rem; padding: 0.25rem 0.5rem; }
+  h1 { font-size: 0.8rem; }
+}

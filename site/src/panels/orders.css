@@ -72,3 +72,18 @@ progress::-moz-progress-bar { background: var(--bar); }
 }
 
 @keyframes call-out { from { scale: 0.4; opacity: 0; } }
+
+/* The counter is often out of sight here, so the bubbles sit above the scene. */
+@media (orientation: portrait) {
+  .orders {
+    position: static;
+    grid-template: "a b" 3.1em "c d" 3.1em / minmax(0, 1fr) minmax(0, 1fr);
+    column-gap: 0.3em;
+    width: auto;
+    padding: 0 0.5em 0.25em 0.2em;
+    font-size: min(2.9cqw, 1rem);
+  }
+
+  .bubble { grid-template: "order swatch" "bar bar" / 1fr auto; padding: 0.35em 0.4em; }
+  small { display: none; }
+}

@@ -26,6 +26,7 @@ footer {
 .alarm { color: #ffb3a0; font-weight: 700; }
 
 button {
+  width: 100%;
   min-height: 2.6rem;
   border: 1px solid #2a5c53;
   background: #173833;
@@ -38,4 +39,31 @@ button.held { background: var(--brass); color: var(--ink); }
 
 @media (pointer: coarse) {
   button { min-height: 4.5rem; }
+}
+
+@media (max-width: 46rem), (max-height: 30rem) {
+  button { flex-direction: column; gap: 0.1rem; padding: 0.2rem; font-size: 0.75rem; }
+}
+
+@media (max-width: 46rem) and (orientation: portrait) {
+  footer {
+    grid-template: "advice advice" "kicks moves" 7.2rem / 1fr 1.15fr;
+    align-items: stretch;
+    padding: 0 0.5rem 0.5rem;
+  }
+
+  .advice { font-size: 1rem; }
+  .kicks { grid-auto-columns: 1fr; }
+  .moves { grid-template: 1fr 1fr / 1fr 1fr; }
+  .pad-grab { grid-row: span 2; }
+  button { height: 100%; min-height: 0; }
+}
+
+/* On a phone that's on its side, the buttons go to the left and right of the scene. */
+@media (max-height: 30rem) and (orientation: landscape) {
+  footer { display: block; padding: 0; }
+  .advice { height: 1.6em; font-size: 0.95rem; }
+  .kicks, .moves { position: fixed; bottom: 1.8rem; grid-auto-columns: 1fr; }
+  .kicks { left: 0.3rem; width: 7rem; }
+  .moves { right: 0.3rem; width: 5rem; grid-auto-flow: row; }
 }

@@ -23,3 +23,10 @@ svg { display: block; height: 1.1em; margin: auto; }
 .dial { fill: none; stroke: #4fb08d; stroke-width: 7; }
 .risky { stroke: #ff7357; }
 .needle { stroke: var(--paper); stroke-width: 3; stroke-linecap: round; }
+
+@media (max-width: 46rem), (max-height: 30rem) {
+  .scoreboard { gap: 0.2rem; }
+  div { min-width: 3.1rem; }
+  dt { font-size: 0.6rem; letter-spacing: 0; }
+  dd { font-size: 1.15rem; }
+}

@@ -5,3 +5,18 @@
   position: relative;
   width: min(100cqw, 100cqh * 1440 / 740);
 }
+
+@media (orientation: landscape) {
+  .camera { translate: none !important; }
+}
+
+@media (orientation: portrait) {
+  .frame { display: grid; grid-template: auto 1fr auto / 100%; width: 100cqw; height: 100cqh; }
+  .window { container-type: size; overflow: clip; }
+  .camera { width: calc(100cqh * 1440 / 740); will-change: translate; }
+}
+
+/* This leaves room for the buttons on either side. */
+@media (max-height: 30rem) and (orientation: landscape) {
+  .stage { padding-inline: 7.4rem 5.4rem; }
+}

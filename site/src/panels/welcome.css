@@ -41,6 +41,7 @@ h3 :global(kbd kbd) { background: var(--paper); color: var(--ink); font-weight: 
 form { display: grid; gap: 0.6rem; margin: 0; max-width: none; }
 .choice { display: flex; align-items: end; gap: 0.25rem; }
 label { flex: 1; min-width: 0; }
+.note { min-height: 2.1rem; }
 .rival { margin: 0; color: var(--ghost); font-size: 0.8rem; line-height: 1.3; text-align: center; }
 .primary { width: 100%; min-height: 3rem; font: 700 1.3rem var(--font-heading); }
 
@@ -51,4 +52,5 @@ label { flex: 1; min-width: 0; }
 @media (max-width: 42rem) {
   .welcome { grid-template-columns: minmax(0, 1fr); }
   h2 { font-size: 1.1rem; }
+  form { order: -1; }
 }

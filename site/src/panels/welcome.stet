@@ -64,7 +64,7 @@ view TimeCard() {
       </button>
     </div>
     <button class="primary" autofocus>"Clock in"</button>
-    <RivalNote/>
+    <div class="note">if @number == address.seed { <RivalNote/> }</div>
   </form>
 }
 

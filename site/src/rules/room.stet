@@ -16,6 +16,7 @@ pub const columns = 18
 pub const columns_per_bay = 3
 pub const slot_count = rows * columns
 pub const slot_width = 60 * pixel
+pub const bay_width = columns_per_bay * slot_width
 pub const wall_left = 330 * pixel
 
 // The shelves are as far apart as the rungs, so each rung puts her hand level with a row of boxes.

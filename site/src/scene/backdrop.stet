@@ -3,8 +3,6 @@ import ../rules/room
 import ../rules/shoes { Style }
 import ./drawing { floor_line, pixels }
 
-const bay_width = room.columns_per_bay * room.slot_width
-
 pub view Backdrop() {
   <defs>
     <pattern id="wallpaper" width="36" height="48" patternUnits="userSpaceOnUse">
@@ -38,7 +36,7 @@ pub view Backdrop() {
 view Bay(style: Style) {
   <g
     class="style-{style.name}"
-    transform="translate({pixels(room.wall_left + Int(style) * bay_width)} 0)"
+    transform="translate({pixels(room.wall_left + Int(style) * room.bay_width)} 0)"
   >
     <rect x="8" y="14" width="164" height="32" rx="4" class="sign"/>
     <text x="90" y="36" class="sign-words">"{style.label} ${style.price}"</text>

@@ -10,10 +10,10 @@ pub data News { key id: Int, happening: Happening, tick: Int, hand: Point }
 
 pub view Flourishes(recent: List<News>, shop: Shop) {
   for news in recent {
-    above_hand = Point { x: min(news.hand.x, room.right_bumper), y: news.hand.y + 30 * pixel }
+    above_hand = Point { x: min(news.hand.x, room.right_bumper), y: min(news.hand.y + 64 * pixel, 645 * pixel) }
     match news.happening {
-      :sold(sale) => <Shout at={over_spot(sale.customer.spot)} words="+${sale.paid()}"/>
-      :walked_out(leaver) => <Shout at={over_spot(leaver.spot)} words="Hmph!" is_bad={true}/>
+      :sold(sale) => <Shout at={on_counter(sale.customer.spot)} words="+${sale.paid()}"/>
+      :walked_out(leaver) => <Shout at={on_counter(leaver.spot)} words="Hmph!" is_bad={true}/>
       :grabbed(id) if shop.was_snatched(id) and shop.is_ordered(shop.stock.boxes[id].pair) => <Shout
         at={above_hand}
         words="On the fly!"
@@ -30,8 +30,8 @@ pub view Flourishes(recent: List<News>, shop: Shop) {
 }
 
 // Neighbors' words are at different heights, since an armload may be sold all at once.
-fn over_spot(spot: Int) -> Point {
-  Point { x: (spot_x(spot) + 12) * pixel, y: (135 + spot % 2 * 28) * pixel }
+fn on_counter(spot: Int) -> Point {
+  Point { x: (spot_x(spot) + 12) * pixel, y: (6 + spot % 2 * 28) * pixel }
 }
 
 view Shout(at: Point, words: Str, is_bad: Bool = false) {

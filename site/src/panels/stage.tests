@@ -1,0 +1,28 @@
+import test_tabs { css, wait }
+import ../helpers { clock_in, hold }
+
+with test_tabs
+
+test "on a phone, she stays in view from one end of the wall to the other" {
+  set_time_limit(120s)
+  (width, height) = each((390, 800), (320, 600), (844, 390))
+  tab = clock_in()
+  tab.resize(width, height)
+  tab.set_frame_rate(10)
+  for _ in 0..4 {
+    clerk = tab.bounding_box(css(".clerk"))
+    expect clerk.x >= 0.0 and clerk.x + clerk.width <= F64(width)
+    expect tab.bounding_boxes(css("footer button")).all(button => not button.overlaps(clerk))
+    hold(tab, "right", 1s)
+  }
+
+  expect not tab.overflows_horizontally(css("html"))
+}
+
+test "the map has a dot for each wanted box, and a line for her hand" {
+  tab = clock_in()
+  tab.resize(390, 800)
+  expect tab.count(css(".wall-map circle")) == 6
+  expect tab.count(css(".wall-map circle[cx='900']")) == 2
+  expect tab.attribute(css(".wall-map path"), "d") == "M426 0v112M408 91.2h36"
+}
