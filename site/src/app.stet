@@ -11,12 +11,14 @@ import ./panels/pause { PauseDialog }
 import ./panels/scoreboard { Scoreboard }
 import ./panels/stage { Stage }
 import ./panels/welcome { Welcome }
+import ./sound
 
-type Shortcut = pause
+type Shortcut = pause | mute
 
 const commands: List<Command<Shortcut>> = [
   Command { id: Shortcut.pause, label: "Pause", keys: "p" },
   Command { id: Shortcut.pause, label: "Pause", keys: "escape" },
+  Command { id: Shortcut.mute, label: "Mute", keys: "m" },
 ]
 
 var listener = shortcuts.Listener()
@@ -31,6 +33,7 @@ fn press_key(event: KeyEvent) {
 
   match @listener.press(event, commands) {
     some(:pause) => game.pause()
+    some(:mute) => sound.toggle()
     none => {}
   }
 }
@@ -58,6 +61,16 @@ view Page() {
 
 view Tools() {
   <div class="tools">
+    <button
+      class="ghost icon"
+      aria-label="Mute"
+      aria-pressed={sound.is_muted}
+      data-tip="Mute"
+      data-tip-keys="M"
+      on.click={sound.toggle()}
+    >
+      <Icon name={if sound.is_muted { icons.volume_x } else { icons.volume_2 }}/>
+    </button>
     if game.phase != :welcome {
       <button
         class="ghost icon"

@@ -8,6 +8,7 @@ import ./rules/receipt { Receipt }
 import ./rules/shift { Seed, Shift }
 import ./rules/tape { Tape }
 import ./scene/flourishes { News }
+import ./sound
 
 const tick_ms = 1000.0 / F64(ticks_per_second)
 const news_ticks = ticks_per_second * 3 / 2
@@ -42,6 +43,7 @@ fn open_shop(seed: Seed, next: Phase) {
 }
 
 pub fn clock_in(seed: Seed) {
+  sound.wake()
   address.choose(seed)
   open_shop(seed, :ready)
 }
@@ -109,6 +111,7 @@ fn play_tick() {
 fn close_shop() {
   @phase = :closed
   input.release_all()
+  sound.ring_closing_bell()
   rivals.remember(@current.shop.seed, Receipt(@current.shop).total(), @recording.to_text())
 }
 
@@ -122,6 +125,7 @@ fn advance(asked: Controls) {
   tick = @current.tick
   if @recent.first() is some(oldest) and tick - oldest.tick > news_ticks { _ = @recent.remove(0) }
   for happening in happenings {
+    if @phase == :playing { sound.announce(happening) }
     @news_count += 1
     @recent.push(News { id: @news_count, happening, tick, hand: @current.ladder.hand() })
   }

@@ -1,10 +1,18 @@
 // Steps and questions that the page tests share.
-import test_tabs { BrowserTab, css, open_tab, wait }
+import test_tabs { BrowserTab, css, open_blank_tab, wait }
+
+// Sound needs Chromium, which is much slower than the simulated browser.
+pub fn open_muted(address: Str, browser: Str = "tab") -> BrowserTab {
+  tab = open_blank_tab(browser)
+  tab.store(:local, "muted", "true")
+  tab.visit(address)
+  tab
+}
 
 // In shift 2, two of the first orders are straight above where her hand starts: Slippers 6½ at rung
 // 4, and Slippers 12 at rung 11.
 pub fn clock_in() -> BrowserTab {
-  tab = open_tab("/?shift=2")
+  tab = open_muted("/?shift=2")
   tab.click("Clock in")
   tab
 }

@@ -1,5 +1,5 @@
-import test_tabs { BrowserTab, css, open_blank_tab, open_tab, wait }
-import ./helpers { clock_in, position, sell_one_pair, sell_two_pairs, wait_for_closing }
+import test_tabs { BrowserTab, css, wait }
+import ./helpers { clock_in, open_muted, position, sell_one_pair, sell_two_pairs, wait_for_closing }
 
 with test_tabs
 
@@ -51,7 +51,7 @@ test "a friend who opens the copied link races that run" {
   (_, some(query)) = link.cut('?') else panic("the link names no shift")
   expect link.starts_with("http")
 
-  friend = open_tab("/?{query}", browser: "friend")
+  friend = open_muted("/?{query}", browser: "friend")
   expect friend.texts(css(".rival")) == ["You'll race your friend's ghost, who took $65. Dismiss"]
   friend.click("Clock in")
   sell_one_pair(friend)
@@ -59,7 +59,7 @@ test "a friend who opens the copied link races that run" {
 }
 
 test "the ghost keeps to the player's clock, and leaves their boxes alone" {
-  tab = open_tab(one_sale_link)
+  tab = open_muted(one_sale_link)
   tab.click("Clock in")
   wait(2s)
   tab.press("down")
@@ -76,7 +76,7 @@ test "the ghost keeps to the player's clock, and leaves their boxes alone" {
 }
 
 test "a friend's ghost can be dismissed, and a damaged one is explained" {
-  tab = open_tab(one_sale_link)
+  tab = open_muted(one_sale_link)
   tab.click("Dismiss")
   expect tab.texts(css(".rival")) == ["Finish this shift, and you can race its ghost."]
   tab.visit("/?shift=2#ghost=e96q1i14")
@@ -84,9 +84,8 @@ test "a friend's ghost can be dismissed, and a damaged one is explained" {
 }
 
 test "typing the number of a shift that has a ghost brings her too" {
-  tab = open_blank_tab()
+  tab = open_muted("/")
   tab.store(:local, "best-runs", `[{"seed":2,"total":30,"tape":"e96q1i14303"}]`)
-  tab.visit("/")
   tab.type("Shift no.", "2")
   tab.click("Clock in")
   expect tab.count(css(".specter, .ghost-till")) == 2

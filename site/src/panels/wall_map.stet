@@ -9,7 +9,12 @@ fn map_y(y: Int) -> F64 { 102.0 - pixels(y) * 0.15 }
 pub view WallMap(shop: Shop, hand: Point) {
   <svg class="wall-map" viewBox="320 0 1100 112" role="img" aria-label="A map of the wall">
     for style in Style.all {
-      <rect class="style-{style.name}" x={pixels(room.wall_left + Int(style) * room.bay_width) + 2.0} width="176" height="90"/>
+      <rect
+        class="style-{style.name}"
+        x={pixels(room.wall_left + Int(style) * room.bay_width) + 2.0}
+        width="176"
+        height="90"
+      />
     }
     <WantedDots shop={shop}/>
     <path d="M{pixels(hand.x)} 0v112M{pixels(hand.x) - 18.0} {map_y(hand.y)}h36"/>

@@ -64,7 +64,9 @@ view TimeCard() {
       </button>
     </div>
     <button class="primary" autofocus>"Clock in"</button>
-    <div class="note">if @number == address.seed { <RivalNote/> }</div>
+    <div class="note">
+      if @number == address.seed { <RivalNote/> }
+    </div>
   </form>
 }
 

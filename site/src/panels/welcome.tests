@@ -1,11 +1,11 @@
-import test_tabs { css, open_tab, wait }
-import ../helpers { ladder_x }
+import test_tabs { css, wait }
+import ../helpers { ladder_x, open_muted }
 
 with test_tabs
 
 test "the demonstration plays, and clocking in leaves nothing of it" {
   set_time_limit(120s)
-  tab = open_tab("/?shift=2")
+  tab = open_muted("/?shift=2")
   wait(12s)
   expect tab.texts(css(".till")) != ["$0"]
   tab.press("enter")
@@ -15,12 +15,12 @@ test "the demonstration plays, and clocking in leaves nothing of it" {
 }
 
 test "an address with no proper shift gets today's" {
-  tab = open_tab(each("/", "/?shift=0", "/?shift=soon", "/?shift=100000000"))
+  tab = open_muted(each("/", "/?shift=0", "/?shift=soon", "/?shift=100000000"))
   expect tab.value("Shift no.") == "20270301"
 }
 
 test "a typed number picks the shift, and Back returns to the one before" {
-  tab = open_tab("/?shift=2")
+  tab = open_muted("/?shift=2")
   tab.type("Shift no.", "7")
   tab.click("Clock in")
   expect tab.address() == "/?shift=7" and not tab.is_visible("Clock in")
@@ -30,7 +30,7 @@ test "a typed number picks the shift, and Back returns to the one before" {
 }
 
 test "a bad number starts nothing, and the buttons replace it" {
-  tab = open_tab("/")
+  tab = open_muted("/")
   tab.type("Shift no.", each("", "0", "ten"))
   tab.click("Clock in")
   tab.click("Today's")

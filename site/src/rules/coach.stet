@@ -3,17 +3,17 @@ import ./shift { Shift }
 import ./sway { tipping_lean }
 
 pub table Advice | words: Str {
-  start | "The clock starts with your first move."
-  too_high | "Too high to kick! Slide down to the bottom rung."
-  grab | "That's the one. Snatch it!"
-  steady | "Steady! The pile is about to go."
-  brake | "Slide down and brake on the rug to sell."
-  deliver | "Ride back to the rug to sell, or risk another box."
-  unwanted | "Nobody's waiting for that. Stop on the rug to send it back."
-  tidy | "Grab fallen boxes from the bottom rung, or they're $10 each at closing."
-  climb | "Climb while you coast."
-  stalled | "Stalled. Slide down for another kick."
-  kick | "Kick toward a lit box."
+  start          | "The clock starts with your first move."
+  too_high       | "Too high to kick! Slide down to the bottom rung."
+  grab           | "That's the one. Snatch it!"
+  steady         | "Steady! The pile is about to go."
+  brake          | "Slide down and brake on the rug to sell."
+  deliver        | "Ride back to the rug to sell, or risk another box."
+  unwanted       | "Nobody's waiting for that. Stop on the rug to send it back."
+  tidy           | "Grab fallen boxes from the bottom rung, or they're $10 each at closing."
+  climb          | "Climb while you coast."
+  stalled        | "Stalled. Slide down for another kick."
+  kick           | "Kick toward a lit box."
 }
 
 // `is_kicking` is whether the player is trying to kick.

@@ -12,8 +12,8 @@ const counter_top = Point { x: 230 * room.pixel, y: 80 * room.pixel }
 // Those that are `returning` have just been tossed back from the counter.
 pub view ShelvedBoxes(shop: Shop, returning: List<BoxId>) {
   <g class="shelved">
-    for id, box in shop.stock.boxes key id {
-      if box.place == :shelf {
+    for id in 0..room.slot_count {
+      if shop.stock.boxes[id].place == :shelf {
         <Placed at={room.slot_center(id)} from={counter_top} class.returning={returning.has(id)}>
           <StockBox shop={shop} id={id}/>
         </Placed>

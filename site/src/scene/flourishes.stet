@@ -10,7 +10,10 @@ pub data News { key id: Int, happening: Happening, tick: Int, hand: Point }
 
 pub view Flourishes(recent: List<News>, shop: Shop) {
   for news in recent {
-    above_hand = Point { x: min(news.hand.x, room.right_bumper), y: min(news.hand.y + 64 * pixel, 645 * pixel) }
+    above_hand = Point {
+      x: min(news.hand.x, room.right_bumper),
+      y: min(news.hand.y + 64 * pixel, 645 * pixel),
+    }
     match news.happening {
       :sold(sale) => <Shout at={on_counter(sale.customer.spot)} words="+${sale.paid()}"/>
       :walked_out(leaver) => <Shout at={on_counter(leaver.spot)} words="Hmph!" is_bad={true}/>
