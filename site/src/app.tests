@@ -60,3 +60,10 @@ test "with two keys down for one move, letting go of one doesn't stop it" {
   wait(3s)
   expect rung(tab) == 11.0
 }
+
+test "clicking and typing at random breaks nothing" {
+  set_time_limit(300s)
+  tab = clock_in()
+  tab.set_frame_rate(5)
+  tab.run_random_steps(40)
+}

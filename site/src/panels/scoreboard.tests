@@ -1,5 +1,5 @@
-import test_tabs { css, wait }
-import ../helpers { clock_in }
+import test_tabs { BrowserTab, css, wait }
+import ../helpers { armload, climb, clock_in, grab, hold, position }
 
 with test_tabs
 
@@ -10,4 +10,30 @@ test "the clock waits for the first move" {
   tab.press("right")
   wait(3500ms)
   expect tab.texts(css(".clock")) == ["1:57"]
+}
+
+// She rolls off the rug, loads up at a standstill, and then gives one kick to the right.
+fn kick_with(tab: BrowserTab, boxes: Int) {
+  tab.press("right")
+  climb(tab, 4)
+  wait(2s)
+  for _ in 0..boxes { grab(tab) }
+  hold(tab, "down", 2s)
+  tab.press("right")
+  wait(230ms)
+}
+
+// The kick rocks her by about 11,450 units, which is 11.45% of a spill for each box and one more.
+test "the same kick swings the needle and the pile further with more boxes" {
+  set_time_limit(120s)
+  (boxes, percent) = each((0, 0), (1, 22), (3, 45))
+  tab = clock_in()
+  kick_with(tab, boxes)
+  expect armload(tab).size == boxes
+  expect tab.name_of(css(".scoreboard svg")) == "{percent}% of the way to a spill"
+  expect tab.attribute(css(".needle"), "transform") == "rotate({-percent * 2 / 3})"
+  if boxes > 0 {
+    (x, _) = position(tab, ".armload > g:first-child")
+    expect (x - (-46.0 - 0.08 * F64(percent))).abs() < 0.08
+  }
 }

@@ -113,12 +113,26 @@ pub fn Shop.grab(edit self, hand: Point, is_flying: Bool) -> BoxId? {
 pub fn Shop.was_snatched(self, id: BoxId) -> Bool { @snatched.has(id) }
 
 pub fn Shop.drop_top(edit self, x: FloorX) -> BoxId? {
+  claim result == (old @stock.armload).last()
+  claim if result is some(id) { is_one_move(old @stock, @stock, id, :floor(x)) }
+
   if @stock.armload.is_empty() { return none }
   @stock.release_top(:floor(x))
 }
 
 // Sells the top box of her armload to whoever ordered it, or else sends it back to its shelf.
 pub fn Shop.hand_over_top(edit self, now: Int, pairs_before: Int) -> Handover? {
+  claim match result {
+    some(:sold(sale)) => is_one_move(old @stock, @stock, sale.box, :sold)
+    some(:reshelved(id)) => is_one_move(old @stock, @stock, id, :shelf)
+    none => (old @stock.armload).is_empty()
+  }
+
+  // A box that someone is waiting for is never sent back.
+  claim if result is some(:reshelved(id)) {
+    every customer in old @waiting { customer.order != @stock.boxes[id].pair }
+  }
+
   top = try @stock.armload.last()
   pair = @stock.boxes[top].pair
   buyer = @waiting.find_where(customer => customer.order == pair)

@@ -132,6 +132,9 @@ pub fn Stock.grab(edit self, hand: Point) -> BoxId? {
     none => identical(self, old self)
   }
 
+  // She never takes back a box that's sold, or takes one that she's already holding.
+  claim if result is some(id) { (old @boxes)[id].place is :shelf | :floor(_) }
+
   id = try @nearest(hand)
   @boxes[id].place = :arms
   @armload.push(id)
