@@ -52,7 +52,7 @@ pub fn sell_two_pairs(tab: BrowserTab) {
 
 pub fn wait_for_closing(tab: BrowserTab) {
   tab.set_frame_rate(4)
-  wait(121s)
+  wait(122s)
   tab.set_frame_rate(60)
 }
 

@@ -9,8 +9,16 @@
   padding: 1.25rem 1.5rem;
 }
 
-.roll { max-height: calc(100dvh - 4rem); overflow-y: auto; outline: none; }
-.next { --gap: 0.6rem; margin: 0; }
+/* A long receipt starts at its end, where the total is. */
+.roll {
+  display: flex;
+  flex-direction: column-reverse;
+  max-height: calc(100dvh - 4rem);
+  overflow-y: auto;
+  outline: none;
+}
+
+.next { --gap: 0.6rem; margin: 0; padding: 0; border: 0; }
 h2 { color: var(--brass); font: italic 700 2rem / 1.1 var(--font-heading); }
 button { width: 100%; }
 

@@ -8,12 +8,20 @@ import ../rules/receipt { Receipt }
 import ./till_roll { TillRoll }
 
 pub view ClosingDialog() {
+  // On a phone the buttons appear under thumbs that are still playing, so they wait a moment.
+  var is_printing = true
+
+  task print {
+    await sleep(1s)
+    @is_printing = false
+  }
+
   <dialog.AlertDialog class="closing" aria-label="Closing time" on.close={game.leave()}>
     // The receipt gets the focus, so that a last jab at Space doesn't press a button.
     <div class="roll" tabindex="0" role="region" aria-label="Receipt" autofocus>
       <TillRoll shop={game.current.shop}/>
     </div>
-    <div class="stack next">
+    <fieldset class="stack next" disabled={@is_printing}>
       total = Receipt(game.current.shop).total()
       <h2>"You took ${total.with_commas()}"</h2>
       <p class="verdict">{verdict(total, game.rival)}</p>
@@ -22,7 +30,7 @@ pub view ClosingDialog() {
       </button>
       <Challenge/>
       <button type="button" class="ghost" on.click={game.leave()}>"Pick another shift"</button>
-    </div>
+    </fieldset>
   </dialog.AlertDialog>
 }
 

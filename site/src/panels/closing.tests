@@ -32,11 +32,14 @@ test "the receipt lists each sale, and fines a box that's left on the floor" {
   expect tab.texts(css(".receipt footer p")) == ["★ 1 on the fly · 9 walked out", "Saturday help"]
 }
 
-test "a shift with no sales says so, and a late jab at Space doesn't close its receipt" {
+test "a shift with no sales says so, and a late jab doesn't close its receipt" {
   set_time_limit(120s)
   tab = clock_in()
   tab.key_down("right")
-  wait_for_closing(tab)
+  tab.set_frame_rate(4)
+  wait(120.6s)
+  expect tab.is_disabled("Pick another shift")
+  wait(1s)
   tab.press("space")
   expect tab.is_visible("No sales. Bring a lit box down, and stop on the rug.")
   expect tab.texts(css(".receipt dl div")) == ["0 pairs $0", "Tips $0", "Total $0"]

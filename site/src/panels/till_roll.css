@@ -3,7 +3,7 @@
   padding: 1.2rem 1.1rem 1.8rem;
   background: var(--paper);
   color: var(--ink);
-  font: 0.85rem / 1.45 ui-monospace, Menlo, Consolas, "Liberation Mono", monospace;
+  font: min(0.85rem, 3.1vw) / 1.45 ui-monospace, Menlo, Consolas, "Liberation Mono", monospace;
   /* This is the torn edge. */
   mask: conic-gradient(from -45deg at bottom, #000 90deg, #0000 0) 50% / 16px 100% repeat-x;
 }
@@ -19,7 +19,7 @@ p, dl, dd { margin: 0; }
 
 .sales :global(:is(tr, th, td)) {
   height: auto;
-  padding: 0.05rem 0.15rem !important;
+  padding: 0.05rem 0.15rem;
   border: 0;
   background: none;
   box-shadow: none;
@@ -27,7 +27,7 @@ p, dl, dd { margin: 0; }
   font-size: inherit;
 }
 
-dl { display: block; padding: 0.5rem 0.15rem; border-block: var(--rule); }
+dl { display: block; padding: 0.5rem 0.75rem; border-block: var(--rule); }
 dl div { display: flex; justify-content: space-between; }
 dt, dd { color: inherit; font: inherit; }
 .total { font-size: 1.35rem; font-weight: 700; }

@@ -31,3 +31,12 @@ test "she steadies herself after any jolt" (jolt: i16) {
   // A pull of 1 is rounded away, so she may rest a fraction of a pixel from upright.
   expect sway.speed == 0 and sway.offset.abs() < 2 * spring_softness
 }
+
+test "braking in taps saves a pile of four, which steady braking would spill" {
+  var sway = Sway {}
+  for tick in 0..600 {
+    is_tapping = tick < 128 and tick / 8 % 2 == 0
+    sway.advance(if is_tapping { 63 } else { 0 })
+    expect not sway.topples(4)
+  }
+}

@@ -14,7 +14,11 @@ pub view ShelvedBoxes(shop: Shop, returning: List<BoxId>) {
   <g class="shelved">
     for id in 0..room.slot_count {
       if shop.stock.boxes[id].place == :shelf {
-        <Placed at={room.slot_center(id)} from={counter_top} class.returning={returning.any(tossed => tossed == id)}>
+        <Placed
+          at={room.slot_center(id)}
+          from={counter_top}
+          class.returning={returning.any(tossed => tossed == id)}
+        >
           <StockBox shop={shop} id={id}/>
         </Placed>
       }
