@@ -30,6 +30,11 @@ test "the receipt lists each sale, and fines a box that's left on the floor" {
   expect tab.texts(css(".receipt dl div"))
     == ["3 pairs $100", "Tips $48", "1 box on the floor −$10", "Total $138"]
   expect tab.texts(css(".receipt footer p")) == ["★ 1 on the fly · 9 walked out", "Saturday help"]
+  expect tab.texts(css(".closing h2")) == ["You took $138"]
+
+  // Her ghost pays the fine too.
+  tab.click("Pick another shift")
+  expect tab.texts(css(".rival")) == ["You'll race your ghost, who took $138."]
 }
 
 test "a shift with no sales says so, and a late jab doesn't close its receipt" {

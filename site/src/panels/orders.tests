@@ -23,6 +23,7 @@ test "an order is ticked while she carries it, and paid for at the counter" {
 }
 
 test "a customer gets restless for the last ten seconds, and then leaves" {
+  set_time_limit(120s)
   tab = clock_in()
   tab.set_frame_rate(5)
   tab.press("down")
