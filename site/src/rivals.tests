@@ -1,5 +1,6 @@
 import test_tabs { BrowserTab, css, wait }
 import ./helpers { clock_in, open_muted, position, sell_one_pair, sell_two_pairs, wait_for_closing }
+import ./rules/recordings { careful, greedy, reckless }
 
 with test_tabs
 
@@ -56,6 +57,13 @@ test "a friend who opens the copied link races that run" {
   friend.click("Clock in")
   sell_one_pair(friend)
   expect verdict(friend) == ["You took $30", "You lost to your friend's ghost by $35."]
+}
+
+// The rules' own tests run as native code, and this runs them as the page's JavaScript.
+test "old links come to the same totals in a browser" {
+  (recording, total) = each((careful, "1,839"), (greedy, "2,374"), (reckless, "1,016"))
+  tab = open_muted(recording.link())
+  expect tab.texts(css(".rival")) == ["You'll race your friend's ghost, who took ${total}. Dismiss"]
 }
 
 test "the ghost keeps to the player's clock, and leaves their boxes alone" {

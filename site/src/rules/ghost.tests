@@ -1,4 +1,6 @@
 import ./autopilot
+import ./recordings { Recording, careful, greedy, reckless }
+import ./shift { Happening }
 
 // A whole shift of the autopilot's, and the text of its tape.
 pub fn autopilot_run(seed: Seed) -> (Shift, Text) {
@@ -24,6 +26,79 @@ test "a ghost ends her shift exactly as it was played" {
 // If this fails, a change to the rules has made every saved ghost and link play differently.
 test "shift 2 still plays as it did when ghosts were first saved" {
   expect Ghost.summon(2, autopilot_run(2).1)?.total == 1839
+}
+
+// What happened in a shift. The fingerprint covers where she was and how her pile leaned at every
+// tick, and when each box moved and each customer came and went.
+data Story {
+  receipt: Receipt,
+  tallest_pile: Int,
+  spills: Int,
+  bumps: Int,
+  walkouts: Int,
+  fingerprint: Int,
+}
+
+fn story_of(recording: Recording) -> Story {
+  var played = Shift(recording.seed), tallest_pile = 0, spills = 0, bumps = 0, fingerprint = 0
+  for asked in recording.ticks() {
+    news = played.advance(asked)
+    tallest_pile = max(tallest_pile, played.shop.stock.armload.size)
+    spills += news.count(happening => happening is :dropped(_))
+    bumps += news.count(happening => happening is :bumped(_))
+    var figures = news.flat_map(happening => figures_of(happening, played))
+    figures.extend([played.ladder.x, played.ladder.height, played.lean()])
+    for figure in figures {
+      fingerprint = (fingerprint * 8191 + figure).floor_mod(1_000_000_007)
+    }
+  }
+
+  walkouts = played.shop.walkouts
+  Story { receipt: Receipt(played.shop), tallest_pile, spills, bumps, walkouts, fingerprint }
+}
+
+fn figures_of(happening: Happening, after: Shift) -> List<Int> {
+  match happening {
+    :kicked | :bumped(_) | :missed => []
+    :grabbed(id) | :reshelved(id) => [id]
+    :dropped(id) => [id, (after.shop.stock.center(id) else panic("it didn't land")).x]
+    :sold(sale) => [sale.box, sale.customer.number, sale.paid()]
+    :arrived(who) | :walked_out(who) => [who.spot, Int(who.order.style), who.order.half_sizes]
+  }
+}
+
+// The same goes for these, whose tapes are fixed, so that no autopilot can make up for the change.
+test "a careful shift's tape plays as it always has" {
+  expect story_of(careful) == Story {
+    receipt: Receipt { pairs: 32, shoes: 1232, tips: 607, boxes_on_floor: 0 },
+    tallest_pile: 2,
+    spills: 0,
+    bumps: 5,
+    walkouts: 0,
+    fingerprint: 873008967,
+  }
+}
+
+test "a greedy shift's tape plays as it always has" {
+  expect story_of(greedy) == Story {
+    receipt: Receipt { pairs: 36, shoes: 1512, tips: 862, boxes_on_floor: 0 },
+    tallest_pile: 4,
+    spills: 6,
+    bumps: 3,
+    walkouts: 0,
+    fingerprint: 273269301,
+  }
+}
+
+test "a reckless shift's tape plays as it always has" {
+  expect story_of(reckless) == Story {
+    receipt: Receipt { pairs: 22, shoes: 808, tips: 308, boxes_on_floor: 10 },
+    tallest_pile: 17,
+    spills: 18,
+    bumps: 59,
+    walkouts: 2,
+    fingerprint: 919391574,
+  }
 }
 
 test "a tape of part of a shift makes no ghost" {

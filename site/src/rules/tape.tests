@@ -19,6 +19,22 @@ test "ticks with the same controls share a letter" {
   expect tape.to_text() == "c72u1j1"
 }
 
+test "each letter means what it does in old links" {
+  var tape = Tape()
+  for grab in [false, true] {
+    for down in [false, true] {
+      for up in [false, true] {
+        for right in [false, true] {
+          for left in [false, true] { tape.record(Controls { left, right, up, down, grab }) }
+        }
+      }
+    }
+  }
+
+  text = "a1b1c1d1e1f1g1h1i1j1k1l1m1n1o1p1q1r1s1t1u1v1w1x1y1z1A1B1C1D1E1F1"
+  expect tape.to_text() == text and Tape.from_text(text, 32) == tape
+}
+
 test "text that's cut short, too long or garbled is refused" {
   text =
     each("", "a9", "a11", "a10b", "a0b10", "a-5b15", "Z10", "10", "a10é", "a99999999999999999999")
