@@ -42,6 +42,15 @@ test "a grab moves the marked box from the wall to her arms, once for each press
   expect position(tab, ".reach") == (420.0, 474.0)
 }
 
+test "she can grab while she's holding a key to climb, slide or kick" {
+  tab = clock_in()
+  climb(tab, 8)
+  tab.key_down(each("up", "down", "left", "right"))
+  wait(50ms)
+  grab(tab)
+  expect armload(tab).size == 1
+}
+
 test "a crash puts her box on the floor" {
   tab = clock_in()
   hold(tab, "right", 2s)

@@ -4,7 +4,7 @@ import ./customer { Customer }
 import ./ladder { Ladder }
 import ./room { Point }
 import ./shop { Sale, Shop }
-import ./stock { BoxId, is_right_choice }
+import ./stock { BoxId, is_right_choice, only_her_pile_moved }
 import ./sway { Sway }
 
 pub const closing_tick = 120 * ticks_per_second
@@ -54,12 +54,49 @@ pub fn Shift.is_on_rug(self) -> Bool { @ladder.x <= room.rug_end }
 pub fn Shift.lean(self) -> Int { @sway.lean(@shop.stock.armload.size) }
 
 // The box that a grab would take now.
-pub fn Shift.box_in_reach(self) -> BoxId? { @shop.stock.nearest(@ladder.hand()) }
+pub fn Shift.box_in_reach(self) -> BoxId? {
+  claim is_right_choice(@shop.stock, @ladder.hand(), result)
+
+  @shop.stock.nearest(@ladder.hand())
+}
+
+// Her pile, once any grab that's asked for has been made.
+spec fn pile_after_grab(before: Shift, controls: Controls) -> [BoxId] {
+  pile = before.shop.stock.armload
+  if controls.grab and before.box_in_reach() is some(id) { pile + [id] } else { pile }
+}
+
+// She's on the bottom rung, over the rug, and has slowed down.
+spec fn is_at_counter(ladder: Ladder) -> Bool {
+  ladder.height == 0 and ladder.x <= room.rug_end and -flying_speed < ladder.speed < flying_speed
+}
 
 // Plays one tick.
 pub fn Shift.advance(edit self, controls: Controls) -> List<Happening> {
+  spec is_open = old @tick < closing_tick
+  spec pile = pile_after_grab(old self, controls)
   claim if old @ladder.height > 0 { @ladder.speed.abs() <= (old @ladder.speed).abs() }
   claim if old @tick >= closing_tick { identical(self, old self) }
+
+  // Whatever else she's doing, a grab takes the reachable box that's nearest her hand.
+  claim if is_open and controls.grab {
+    match result.first() {
+      some(:grabbed(id)) =>
+        is_right_choice(old @shop.stock, (old @ladder).hand(), id) and pile.last() == id
+      some(:missed) => is_right_choice(old @shop.stock, (old @ladder).hand(), none)
+      else => false
+    }
+  }
+
+  // It stays on top of her pile, unless that topples or she hands it over.
+  claim if is_open and not @sway.topples(pile.size) and not is_at_counter(@ladder) {
+    @shop.stock.armload == pile
+  }
+
+  // No other box leaves its shelf, the floor or its buyer.
+  claim every id, box in old @shop.stock.boxes {
+    box.place == :arms or pile.last() == id or @shop.stock.boxes[id] == box
+  }
 
   var news = List<Happening>()
   if @is_over() { return news }
@@ -77,8 +114,17 @@ pub fn Shift.advance(edit self, controls: Controls) -> List<Happening> {
   news
 }
 
+spec fn only_the_shop_changed(before: Shift, after: Shift) -> Bool {
+  after.ladder == before.ladder and after.sway == before.sway and after.tick == before.tick
+}
+
+spec fn is_added_to(before: [Happening], after: [Happening]) -> Bool {
+  before.size <= after.size and after[..before.size] == before
+}
+
 fn Shift.grab(edit self) -> BoxId? {
   claim is_right_choice(old @shop.stock, @ladder.hand(), result)
+  claim result == old @box_in_reach()
 
   id = try @shop.grab(@ladder.hand(), @is_flying())
 
@@ -100,15 +146,28 @@ fn Shift.ride(edit self, controls: Controls, edit news: List<Happening>) {
 
 // A box that falls carries on for a moment at the ladder's speed, on the side that the pile leaned.
 fn Shift.spill(edit self, edit news: List<Happening>) {
+  claim only_the_shop_changed(old self, self) and is_added_to(old news, news)
+  claim only_her_pile_moved(old @shop.stock, @shop.stock)
+
   if not @sway.topples(@shop.stock.armload.size) { return }
   x = room.landing_spot(@ladder.x + @lean() + @ladder.speed * ticks_per_second / 4)
   if @shop.drop_top(x) is some(id) { news.push(:dropped(id)) }
 }
 
 fn Shift.serve(edit self, edit news: List<Happening>) {
+  claim only_the_shop_changed(old self, self) and is_added_to(old news, news)
+  claim only_her_pile_moved(old @shop.stock, @shop.stock)
+  claim if is_at_counter(@ladder) {
+    @shop.stock.armload.is_empty()
+  } else {
+    identical(self, old self)
+  }
+
   if not @is_on_rug() or not @ladder.is_on_bottom_rung() or @is_flying() { return }
   var pairs_sold = 0
   while @shop.hand_over_top(@tick, pairs_sold) is some(handover) {
+    invariant is_added_to(old news, news) and only_her_pile_moved(old @shop.stock, @shop.stock)
+
     match handover {
       :sold(sale) => {
         news.push(:sold(sale))
@@ -120,6 +179,9 @@ fn Shift.serve(edit self, edit news: List<Happening>) {
 }
 
 fn Shift.mind_the_door(edit self, edit news: List<Happening>) {
+  claim only_the_shop_changed(old self, self) and is_added_to(old news, news)
+  claim identical(@shop.stock, old @shop.stock)
+
   while @shop.lose_impatient(@tick) is some(leaver) { news.push(:walked_out(leaver)) }
   if @tick % arrival_gap != 0 or @is_over() { return }
   if @shop.admit(@tick) is some(newcomer) { news.push(:arrived(newcomer)) }

@@ -55,6 +55,17 @@ test "a crash spills her box, and she can pick it up" {
   expect Receipt(shift.shop).boxes_on_floor == 0
 }
 
+test "a grab takes the box that was marked, even as she climbs or slides past it" {
+  (rung, move) = each((3, Controls { up: true }), (5, Controls { down: true }))
+  var shift = Shift(2)
+  shift.hold(Controls { up: true }, rung * 24)
+
+  // This is the last tick at which box 12 is the one that's marked.
+  shift.hold(move, if move.up { 36 } else { 17 })
+  expect shift.advance(Controls { ..move, grab: true }) == [:grabbed(12)]
+  expect shift.shop.stock.armload == [12]
+}
+
 test "no shelf is in reach from the bottom rung" {
   var shift = Shift(2)
   expect shift.advance(Controls { grab: true }) == [:missed]

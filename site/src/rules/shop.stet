@@ -102,6 +102,7 @@ pub fn Shop.lose_impatient(edit self, now: Int) -> Customer? {
 
 pub fn Shop.grab(edit self, hand: Point, is_flying: Bool) -> BoxId? {
   claim is_right_choice(old @stock, hand, result)
+  claim result == (old @stock).nearest(hand)
   claim if result is some(id) { is_one_move(old @stock, @stock, id, :arms) }
 
   is_from_shelf = @stock.nearest(hand) is some(nearest) and @stock.boxes[nearest].place == :shelf
