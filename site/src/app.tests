@@ -42,6 +42,17 @@ test "a grab moves the marked box from the wall to her arms, once for each press
   expect position(tab, ".reach") == (420.0, 474.0)
 }
 
+test "her glove and the boxes are drawn where a grab measures them" {
+  tab = clock_in()
+  climb(tab, 4)
+
+  // From the floor at 690, box 12 is 264 up. So is her hand, which is 6 to the right of it.
+  expect position(tab, ".shelved > g:nth-child(13)") == (420.0, 426.0)
+  expect tab.texts(css(".shelved > g:nth-child(13) text")) == ["6½"]
+  expect (ladder_x(tab), position(tab, ".clerk").1) == (380.0, 482.0)
+  expect tab.count(css(".glove[cx='46'][cy='-56']")) == 1
+}
+
 test "she can grab while she's holding a key to climb, slide or kick" {
   tab = clock_in()
   climb(tab, 8)

@@ -35,6 +35,9 @@ pub fn Ladder.new() -> Ladder { Ladder {} }
 pub fn Ladder.is_on_bottom_rung(self) -> Bool { @height == 0 }
 
 pub fn Ladder.hand(self) -> Point {
+  // It keeps its place beside her, however she's moving and whichever way she faces.
+  claim result.x - @x == 46 * room.pixel and result.y - @height == 72 * room.pixel
+
   Point { x: @x + room.hand_offset, y: @height + room.hand_height }
 }
 

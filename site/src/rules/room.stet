@@ -8,6 +8,10 @@ pub const pixel = 1000
 pub data Point { x: Int, y: Int }
 
 pub fn Point.squared_distance(self, other: Point) -> Int {
+  spec across = other.x - @x
+  spec up = other.y - @y
+  claim result == across * across + up * up
+
   (@x - other.x) * (@x - other.x) + (@y - other.y) * (@y - other.y)
 }
 
@@ -40,6 +44,13 @@ pub fn slot_center(slot: Int) -> Point {
     x: wall_left + slot / rows * slot_width + slot_width / 2,
     y: hand_height + (first_shelf_rung + slot % rows) * rung_gap,
   }
+}
+
+// The boxes stand in a grid, so a lower number is further left, or else lower in the same column.
+pub proof fn slots_form_a_grid(column: Int, row: Int) {
+  require 0 <= column < 18 and 0 <= row < 10
+  claim slot_center(10 * column + row)
+    == Point { x: (360 + 60 * column) * pixel, y: (168 + 48 * row) * pixel }
 }
 
 // The part of the floor that her hand passes over, which is the only part that a box can land on.

@@ -51,6 +51,8 @@ fn fill_bay(style: Style, edit rng: random.Rng) -> List<Pair> {
 
 // A pair is in stock until the last of its boxes is sold, wherever those boxes are.
 pub fn Stock.has(self, pair: Pair) -> Bool {
+  claim result == any box in @boxes { box.pair == pair and box.place is :shelf | :arms | :floor(_) }
+
   @boxes.any(box => box.pair == pair and box.place != :sold)
 }
 
@@ -58,6 +60,10 @@ pub fn Stock.is_carried(self, pair: Pair) -> Bool { @armload.any(id => @boxes[id
 
 // The middle of a box, if it's somewhere that she could take it from.
 pub fn Stock.center(self, id: BoxId) -> Point? {
+  claim (result is none) == (@boxes[id].place is :arms | :sold)
+  claim if @boxes[id].place == :shelf { result == room.slot_center(id) }
+  claim if @boxes[id].place is :floor(x) { result == Point { x, y: 18 * room.pixel } }
+
   match @boxes[id].place {
     :shelf => room.slot_center(id)
     :floor(x) => room.floor_center(x)
@@ -82,17 +88,23 @@ spec fn gap(stock: Stock, id: BoxId, hand: Point) -> Int {
   (stock.center(id) else hand).squared_distance(hand)
 }
 
-// The rule for a grab: it gets a reachable box that no other is nearer than, if there is one.
+spec fn is_preferred(stock: Stock, hand: Point, chosen: BoxId, other: BoxId) -> Bool {
+  (to_chosen, to_other) = (gap(stock, chosen, hand), gap(stock, other, hand))
+  to_chosen < to_other or (to_chosen == to_other and chosen <= other)
+}
+
+// The rule for a grab: it gets a reachable box that no other is nearer than, if there is one. A tie
+// goes to the box with the lower number.
 pub spec fn is_right_choice(stock: Stock, hand: Point, choice: BoxId?) -> Bool {
   match choice {
     none => every id in 0..room.slot_count { not is_reachable(stock, id, hand) }
     some(chosen) => is_reachable(stock, chosen, hand) and every id in 0..room.slot_count {
-      if is_reachable(stock, id, hand) { gap(stock, chosen, hand) <= gap(stock, id, hand) }
+      if is_reachable(stock, id, hand) { is_preferred(stock, hand, chosen, id) }
     }
   }
 }
 
-// The box that a grab would take. A tie goes to the box with the lower number.
+// The box that a grab would take.
 pub fn Stock.nearest(self, hand: Point) -> BoxId? {
   claim is_right_choice(self, hand, result)
 
@@ -105,7 +117,9 @@ pub fn Stock.nearest(self, hand: Point) -> BoxId? {
     }
 
     invariant every seen in 0..id {
-      if is_reachable(self, seen, hand) { to_beat <= gap(self, seen, hand) }
+      if is_reachable(self, seen, hand) {
+        nearest is some(best) and is_preferred(self, hand, best, seen)
+      }
     }
 
     center = @center(id) else continue
