@@ -41,6 +41,37 @@ pub fn Ladder.hand(self) -> Point {
   Point { x: @x + room.hand_offset, y: @height + room.hand_height }
 }
 
+// For one tick, only friction and the bumpers have acted on the ladder. The controls aren't a
+// parameter, so they can't have had a say.
+pub spec fn has_coasted(before: Ladder, after: Ladder) -> Bool {
+  has_rolled(before.x, before.speed, after)
+}
+
+spec fn has_rolled(from: Int, starting_speed: Int, after: Ladder) -> Bool {
+  speed = starting_speed - starting_speed.clamp(-friction, friction)
+  if from + speed < room.left_bumper {
+    after.x == room.left_bumper and after.speed == -speed / 4
+  } else if from + speed > room.right_bumper {
+    after.x == room.right_bumper and after.speed == -speed / 4
+  } else {
+    after.x == from + speed and after.speed == speed
+  }
+}
+
+// For one tick, she has braked if she was asked to, or else kicked if she was and her leg was
+// ready.
+pub spec fn has_used_feet(before: Ladder, after: Ladder, controls: Controls) -> Bool {
+  push = if controls.down {
+    -before.speed.clamp(-brake_strength, brake_strength)
+  } else if before.kick_wait <= 1 {
+    (Int(controls.right) - Int(controls.left)) * kick_strength
+  } else {
+    0
+  }
+
+  has_rolled(before.x, (before.speed + push).clamp(-top_speed, top_speed), after)
+}
+
 // Plays one tick.
 pub fn Ladder.advance(edit self, controls: Controls) -> Knock? {
   // Above the bottom rung she can't kick, and nothing that she does makes the ladder faster.
@@ -52,6 +83,12 @@ pub fn Ladder.advance(edit self, controls: Controls) -> Knock? {
   // On the bottom rung, a kick with a rested leg always happens.
   claim if old @height == 0 and old @kick_wait == 0 and not controls.down {
     controls.left == controls.right or result is not none
+  }
+
+  claim if old @height > 0 {
+    has_coasted(old self, self)
+  } else {
+    has_used_feet(old self, self, controls)
   }
 
   has_kicked = @use_feet(controls)

@@ -1,7 +1,7 @@
 // One shift, from opening to closing. Its seed and the controls at each tick decide all of it.
 import ./controls { Controls, ticks_per_second }
 import ./customer { Customer }
-import ./ladder { Ladder }
+import ./ladder { Ladder, climb_speed, friction, has_coasted, has_used_feet, slide_speed }
 import ./room { Point }
 import ./shop { Sale, Shop }
 import ./stock { BoxId, is_right_choice, only_her_pile_moved }
@@ -75,8 +75,20 @@ spec fn is_at_counter(ladder: Ladder) -> Bool {
 pub fn Shift.advance(edit self, controls: Controls) -> List<Happening> {
   spec is_open = old @tick < closing_tick
   spec pile = pile_after_grab(old self, controls)
-  claim if old @ladder.height > 0 { @ladder.speed.abs() <= (old @ladder.speed).abs() }
+  spec is_aloft = old @ladder.height > 0
   claim if old @tick >= closing_tick { identical(self, old self) }
+
+  // She can kick and brake from the bottom rung, and from nowhere else.
+  claim if is_open and is_aloft { has_coasted(old @ladder, @ladder) }
+  claim if is_open and not is_aloft { has_used_feet(old @ladder, @ladder, controls) }
+
+  // So once she's up, she can't go faster, can't stop short of a bumper, and can't jump down.
+  claim if is_aloft { @ladder.speed.abs() <= (old @ladder.speed).abs() }
+  claim if is_aloft and room.left_bumper < @ladder.x < room.right_bumper {
+    (@ladder.speed - old @ladder.speed).abs() <= friction
+  }
+
+  claim -slide_speed <= @ladder.height - old @ladder.height <= climb_speed
 
   // Whatever else she's doing, a grab takes the reachable box that's nearest her hand.
   claim if is_open and controls.grab {

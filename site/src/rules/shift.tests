@@ -66,6 +66,16 @@ test "a grab takes the box that was marked, even as she climbs or slides past it
   expect shift.shop.stock.armload == [12]
 }
 
+test "once she's up, no key makes any difference to the ride" (asked: Controls) {
+  var left_alone = Shift(2)
+  left_alone.hold(Controls { right: true }, 60)
+  left_alone.hold(Controls { up: true }, 6 * 24)
+  var steered = copy left_alone
+  left_alone.hold(Controls {}, 6 * 12)
+  steered.hold(asked, 6 * 12)
+  expect steered.ladder.x == left_alone.ladder.x and steered.ladder.speed == 2 * 900 - 276 * 3
+}
+
 test "no shelf is in reach from the bottom rung" {
   var shift = Shift(2)
   expect shift.advance(Controls { grab: true }) == [:missed]
