@@ -17,7 +17,11 @@ fn kick_with(tab: BrowserTab, boxes: Int) {
   tab.press("right")
   climb(tab, 4)
   wait(2s)
-  for _ in 0..boxes { grab(tab) }
+  for taken in 0..boxes {
+    if taken == 3 { climb(tab, 3) }
+    grab(tab)
+  }
+
   hold(tab, "down", 2s)
   tab.press("right")
   wait(230ms)
@@ -26,7 +30,7 @@ fn kick_with(tab: BrowserTab, boxes: Int) {
 // The kick rocks her by about 11,450 units, which is 11.45% of a spill for each box and one more.
 test "the same kick swings the needle and the pile further with more boxes" {
   set_time_limit(120s)
-  (boxes, percent) = each((0, 0), (1, 22), (3, 45))
+  (boxes, percent) = each((0, 0), (1, 22), (3, 45), (6, 80))
   tab = clock_in()
   kick_with(tab, boxes)
   expect armload(tab).size == boxes

@@ -4,8 +4,8 @@ import ./customer { Customer }
 import ./ladder { Ladder, climb_speed, friction, has_coasted, has_used_feet, slide_speed }
 import ./room { Point }
 import ./shop { Sale, Shop }
-import ./stock { BoxId, is_right_choice, only_her_pile_moved }
-import ./sway { Sway }
+import ./stock { BoxId, Stock, is_one_move, is_right_choice }
+import ./sway { Sway, tipping_lean }
 
 pub const closing_tick = 120 * ticks_per_second
 
@@ -51,7 +51,20 @@ pub fn Shift.is_flying(self) -> Bool { @ladder.speed.abs() >= flying_speed }
 
 pub fn Shift.is_on_rug(self) -> Bool { @ladder.x <= room.rug_end }
 
-pub fn Shift.lean(self) -> Int { @sway.lean(@shop.stock.armload.size) }
+pub fn Shift.lean(self) -> Int {
+  // What the player sees is a true warning of a spill.
+  claim (result.abs() > tipping_lean) == @sway.topples(@shop.stock.armload.size)
+
+  @sway.lean(@shop.stock.armload.size)
+}
+
+// Of two clerks who are equally off balance, the one with more boxes has the pile that leans
+// further.
+pub proof fn a_taller_pile_leans_further(light: Shift, laden: Shift) {
+  require laden.sway.offset == light.sway.offset and light.sway.offset != 0
+  require laden.shop.stock.armload.size > light.shop.stock.armload.size
+  claim laden.lean().abs() > light.lean().abs()
+}
 
 // The box that a grab would take now.
 pub fn Shift.box_in_reach(self) -> BoxId? {
@@ -64,6 +77,12 @@ pub fn Shift.box_in_reach(self) -> BoxId? {
 spec fn pile_after_grab(before: Shift, controls: Controls) -> [BoxId] {
   pile = before.shop.stock.armload
   if controls.grab and before.box_in_reach() is some(id) { pile + [id] } else { pile }
+}
+
+spec fn rocked(before: Sway, tug: Int, jolt: Int) -> Sway {
+  var after = Sway { ..before, speed: before.speed - tug }
+  after.advance(jolt)
+  after
 }
 
 // She's on the bottom rung, over the rug, and has slowed down.
@@ -108,6 +127,24 @@ pub fn Shift.advance(edit self, controls: Controls) -> List<Happening> {
   // No other box leaves its shelf, the floor or its buyer.
   claim every id, box in old @shop.stock.boxes {
     box.place == :arms or pile.last() == id or @shop.stock.boxes[id] == box
+  }
+
+  // She's rocked by each change of speed and by a grab's tug, and it doesn't matter what she holds.
+  spec tug = if pile.size > (old @shop.stock.armload).size { (old @ladder.speed) / 4 } else { 0 }
+  claim if is_open {
+    @sway == rocked(old @sway, tug, @ladder.speed - old @ladder.speed)
+  }
+
+  // Her whole pile is measured. If it leans too far, its top box falls, and no other box ever does.
+  claim if is_open and @sway.topples(pile.size) {
+    @shop.stock.boxes[pile[pile.size - 1]].place is :floor(_)
+      and (is_at_counter(@ladder) or @shop.stock.armload == pile[..pile.size - 1])
+  }
+
+  claim every id, box in @shop.stock.boxes {
+    if box.place is :floor(_) and box != (old @shop.stock.boxes)[id] {
+      pile.last() == id and @sway.topples(pile.size)
+    }
   }
 
   var news = List<Happening>()
@@ -159,16 +196,31 @@ fn Shift.ride(edit self, controls: Controls, edit news: List<Happening>) {
 // A box that falls carries on for a moment at the ladder's speed, on the side that the pile leaned.
 fn Shift.spill(edit self, edit news: List<Happening>) {
   claim only_the_shop_changed(old self, self) and is_added_to(old news, news)
-  claim only_her_pile_moved(old @shop.stock, @shop.stock)
+  spec pile = old @shop.stock.armload
+  claim if @sway.topples(pile.size) {
+    pile.last() is some(top)
+      and @shop.stock.armload + [top] == pile
+      and @shop.stock.boxes[top].place is :floor(x)
+      and is_one_move(old @shop.stock, @shop.stock, top, :floor(x))
+  } else {
+    identical(self, old self)
+  }
 
   if not @sway.topples(@shop.stock.armload.size) { return }
   x = room.landing_spot(@ladder.x + @lean() + @ladder.speed * ticks_per_second / 4)
   if @shop.drop_top(x) is some(id) { news.push(:dropped(id)) }
 }
 
+spec fn only_handovers_between(before: Stock, after: Stock) -> Bool {
+  every id in 0..room.slot_count {
+    after.boxes[id] == before.boxes[id]
+      or (before.boxes[id].place == :arms and after.boxes[id].place is :sold | :shelf)
+  }
+}
+
 fn Shift.serve(edit self, edit news: List<Happening>) {
   claim only_the_shop_changed(old self, self) and is_added_to(old news, news)
-  claim only_her_pile_moved(old @shop.stock, @shop.stock)
+  claim only_handovers_between(old @shop.stock, @shop.stock)
   claim if is_at_counter(@ladder) {
     @shop.stock.armload.is_empty()
   } else {
@@ -178,7 +230,7 @@ fn Shift.serve(edit self, edit news: List<Happening>) {
   if not @is_on_rug() or not @ladder.is_on_bottom_rung() or @is_flying() { return }
   var pairs_sold = 0
   while @shop.hand_over_top(@tick, pairs_sold) is some(handover) {
-    invariant is_added_to(old news, news) and only_her_pile_moved(old @shop.stock, @shop.stock)
+    invariant is_added_to(old news, news) and only_handovers_between(old @shop.stock, @shop.stock)
 
     match handover {
       :sold(sale) => {

@@ -76,6 +76,24 @@ test "once she's up, no key makes any difference to the ride" (asked: Controls) 
   expect steered.ladder.x == left_alone.ladder.x and steered.ladder.speed == 2 * 900 - 276 * 3
 }
 
+// She has rolled off the rug and filled her arms, and is at rest on the bottom rung.
+fn laden_with(boxes: Int) -> Shift {
+  var shift = Shift(2)
+  shift.hold(Controls { right: true }, 1)
+  shift.hold(Controls {}, 1200)
+  for id in 0..boxes { _ = shift.shop.grab(room.slot_center(id), false) }
+  shift
+}
+
+test "one kick spills all but the bottom seven boxes of her pile" {
+  boxes = each(0..=12)
+  var shift = laden_with(boxes)
+  shift.hold(Controls { right: true }, 1)
+  shift.hold(Controls {}, 300)
+  expect shift.shop.stock.armload == [0, 1, 2, 3, 4, 5, 6][..min(boxes, 7)]
+  expect Receipt(shift.shop).boxes_on_floor == max(boxes - 7, 0)
+}
+
 test "no shelf is in reach from the bottom rung" {
   var shift = Shift(2)
   expect shift.advance(Controls { grab: true }) == [:missed]

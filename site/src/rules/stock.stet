@@ -138,12 +138,6 @@ pub spec fn is_one_move(before: Stock, after: Stock, moved: BoxId, place: Place)
   }
 }
 
-pub spec fn only_her_pile_moved(before: Stock, after: Stock) -> Bool {
-  every id in 0..room.slot_count {
-    before.boxes[id].place == :arms or after.boxes[id] == before.boxes[id]
-  }
-}
-
 // Puts the reachable box that's nearest her hand on top of her armload.
 pub fn Stock.grab(edit self, hand: Point) -> BoxId? {
   claim is_right_choice(old self, hand, result)
