@@ -95,7 +95,7 @@ pub fn Shift.advance(edit self, controls: Controls) -> List<Happening> {
   spec is_open = old @tick < closing_tick
   spec pile = pile_after_grab(old self, controls)
   spec is_aloft = old @ladder.height > 0
-  claim if old @tick >= closing_tick { identical(self, old self) }
+  claim if is_open { @tick == old @tick + 1 } else { identical(self, old self) }
 
   // She can kick and brake from the bottom rung, and from nowhere else.
   claim if is_open and is_aloft { has_coasted(old @ladder, @ladder) }
@@ -147,6 +147,10 @@ pub fn Shift.advance(edit self, controls: Controls) -> List<Happening> {
     }
   }
 
+  // She hands over her whole pile at the counter, and sells nothing anywhere else.
+  claim if is_open and is_at_counter(@ladder) { @shop.stock.armload.is_empty() }
+  claim if not is_at_counter(@ladder) { @shop.sales == old @shop.sales }
+
   var news = List<Happening>()
   if @is_over() { return news }
 
@@ -183,6 +187,8 @@ fn Shift.grab(edit self) -> BoxId? {
 }
 
 fn Shift.ride(edit self, controls: Controls, edit news: List<Happening>) {
+  claim identical(@shop, old @shop) and @tick == old @tick and is_added_to(old news, news)
+
   speed_before = @ladder.speed
   match @ladder.advance(controls) {
     some(:kick) => news.push(:kicked)

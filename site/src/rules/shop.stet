@@ -1,6 +1,6 @@
 // The shop's trade: who is waiting for what, and what has been sold.
 import random
-import ./customer { Customer }
+import ./customer { Customer, patience }
 import ./room { FloorX, Point }
 import ./shoes { Pair }
 import ./stock { BoxId, ShoeBox, Stock, is_one_move, is_right_choice }
@@ -78,6 +78,16 @@ pub fn Shop.admit(edit self, now: Int) -> Customer? {
 
   claim identical(@stock, old @stock)
 
+  // Nobody is kept out while there's a spot for them and a pair that they could order.
+  claim if result is none {
+    (every spot in 0..counter_spots {
+      any customer in @waiting { customer.spot == spot }
+    })
+      or (every box in @stock.boxes {
+        box.place == :sold or any customer in @waiting { customer.order == box.pair }
+      })
+  }
+
   spot = try @free_spot()
   customer = Customer { number: @admitted, spot, order: try @choose_order(), arrived_at: now }
   @admitted += 1
@@ -95,6 +105,11 @@ fn Shop.free_spot(self) -> Int? {
 
 // Sends away a customer whose patience has run out, if there is one.
 pub fn Shop.lose_impatient(edit self, now: Int) -> Customer? {
+  claim match result {
+    some(leaver) => now >= leaver.arrived_at + patience
+    none => every customer in @waiting { now < customer.arrived_at + patience }
+  }
+
   index = try @waiting.find_where(customer => customer.patience_left(now) == 0)
   @walkouts += 1
   @waiting.remove(index)

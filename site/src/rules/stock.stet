@@ -22,6 +22,12 @@ pub type Stock {
   claim every id in 0..room.slot_count {
     @armload.count(held => held == id) == (if @boxes[id].place == :arms { 1 } else { 0 })
   }
+  // No method, even one that's added later, changes what's in a box or takes back one that's sold.
+  claim every method {
+    every id, box in old @boxes {
+      @boxes[id].pair == box.pair and if box.place == :sold { @boxes[id].place == :sold }
+    }
+  }
 
 // A full wall, with a bay for each style.
 pub fn Stock.new(seed: Int) -> Stock {
