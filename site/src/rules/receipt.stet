@@ -22,6 +22,7 @@ pub fn Receipt.fines(self) -> Int { min(@boxes_on_floor * floor_fine, @takings()
 
 pub fn Receipt.total(self) -> Int {
   claim result >= 0
+  claim result == max(@shoes + @tips - 10 * @boxes_on_floor, 0)
 
   @takings() - @fines()
 }
@@ -38,3 +39,14 @@ pub table rank(total: Int) -> Str {
 
 expect Receipt { pairs: 2, shoes: 80, tips: 17, boxes_on_floor: 3 }.total() == 67
 expect Receipt { pairs: 1, shoes: 20, tips: 4, boxes_on_floor: 3 }.fines() == 24
+
+test "each rank begins at its round number" {
+  (from, title) = each(
+    (200, "Stockroom junior"),
+    (500, "Steady climber"),
+    (900, "High roller"),
+    (1400, "Aerialist"),
+    (1900, "Sole proprietor"),
+  )
+  expect rank(from) == title and rank(from - 1) != title
+}
