@@ -1,13 +1,8 @@
 // The ghosts that there are to race: the player's best on each shift, and one that came in a link.
-import json { Json }
 import storage
 import ./address
+import ./rules/best_runs { BestRun, keep_if_best }
 import ./rules/ghost { Ghost }
-
-const shifts_remembered = 200
-
-data BestRun { seed: Int, total: Int, tape: Text }
-BestRun is Json
 
 pub data Rival { ghost: Ghost, is_friend: Bool }
 
@@ -29,12 +24,7 @@ pub live next = @friends_ghost.map(found => Rival { ghost: found, is_friend: tru
 
 fn summon(tape: Text?) -> Ghost? { Ghost.summon(address.seed, try tape) }
 
-// Keeps a run, unless there's already one of that shift which is as good.
 pub fn remember(seed: Int, total: Int, tape: Str) {
-  @best_runs.change(runs => {
-    if runs.any(run => run.seed == seed and run.total >= total) { return }
-    runs.retain(run => run.seed != seed)
-    runs.push(BestRun { seed, total, tape })
-    if runs.size > shifts_remembered { _ = runs.remove(0) }
-  })
+  latest = BestRun { seed, total, tape }
+  @best_runs.change(runs => keep_if_best(edit runs, latest))
 }

@@ -1,3 +1,4 @@
+import json
 import test_tabs { BrowserTab, css, wait }
 import ./helpers { clock_in, open_muted, position, sell_one_pair, sell_two_pairs, wait_for_closing }
 import ./rules/recordings { careful, greedy, reckless }
@@ -97,6 +98,26 @@ test "typing the number of a shift that has a ghost brings her too" {
   tab.type("Shift no.", "2")
   tab.click("Clock in")
   expect tab.count(css(".specter, .ghost-till")) == 2
+}
+
+// What a browser holds after $30 runs of these shifts, oldest first.
+fn saved_runs(seeds: [Int]) -> Text {
+  runs = seeds.map(seed => `{"seed":` + "{seed}" + `,"total":30,"tape":"e96q1i14303"}`)
+  "[{runs.join(",")}]"
+}
+
+test "with 200 shifts saved, a new one pushes out the oldest, and a better run pushes out none" {
+  set_time_limit(180s)
+  middle = List.filled_by(198, i => 1000 + i)
+  (second, expected) = each((8, [8] + middle + [2]), (2, [7] + middle + [2]))
+  tab = clock_in()
+  tab.store(:local, "best-runs", saved_runs([7, second] + middle))
+  sell_two_pairs(tab)
+  wait_for_closing(tab)
+  kept = json.decode<List<BestRun>>(tab.stored(:local, "best-runs") else panic("nothing is saved"))
+  expect kept.map(run => run.seed) == expected
+  tab.reload()
+  expect tab.texts(css(".rival")) == ["You'll race your ghost, who took $65."]
 }
 
 test "with no room to save, there's still a ghost to race" {
