@@ -3,6 +3,7 @@ import icons { Icon }
 import widgets/shortcuts { Command }
 import widgets/toasts
 import widgets/tooltips
+import ./copier { Copier, ToClipboard }
 import ./game
 import ./input
 import ./panels/closing { ClosingDialog }
@@ -12,6 +13,8 @@ import ./panels/scoreboard { Scoreboard }
 import ./panels/stage { Stage }
 import ./panels/welcome { Welcome }
 import ./sound
+
+with Copier = ToClipboard {}
 
 type Shortcut = pause | mute
 

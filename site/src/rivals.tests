@@ -49,6 +49,7 @@ test "a friend who opens the copied link races that run" {
   sell_two_pairs(tab)
   wait_for_closing(tab)
   tab.click("Challenge a friend")
+  expect tab.screen().contains("Link copied.") and not tab.is_visible("Send this link")
   link = tab.copied() else panic("nothing was copied")
   (_, some(query)) = link.cut('?') else panic("the link names no shift")
   expect link.starts_with("http")

@@ -2,6 +2,7 @@
 import widgets/dialog
 import widgets/toasts
 import ../address
+import ../copier { Copier }
 import ../game
 import ../rivals { Rival }
 import ../rules/receipt { Receipt }
@@ -49,7 +50,7 @@ view Challenge() {
     skip if running
 
     link = address.challenge_link(game.recording.to_text())
-    if await Clipboard.write(link) {
+    if await Copier.put(link) is :copied {
       toasts.show("Link copied. Whoever opens it will race this run.", kind: :success)
     } else {
       @uncopied = link

@@ -1,5 +1,5 @@
 import test_tabs { css, wait }
-import ../helpers { climb, clock_in, grab, hold, sell_two_pairs, wait_for_closing }
+import ../helpers { climb, clock_in, grab, hold, open_muted, sell_two_pairs, wait_for_closing }
 
 with test_tabs
 
@@ -50,4 +50,27 @@ test "a shift with no sales says so, and a late jab doesn't close its receipt" {
   expect tab.texts(css(".receipt dl div")) == ["0 pairs $0", "Tips $0", "Total $0"]
   tab.click("Pick another shift")
   expect tab.is_visible("Clock in")
+}
+
+type Refusing {}
+
+Refusing is Copier {
+  fn put(self, _text: Str) -> Copier.put { :refused }
+}
+
+test "if the browser won't copy the link, a field shows one that works" with Copier = Refusing {} {
+  set_time_limit(120s)
+  tab = clock_in()
+  sell_two_pairs(tab)
+  wait_for_closing(tab)
+  tab.click("Challenge a friend")
+  expect tab.is_focused("Send this link")
+    and tab.attribute("Send this link", "readonly") is not none
+  expect not tab.screen().contains("Link copied.")
+  link = tab.value("Send this link")
+  (_, some(query)) = link.cut('?') else panic("the link names no shift")
+  expect link.starts_with("http")
+
+  friend = open_muted("/?{query}", browser: "friend")
+  expect friend.texts(css(".rival")) == ["You'll race your friend's ghost, who took $65. Dismiss"]
 }
