@@ -8,10 +8,13 @@ pub data Recording { seed: Seed, text: Text }
 
 pub fn Recording.link(self) -> Text { "/?shift={@seed}#ghost={@text}" }
 
+pub fn Recording.tape(self) -> Tape {
+  Tape.from_text(@text, closing_tick) else panic("the tape was refused")
+}
+
 // What was asked for at each tick.
 pub fn Recording.ticks(self) -> List<Controls> {
-  whole = Tape.from_text(@text, closing_tick) else panic("the tape was refused")
-  whole.stretches.flat_map(stretch => List.filled(stretch.ticks, stretch.controls))
+  @tape().stretches.flat_map(stretch => List.filled(stretch.ticks, stretch.controls))
 }
 
 // She fetches two boxes at a time, and drops none.

@@ -1,0 +1,78 @@
+import test_tabs { BrowserTab, css, wait }
+import ./helpers { armload, ladder_x, open_muted, position }
+import ./rules/recordings { Recording, greedy, reckless }
+import ./rules/tape { Stretch }
+
+with test_tabs
+
+// Types a recorded shift on the keyboard, racing its own ghost. Whenever a box has moved, the page
+// has to show what the rules alone give.
+fn perform(run: Recording) -> BrowserTab {
+  tab = open_muted(run.link())
+  tab.click("Clock in")
+  tab.set_frame_rate(5)
+  var plain = Shift(run.seed), held = Controls {}
+  for stretch in run.tape().stretches.flat_map(presses_of) {
+    change_keys(tab, held, stretch.controls)
+    held = stretch.controls
+    wait(time_at(plain.tick + stretch.ticks) - time_at(plain.tick))
+    stock_before = copy plain.shop.stock
+    for _ in 0..stretch.ticks { _ = plain.advance(held) }
+    if plain.shop.stock != stock_before { expect_drawn(tab, plain) }
+  }
+
+  tab
+}
+
+// Each tick of grabbing takes a press of its own.
+fn presses_of(stretch: Stretch) -> List<Stretch> {
+  if not stretch.controls.grab { return [stretch] }
+  List.filled(stretch.ticks, Stretch { ..stretch, ticks: 1 })
+}
+
+fn time_at(tick: Int) -> Duration { Duration.from_ms(tick * 1000 / 120) }
+
+fn change_keys(tab: BrowserTab, held: Controls, asked: Controls) {
+  for (key, was_down, is_down) in [
+    ("left", held.left, asked.left),
+    ("right", held.right, asked.right),
+    ("up", held.up, asked.up),
+    ("down", held.down, asked.down),
+  ] {
+    if is_down and not was_down { tab.key_down(key) }
+    if was_down and not is_down { tab.key_up(key) }
+  }
+
+  if asked.grab { tab.press("space") }
+}
+
+fn expect_drawn(tab: BrowserTab, plain: Shift) {
+  (x, stock) = (F64(plain.ladder.x) / 1000.0, plain.shop.stock)
+  expect ladder_x(tab) == x and position(tab, ".specter .ladder").0 == x
+  expect armload(tab) == stock.armload.map(id => stock.boxes[id].pair.size_label())
+  fallen = stock.boxes.filter(box => box.place is :floor(_))
+  expect tab.texts(css(".fallen text")) == fallen.map(box => box.pair.size_label())
+  expect tab.count(css(".shelved .carton")) == stock.boxes.count(box => box.place == :shelf)
+}
+
+test "a greedy shift's receipt has all 36 sales, and its link has every key that was pressed" {
+  set_time_limit(600s)
+  tab = perform(greedy)
+
+  // A table would usually show just its first 25 rows.
+  expect tab.count(css(".receipt tbody tr")) == 36
+  expect tab.texts(css(".receipt dl div")) == ["36 pairs $1,512", "Tips $862", "Total $2,374"]
+  wait(1s)
+  tab.click("Challenge a friend")
+  expect (tab.copied() else panic("nothing was copied")).ends_with(greedy.link())
+}
+
+test "a reckless shift's fines count in its receipt, in the race and in what's saved" {
+  set_time_limit(600s)
+  tab = perform(reckless)
+  expect tab.texts(css(".receipt dl div"))
+    == ["22 pairs $808", "Tips $308", "10 boxes on the floor −$100", "Total $1,016"]
+  expect tab.texts(css(".verdict")) == ["You tied with your friend's ghost."]
+  expect tab.stored(:local, "best-runs")
+    == `[{"seed":20270108,"total":1016,"tape":"` + reckless.text + `"}]`
+}
