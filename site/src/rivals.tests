@@ -101,6 +101,14 @@ test "typing the number of a shift that has a ghost brings her too" {
   expect tab.count(css(".specter, .ghost-till")) == 2
 }
 
+test "a friend's ghost comes before the player's own, who's back once she's dismissed" {
+  tab = open_muted(careful.link())
+  tab.store(:local, "best-runs", saved_runs([2]))
+  expect tab.texts(css(".rival")) == ["You'll race your friend's ghost, who took $1,839. Dismiss"]
+  tab.click("Dismiss")
+  expect tab.texts(css(".rival")) == ["You'll race your ghost, who took $30."]
+}
+
 // What a browser holds after $30 runs of these shifts, oldest first.
 fn saved_runs(seeds: [Int]) -> Text {
   runs = seeds.map(seed => `{"seed":` + "{seed}" + `,"total":30,"tape":"e96q1i14303"}`)

@@ -12,6 +12,15 @@ test "the clock waits for the first move" {
   expect tab.texts(css(".clock")) == ["1:57"]
 }
 
+test "the clock runs as fast on any screen, but doesn't rush to make up for a stall" {
+  (frame_rate, clock) = each((144, "1:56"), (30, "1:56"), (1, "1:59"))
+  tab = clock_in()
+  tab.set_frame_rate(frame_rate)
+  tab.press("down")
+  wait(4100ms)
+  expect tab.texts(css(".clock")) == [clock]
+}
+
 // She rolls off the rug, loads up at a standstill, and then gives one kick to the right.
 fn kick_with(tab: BrowserTab, boxes: Int) {
   tab.press("right")

@@ -1,5 +1,5 @@
 import test_tabs { css, wait }
-import ../helpers { ladder_x, open_muted }
+import ../helpers { ladder_x, open_muted, wait_for_closing }
 
 with test_tabs
 
@@ -12,6 +12,14 @@ test "the demonstration plays, and clocking in leaves nothing of it" {
   wait(1s)
   expect tab.texts(css(".clock, .till")) == ["2:00", "$0"] and ladder_x(tab) == 380.0
   expect tab.count(css(".shelved .carton")) == 180
+}
+
+test "at closing time the demonstration starts again, and leaves no ghost" {
+  set_time_limit(300s)
+  tab = open_muted("/?shift=2")
+  wait_for_closing(tab)
+  expect tab.is_visible("Clock in") and tab.texts(css(".till")) == ["$0"]
+  expect tab.stored(:local, "best-runs") is none
 }
 
 test "an address with no proper shift gets today's" {
