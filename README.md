@@ -36,31 +36,59 @@ The buttons under the scene do the same for a finger or a mouse.
 
 ## The rules that it keeps
 
-These are proved of the code in site/src/rules, for any call that doesn't panic.
+These are proved of the code in site/src/rules, for any call that doesn't panic. Those in bold hold
+for every call of `Shift.advance`, which is how the page plays a tick. Nothing is proved of the page.
 
 - **Every order is chosen from pairs still in stock,** and stays in stock while its customer waits.
   A pair counts as in stock if one of its boxes is unsold, even in her arms or on the floor. No two
-  customers wait for the same pair. (shop.stet)
+  customers wait for the same pair. Whoever comes is let in, if there's a spot and a pair to order.
+  When they come is only tested. (shop.stet)
 - **Each box is on a shelf, in her arms, on the floor or sold, and never in two places.** There are
   always 180 boxes, and each has one place. Her pile lists just the boxes that are in her arms, and
-  the sales list just those that are sold, once each. Every buyer gets the pair that they ordered.
-  (stock.stet, shop.stet)
-- **A grab takes the reachable box nearest her hand,** and moves no other. It comes up empty only if
-  none is in reach. Working out where the boxes and her hand are, and how far apart, is only tested.
-  So is the rule for a tie, which goes to the box whose slot is further left, and then lower.
-  (stock.stet, shift.stet)
-- **She can kick and brake only from the bottom rung.** Above it, the ladder never speeds up, and
-  only friction and the bumpers slow it. (ladder.stet)
-- **Each box makes her armload sway more.** Whenever she's off balance, a pile with one more box
-  leans further. How the ride rocks her, and that her own pile is the one measured, are only tested.
-  (sway.stet)
+  the sales list just those that are sold, once each. A box moves only by way of her arms, and a sold
+  box stays sold. Every buyer gets the pair that they ordered. (stock.stet, shop.stet, shift.stet)
+- **A grab takes the reachable box nearest her hand,** and no other, whatever else she's doing. It
+  comes up empty only if none is in reach. A tie goes to the box whose slot is further left, and then
+  lower. The box stays on her pile until it falls or is handed over. That the boxes and her hand are
+  drawn where the grab measures them is only tested. (room.stet, stock.stet, shift.stet)
+- **She can kick and brake only from the bottom rung.** There a brake always works, and so does a
+  kick, if her leg is ready and she isn't braking. Above it, the ladder never speeds up, and only
+  friction and the bumpers slow it, whatever is pressed. She can't come down faster than a slide. How
+  soon her leg is ready, and that she climbs and slides when asked, are only tested.
+  (ladder.stet, shift.stet)
+- **Each box makes her armload sway more.** The ride rocks her in the same way whatever she holds,
+  and whenever she's off balance, a taller pile leans further. Her whole pile counts, both for the
+  lean that's shown and for a spill. If it leans too far its top box falls, and no other box ever
+  does. How far a jolt rocks her, how she steadies and where a box lands are only tested.
+  (sway.stet, shift.stet)
+- **She sells only at the counter:** on the bottom rung, over the rug and going slowly. There she
+  always hands over her whole pile. (shift.stet)
+- **The clock moves on by one tick until closing,** and after that nothing changes. (shift.stet)
+- A box that's handed over isn't sent back while someone is waiting for that pair. (shop.stet)
+- A customer is sent away only once their patience has run out. That this takes 40 seconds, and that
+  they then leave at once, is only tested. (shop.stet)
 - Every slot, and every spot where a box can land, is in reach from some place on the rail and some
   rung. (ladder.stet)
-- A receipt's total is never negative. (receipt.stet)
+- A receipt's total is its shoes and tips, less $10 for each box on the floor, and is never negative.
+  Adding up those three figures is only tested. (receipt.stet)
+- A run is kept just if it beats the saved run of its shift, or there's none. Another shift is
+  forgotten only to stay within 200, and then it's the oldest. Handing over the right run, and
+  storing the list, are only tested. (best_runs.stet)
 
-The rest is only tested: prices, tips and the receipt's sums, when a sale happens, the clock, that a
-ghost replays her shift exactly, links, saving, the controls, and what the page draws. The sounds are
-tested only for playing without an error, and nobody has listened to them.
+The rest is only tested:
+
+- Prices, tips, walkouts and the receipt's sums are compared, at every tick of whole shifts, with
+  books that are kept apart from the game's. (audit.tests)
+- A ghost replays her shift exactly. Three fixed tapes, which between them have a pile of 17, spills
+  and crashes, have to play as they always have, tick for tick. (recordings.tests, ghost.tests)
+- Two of those tapes are typed into the page, which has to draw the same boxes as the rules have, and
+  give the right receipt, link and saved run. (game.tests)
+- Links, saving, the controls, the clock's pace and the rest of what's drawn have examples. The
+  clipboard's refusal comes from a fake, so no test has a real browser refuse.
+
+A tape from a link or from storage is checked at run time, and makes no ghost unless it's a whole
+shift. The sounds are tested only for playing without an error, and nobody has listened to them. The
+break that starts when the tab is hidden is tested, but not the one when its window loses the focus.
 
 ## The code
 
@@ -68,8 +96,9 @@ All of it is in site/src.
 
 - rules/ has the game, with no vars or views. It moves in ticks, in whole numbers, so a seed and a
   tape of the controls give the same shift every time. A ghost is such a tape, so a change to the
-  rules changes how old ghosts play. A test in ghost.tests is there to warn of that.
-- game.stet, input.stet, rivals.stet, address.stet and sound.stet hold the page's state.
+  rules changes how old ghosts play. The fixed tapes are there to warn of that.
+- game.stet, input.stet, rivals.stet, address.stet and sound.stet hold the page's state, and
+  copier.stet puts the clipboard behind a port.
 - scene/ draws the shop in SVG, and panels/ has the HTML round it.
 
 It uses Stet's look, icons, dialog, toasts, tooltips and shortcuts, and extra/data_table for the
