@@ -138,3 +138,18 @@ test "with no room to save, there's still a ghost to race" {
   tab.click("Race your ghost")
   expect tab.count(css(".specter")) == 1
 }
+
+test "a new run has to beat the saved ghost, and not the total that was saved beside her" {
+  set_time_limit(180s)
+  (saved, best) = each(
+    (BestRun { seed: 2, total: 900, tape: "e96q1i14303" }, "65"),
+    (BestRun { seed: 2, total: 900, tape: "e96q1i14" }, "65"),
+    (BestRun { seed: 2, total: 30, tape: careful.text }, "1,839"),
+  )
+  tab = clock_in()
+  tab.store(:local, "best-runs", "[{json.encode(saved)}]")
+  sell_two_pairs(tab)
+  wait_for_closing(tab)
+  tab.reload()
+  expect tab.texts(css(".rival")) == ["You'll race your ghost, who took ${best}."]
+}
