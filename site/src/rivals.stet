@@ -1,7 +1,7 @@
 // The ghosts that there are to race: the player's best on each shift, and one that came in a link.
 import storage
 import ./address
-import ./rules/best_runs { BestRun, keep_if_best }
+import ./rules/best_runs { BestRun, keep_if_best, saved_ghost }
 import ./rules/ghost { Ghost }
 
 pub data Rival { ghost: Ghost, is_friend: Bool }
@@ -13,7 +13,7 @@ pub fn Rival.name(self) -> Text {
 // The newest is last.
 live best_runs = storage.slot("best-runs", List<BestRun>())
 
-live own_ghost = summon(@best_runs.value.first_where(run => run.seed == address.seed)?.tape)
+live own_ghost = saved_ghost(@best_runs.value, address.seed)
 live friends_ghost = summon(address.tape)
 
 pub live is_link_broken = address.tape is not none and @friends_ghost is none
