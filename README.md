@@ -71,9 +71,10 @@ for every call of `Shift.advance`, which is how the page plays a tick. Nothing i
   rung. (ladder.stet)
 - A receipt's total is its shoes and tips, less $10 for each box on the floor, and is never negative.
   Adding up those three figures is only tested. (receipt.stet)
-- A run is kept just if it beats the saved run of its shift, or there's none. Another shift is
-  forgotten only to stay within 200, and then it's the oldest. Handing over the right run, and
-  storing the list, are only tested. (best_runs.stet)
+- A run is kept just if its ghost takes more than the saved ghost of that shift, or there's none that
+  can be played. Both are replayed to find out. Another shift is forgotten only to stay within 200,
+  and then it's the oldest. The replay itself, handing over the right run and storing the list are
+  only tested. (best_runs.stet)
 
 The rest is only tested:
 

@@ -15,6 +15,8 @@ pub type Ghost {
 
 // This is none unless the text is the tape of a whole shift.
 pub fn Ghost.summon(seed: Seed, text: Str) -> Ghost? {
+  claim if result is some(ghost) { ghost.total >= 0 }
+
   fresh = Ghost { shift: Shift(seed), tape: try Tape.from_text(text, closing_tick) }
   var rehearsal = copy fresh
   for _ in 0..closing_tick { rehearsal.advance() }
