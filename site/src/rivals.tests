@@ -153,3 +153,15 @@ test "a new run has to beat the saved ghost, and not the total that was saved be
   tab.reload()
   expect tab.texts(css(".rival")) == ["You'll race your ghost, who took ${best}."]
 }
+
+// Just the fragment changes, so the page isn't loaded again.
+test "a friend's link to the shift that the player has clocked in for brings her ghost" {
+  tab = clock_in()
+  tab.visit(one_sale_link)
+  expect tab.count(css(".specter")) == 1
+}
+
+test "a link that has lost its shift's number has no ghost" {
+  tab = open_muted("/#ghost={careful.text}")
+  expect tab.has_text(css(".rival"), "This link's ghost can't be read.")
+}
