@@ -165,3 +165,39 @@ test "a link that has lost its shift's number has no ghost" {
   tab = open_muted("/#ghost={careful.text}")
   expect tab.has_text(css(".rival"), "This link's ghost can't be read.")
 }
+
+test "the ghost that's raced is the one in the address at the first move, whatever came before" {
+  set_time_limit(300s)
+  idle_link = "/?shift=2#ghost=a14400"
+  tab = open_muted(each("/", "/?shift=2", one_sale_link))
+  tab.click("Clock in")
+  if each(false, true) { tab.press("p") }
+
+  (link, ghost_till) = each(
+    ("/?shift=2", ""),
+    (one_sale_link, "$30"),
+    (idle_link, "$0"),
+    ("/?shift=2#ghost=e96", ""),
+    ("/#ghost=a14400", ""),
+    ("/?shift=2x#ghost=a14400", ""),
+  )
+  tab.visit(link)
+  for way_in in ["Clock in", "Back to work"] {
+    if tab.is_visible(way_in) { tab.click(way_in) }
+  }
+
+  tab.set_frame_rate(4)
+  tab.press("down")
+  wait(2s)
+  expect tab.texts(css(".ghost-till")).join("") == ghost_till
+}
+
+test "a link that comes in the middle of its shift leaves the run alone, and is raced next" {
+  tab = clock_in()
+  sell_one_pair(tab)
+  tab.visit(one_sale_link)
+  expect tab.texts(css(".till, .ghost-till")) == ["$30"]
+  tab.click("Pause")
+  tab.click("Start over")
+  expect tab.count(css(".specter")) == 1
+}
