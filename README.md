@@ -32,7 +32,7 @@ The buttons under the scene do the same for a finger or a mouse.
 - A shift's number is its seed, and the first that's offered is today's date. The browser keeps your
   best run of each shift, for the 200 shifts on which you most lately set one.
 - The ghost has her own stock and customers, so she never takes yours. If the address has a friend's
-  ghost, you race that one until you dismiss it.
+  ghost, you race that one until you dismiss it. Once the clock has started, the ghost stays the same.
 
 ## The rules that it keeps
 

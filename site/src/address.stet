@@ -7,7 +7,8 @@ import ./rules/shift { Seed }
 // The shift of the day is numbered by its date, as in 20270301.
 pub var todays_seed = seed_of_today()
 
-pub live seed = named_seed() else @todays_seed
+pub live linked_seed = named_seed()
+pub live seed = @linked_seed else @todays_seed
 
 // A friend's tape is in the fragment, which isn't sent to the server, since it can be long.
 pub live tape: Text? = router.fragment().strip_prefix("ghost=").map(text => Text(text))

@@ -23,11 +23,13 @@ pub type Phase = welcome | ready | playing | paused | closed
 pub var phase = Phase.welcome
 pub var current = Shift(address.seed)
 pub var recording = Tape()
-pub var rival: Rival? = none
+var racing: Rival? = none
 pub var recent = List<News>()
 var news_count = 0
 
-pub live ghost_shift = @rival.map(racing => racing.ghost.shift)
+// Who's raced is settled only when the clock starts, since a link may be opened until then.
+pub live rival = if @phase != :welcome and @current.tick == 0 { rivals.next } else { @racing }
+pub live ghost_shift = @rival.map(raced => raced.ghost.shift)
 pub live is_at_work = @phase is :ready | :playing
 
 var prefers_stillness = Window.matches_media("(prefers-reduced-motion: reduce)")
@@ -36,7 +38,7 @@ live is_clock_running = @phase == :playing or (@phase == :welcome and not @prefe
 fn open_shop(seed: Seed, next: Phase) {
   @current = Shift(seed)
   @recording = Tape()
-  @rival = if next == :ready { rivals.next } else { none }
+  @racing = none
   @recent = []
   @phase = next
   input.release_all()
@@ -101,10 +103,11 @@ task keep_time {
 }
 
 fn play_tick() {
+  if @current.tick == 0 { @racing = rivals.next }
   asked = input.take_controls()
   @recording.record(asked)
   advance(asked)
-  if edit @rival is some(racing) { racing.ghost.advance() }
+  if edit @racing is some(raced) { raced.ghost.advance() }
   if @current.is_over() { close_shop() }
 }
 

@@ -3,6 +3,7 @@ import storage
 import ./address
 import ./rules/best_runs { BestRun, keep_if_best, saved_ghost }
 import ./rules/ghost { Ghost }
+import ./rules/shift { Seed }
 
 pub data Rival { ghost: Ghost, is_friend: Bool }
 
@@ -14,7 +15,7 @@ pub fn Rival.name(self) -> Text {
 live best_runs = storage.slot("best-runs", List<BestRun>())
 
 live own_ghost = saved_ghost(@best_runs.value, address.seed)
-live friends_ghost = summon(address.tape)
+live friends_ghost = summon(address.linked_seed, address.tape)
 
 pub live is_link_broken = address.tape is not none and @friends_ghost is none
 
@@ -22,7 +23,8 @@ pub live is_link_broken = address.tape is not none and @friends_ghost is none
 pub live next = @friends_ghost.map(found => Rival { ghost: found, is_friend: true })
   else @own_ghost.map(found => Rival { ghost: found, is_friend: false })
 
-fn summon(tape: Text?) -> Ghost? { Ghost.summon(address.seed, try tape) }
+// A tape means nothing without the number of the shift that it was recorded on.
+fn summon(seed: Seed?, tape: Text?) -> Ghost? { Ghost.summon(try seed, try tape) }
 
 pub fn remember(seed: Int, total: Int, tape: Str) {
   latest = BestRun { seed, total, tape }
