@@ -46,3 +46,12 @@ test "a bad number starts nothing, and the buttons replace it" {
   tab.click("Random")
   expect tab.address() == "/?shift={tab.value("Shift no.")}"
 }
+
+test "in a tab that's been open overnight, Today's is the new day's shift" {
+  tab = open_muted("/")
+  tab.hide()
+  wait(24h)
+  tab.show()
+  tab.click("Today's")
+  expect tab.value("Shift no.") == "20270302"
+}
