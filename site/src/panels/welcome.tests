@@ -1,4 +1,4 @@
-import test_tabs { css, wait }
+import test_tabs { css, open_blank_tab, wait }
 import ../helpers { ladder_x, open_muted, wait_for_closing }
 
 with test_tabs
@@ -54,4 +54,23 @@ test "in a tab that's been open overnight, Today's is the new day's shift" {
   tab.show()
   tab.click("Today's")
   expect tab.value("Shift no.") == "20270302"
+}
+
+// A test's clock starts on March 1 at 09:00 UTC.
+test "the day's shift follows the player's own calendar, on the button and on loading the page" {
+  set_time_limit(180s)
+  (zone, until_midnight, before, after) = each(
+    ("UTC", 15h, "20270301", "20270302"),
+    ("Asia/Tokyo", 6h, "20270301", "20270302"),
+    ("Pacific/Honolulu", 1h, "20270228", "20270301"),
+  )
+  is_past_midnight = each(false, true)
+  tab = open_blank_tab()
+  tab.set_time_zone(zone)
+  tab.visit("/")
+  tab.hide()
+  wait(if is_past_midnight { until_midnight + 1m } else { until_midnight - 1m })
+  tab.show()
+  if each(false, true) { tab.reload() } else { tab.click("Today's") }
+  expect tab.value("Shift no.") == (if is_past_midnight { after } else { before })
 }
