@@ -4,16 +4,17 @@ import locale
 import router
 import ./rules/shift { Seed }
 
-// The shift of the day is numbered by its date, as in 20270301.
-pub var todays_seed = seed_of_today()
+// An address that names no shift keeps this one, so that midnight doesn't end a run.
+var seed_at_load = seed_of_today()
 
 pub live linked_seed = named_seed()
-pub live seed = @linked_seed else @todays_seed
+pub live seed = @linked_seed else @seed_at_load
 
 // A friend's tape is in the fragment, which isn't sent to the server, since it can be long.
 pub live tape: Text? = router.fragment().strip_prefix("ghost=").map(text => Text(text))
 
-fn seed_of_today() -> Seed {
+// The shift of the day is numbered by its date, as in 20270301.
+pub fn seed_of_today() -> Seed {
   date = locale.local_date(Clock.now()) else return 1
   Seed.of(date.year * 10_000 + date.month * 100 + date.day) else 1
 }

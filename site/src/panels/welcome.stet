@@ -56,7 +56,7 @@ view TimeCard() {
   <form on.submit={if @number is some(seed) { game.clock_in(seed) }}>
     <div class="choice">
       <label>"Shift no." <input inputmode="numeric" required value={edit @number}/></label>
-      <button type="button" class="ghost small" on.click={pick(address.todays_seed)}>
+      <button type="button" class="ghost small" on.click={pick(address.seed_of_today())}>
         "Today's"
       </button>
       <button type="button" class="ghost small" on.click={pick(1 + Random.below(9999))}>
