@@ -74,3 +74,21 @@ test "if the browser won't copy the link, a field shows one that works" with Cop
   friend = open_muted("/?{query}", browser: "friend")
   expect friend.texts(css(".rival")) == ["You'll race your friend's ghost, who took $65. Dismiss"]
 }
+
+test "an Escape that comes too late for a break doesn't throw the receipt away" {
+  set_time_limit(120s)
+  tab = clock_in()
+  tab.press("down")
+  tab.set_frame_rate(4)
+  wait(120.6s)
+  tab.key_down("escape")
+  expect tab.count(css(".receipt")) == 1
+  wait(1s)
+  tab.key_repeat("escape")
+  tab.key_up("escape")
+  expect tab.count(css(".receipt")) == 1
+
+  // One that's meant still closes it.
+  tab.press("escape")
+  expect tab.is_visible("Clock in")
+}

@@ -47,3 +47,11 @@ test "Space grabs, and doesn't press the Pause button that has the focus" {
   grab(tab)
   expect armload(tab) == ["6½"] and not tab.is_visible("Back to work")
 }
+
+test "holding Escape takes one break" {
+  tab = clock_in()
+  hold(tab, "right", 500ms)
+  tab.key_down("escape")
+  tab.key_repeat("escape")
+  expect tab.is_visible("Back to work")
+}
