@@ -92,3 +92,20 @@ test "an Escape that comes too late for a break doesn't throw the receipt away" 
   tab.press("escape")
   expect tab.is_visible("Clock in")
 }
+
+test "none of the game's keys closes the receipt, if it's pressed at closing time and held" {
+  set_time_limit(120s)
+  keys = ["left", "right", "up", "down", "w", "a", "s", "d", "space", "p", "escape", "m"]
+  tab = clock_in()
+  tab.press("down")
+  tab.set_frame_rate(4)
+  wait(120.6s)
+  for key in keys { tab.key_down(key) }
+  wait(1s)
+  for key in keys {
+    tab.key_repeat(key)
+    tab.key_up(key)
+  }
+
+  expect tab.count(css(".receipt")) == 1
+}

@@ -55,3 +55,25 @@ test "holding Escape takes one break" {
   tab.key_repeat("escape")
   expect tab.is_visible("Back to work")
 }
+
+test "P, Escape and M act once for each press, at work or on a break, and other keys do neither" {
+  set_time_limit(300s)
+  key = each("p", "escape", "m", "w")
+  (was_on_break, repeats) = (each(false, true), each(0, 1, 2))
+  tab = clock_in()
+  if was_on_break { tab.click("Pause") }
+  tab.key_down(key)
+  for _ in 0..repeats { tab.key_repeat(key) }
+  tab.key_up(key)
+  expect tab.is_visible("Back to work") == (was_on_break != (key is "p" | "escape"))
+  expect tab.stored(:local, "muted") == "{key != "m"}"
+}
+
+test "a shortcut of the browser's neither starts a break nor ends one" {
+  set_time_limit(120s)
+  (keys, is_on_break) = (each("ctrl+p", "meta+p", "alt+p"), each(false, true))
+  tab = clock_in()
+  if is_on_break { tab.click("Pause") }
+  tab.press(keys)
+  expect tab.is_visible("Back to work") == is_on_break
+}
