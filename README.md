@@ -98,8 +98,8 @@ All of it is in site/src.
 - rules/ has the game, with no vars or views. It moves in ticks, in whole numbers, so a seed and a
   tape of the controls give the same shift every time. A ghost is such a tape, so a change to the
   rules changes how old ghosts play. The fixed tapes are there to warn of that.
-- game.stet, input.stet, rivals.stet, address.stet and sound.stet hold the page's state, and
-  copier.stet puts the clipboard behind a port.
+- game.stet, input.stet, hotkeys.stet, rivals.stet, address.stet and sound.stet hold the page's
+  state, and copier.stet puts the clipboard behind a port.
 - scene/ draws the shop in SVG, and panels/ has the HTML round it.
 
 It uses Stet's look, icons, dialog, toasts, tooltips and shortcuts, and extra/data_table for the

@@ -1,10 +1,10 @@
 // A game in which a shoe clerk coasts along a wall of boxes on a rolling ladder.
 import icons { Icon }
-import widgets/shortcuts { Command }
 import widgets/toasts
 import widgets/tooltips
 import ./copier { Copier, ToClipboard }
 import ./game
+import ./hotkeys
 import ./input
 import ./panels/closing { ClosingDialog }
 import ./panels/pad { Pad }
@@ -16,28 +16,13 @@ import ./sound
 
 with Copier = ToClipboard {}
 
-type Shortcut = pause | mute
-
-const commands: List<Command<Shortcut>> = [
-  Command { id: Shortcut.pause, label: "Pause", keys: "p" },
-  Command { id: Shortcut.pause, label: "Pause", keys: "escape" },
-  Command { id: Shortcut.mute, label: "Mute", keys: "m" },
-]
-
-var listener = shortcuts.Listener()
-
 fn press_key(event: KeyEvent) {
   is_plain = not (event.ctrl or event.meta or event.alt)
   if game.is_at_work and is_plain and input.button_for(event.code) is some(button) {
     event.prevent_default()
     if not event.repeat { game.press(event.code, button) }
-    return
-  }
-
-  match @listener.press(event, commands) {
-    some(:pause) => game.pause()
-    some(:mute) => sound.toggle()
-    none => {}
+  } else {
+    hotkeys.press(event)
   }
 }
 

@@ -10,6 +10,7 @@ import ./till_roll { TillRoll }
 
 pub view ClosingDialog() {
   // On a phone the buttons appear under thumbs that are still playing, so they wait a moment.
+  // So does Escape, which may have been meant to start a break.
   var is_printing = true
 
   task print {
@@ -17,7 +18,12 @@ pub view ClosingDialog() {
     @is_printing = false
   }
 
-  <dialog.AlertDialog class="closing" aria-label="Closing time" on.close={game.leave()}>
+  <dialog.AlertDialog
+    class="closing"
+    aria-label="Closing time"
+    on.close={if not @is_printing { game.leave() }}
+    on.keydown.escape={if @is_printing or event.repeat { event.prevent_default() }}
+  >
     // The receipt gets the focus, so that a last jab at Space doesn't press a button.
     <div class="roll" tabindex="0" role="region" aria-label="Receipt" autofocus>
       <TillRoll shop={game.current.shop}/>

@@ -1,12 +1,9 @@
 import widgets/dialog
 import ../game
+import ../hotkeys
 
 pub view PauseDialog() {
-  <dialog.Dialog
-    aria-label="On a break"
-    on.close={game.resume()}
-    on.keydown={if event.key == "p" and not event.repeat { game.resume() }}
-  >
+  <dialog.Dialog aria-label="On a break" on.close={game.resume()} on.keydown={hotkeys.press(event)}>
     <div class="stack">
       <h2>"On a break"</h2>
       <p>"The clock has stopped, and the customers will wait."</p>
