@@ -1,4 +1,4 @@
-import test_tabs { css, wait }
+import test_tabs { BoundingBox, css, wait }
 import ../helpers { climb, clock_in, grab, hold, open_muted, sell_two_pairs, wait_for_closing }
 
 with test_tabs
@@ -108,4 +108,21 @@ test "none of the game's keys closes the receipt, if it's pressed at closing tim
   }
 
   expect tab.count(css(".receipt")) == 1
+}
+
+// Whether all of the one is within the other, give or take a pixel.
+fn is_within(inner: BoundingBox, outer: BoundingBox) -> Bool {
+  inner.x >= outer.x - 1.0
+    and inner.y >= outer.y - 1.0
+    and inner.x + inner.width <= outer.x + outer.width + 1.0
+    and inner.y + inner.height <= outer.y + outer.height + 1.0
+}
+
+test "the receipt's total shows on a small phone that's on its side" {
+  set_time_limit(300s)
+  tab = clock_in()
+  sell_two_pairs(tab)
+  wait_for_closing(tab)
+  tab.resize(568, 320)
+  expect is_within(tab.bounding_box(css(".total")), tab.bounding_box(css(".roll")))
 }
