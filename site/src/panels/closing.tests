@@ -118,11 +118,23 @@ fn is_within(inner: BoundingBox, outer: BoundingBox) -> Bool {
     and inner.y + inner.height <= outer.y + outer.height + 1.0
 }
 
-test "the receipt's total shows on a small phone that's on its side" {
+test "in a window of any shape, the receipt shows its sums and its buttons can be reached" {
   set_time_limit(300s)
   tab = clock_in()
   sell_two_pairs(tab)
   wait_for_closing(tab)
-  tab.resize(568, 320)
-  expect is_within(tab.bounding_box(css(".total")), tab.bounding_box(css(".roll")))
+  for width in [1280, 844, 640, 568, 390, 320] {
+    for height in [800, 568, 390, 320, 280] {
+      tab.resize(width, height)
+      screen = BoundingBox { x: 0.0, y: 0.0, width: F64(width), height: F64(height) }
+      (roll, frame) = (tab.bounding_box(css(".roll")), tab.bounding_box(css(".closing")))
+      expect is_within(tab.bounding_box(css(".receipt dl")), roll)
+      expect is_within(roll, frame) and is_within(frame, screen)
+      expect not roll.overlaps(tab.bounding_box(css(".next")))
+      expect not tab.overflows_horizontally(css(".closing, .roll"))
+    }
+  }
+
+  tab.click("Pick another shift")
+  expect tab.is_visible("Clock in")
 }
