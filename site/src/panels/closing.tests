@@ -118,7 +118,7 @@ fn is_within(inner: BoundingBox, outer: BoundingBox) -> Bool {
     and inner.y + inner.height <= outer.y + outer.height + 1.0
 }
 
-test "in a window of any shape, the receipt shows its sums and its buttons can be reached" {
+test "in a window of any shape, the receipt shows its figures and its buttons can be reached" {
   set_time_limit(300s)
   tab = clock_in()
   sell_two_pairs(tab)
@@ -128,10 +128,19 @@ test "in a window of any shape, the receipt shows its sums and its buttons can b
       tab.resize(width, height)
       screen = BoundingBox { x: 0.0, y: 0.0, width: F64(width), height: F64(height) }
       (roll, frame) = (tab.bounding_box(css(".roll")), tab.bounding_box(css(".closing")))
-      expect is_within(tab.bounding_box(css(".receipt dl")), roll)
+      sums = tab.bounding_box(css(".receipt dl"))
+      expect is_within(sums, roll)
       expect is_within(roll, frame) and is_within(frame, screen)
       expect not roll.overlaps(tab.bounding_box(css(".next")))
       expect not tab.overflows_horizontally(css(".closing, .roll"))
+      for cell in tab.bounding_boxes(css(".receipt td")) {
+        expect cell.x + cell.width <= sums.x + sums.width + 1.0
+      }
+
+      // The buttons may have to be scrolled to only in a window that's smaller than a phone's.
+      if max(width, height) >= 568 and min(width, height) >= 320 {
+        expect is_within(tab.bounding_box(css(".next")), frame)
+      }
     }
   }
 
