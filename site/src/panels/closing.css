@@ -1,6 +1,6 @@
 .closing {
   display: grid;
-  grid-template: minmax(0, 1fr) / minmax(0, 25rem) 16rem;
+  grid-template: minmax(0, 1fr) / minmax(0, 25rem) min(16rem, 35vw);
   align-items: center;
   gap: 1rem 1.75rem;
   width: fit-content;
@@ -11,6 +11,7 @@
 
 /* A long receipt starts at its end, where the total is. */
 .roll {
+  container-type: inline-size;
   display: flex;
   flex-direction: column-reverse;
   max-height: calc(100dvh - 4rem);
@@ -22,8 +23,9 @@
 h2 { color: var(--brass); font: italic 700 2rem / 1.1 var(--font-heading); }
 button { width: 100%; }
 
-@media (max-width: 38rem) {
-  .closing { grid-template: minmax(0, 1fr) auto / minmax(0, 25rem); padding: 1rem; }
-  .roll { max-height: calc(100dvh - 19rem); }
+/* The buttons go under the receipt. If there's no room for both, it's they that are scrolled to. */
+@media (max-width: 32rem), (max-width: 38rem) and (min-height: 30rem) {
+  .closing { grid-template: max-content max-content / minmax(0, 25rem); padding: 1rem; }
+  .roll { max-height: clamp(100dvh - 19rem, 16rem, 100dvh - 4rem); }
   h2 { font-size: 1.5rem; }
 }

@@ -3,7 +3,7 @@
   padding: 1.2rem 1.1rem 1.8rem;
   background: var(--paper);
   color: var(--ink);
-  font: min(0.85rem, 3.1vw) / 1.45 ui-monospace, Menlo, Consolas, "Liberation Mono", monospace;
+  font: min(0.85rem, 3.65cqw) / 1.45 ui-monospace, Menlo, Consolas, "Liberation Mono", monospace;
   /* This is the torn edge. */
   mask: conic-gradient(from -45deg at bottom, #000 90deg, #0000 0) 50% / 16px 100% repeat-x;
 }
