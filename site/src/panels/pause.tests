@@ -1,5 +1,5 @@
 import test_tabs { css, wait }
-import ../helpers { armload, climb, clock_in, grab, hold, ladder_x, rung }
+import ../helpers { armload, climb, clock_in, grab, hold, ladder_x, open_muted, rung }
 
 with test_tabs
 
@@ -76,4 +76,19 @@ test "a shortcut of the browser's neither starts a break nor ends one" {
   if is_on_break { tab.click("Pause") }
   tab.press(keys)
   expect tab.is_visible("Back to work") == is_on_break
+}
+
+test "Back and reload ask before they throw away a run, but not before its first move" {
+  set_time_limit(120s)
+  (has_begun, is_on_break, goes_back) = (each(true, false), each(false, true), each(true, false))
+  tab = open_muted("/")
+  tab.type("Shift no.", "2")
+  tab.click("Clock in")
+  if has_begun { climb(tab, 1) }
+  if is_on_break { tab.press("p") }
+  if goes_back { tab.back() } else { tab.reload() }
+  expect tab.browser_messages().size == Int(has_begun)
+
+  // A test's browser says no to going back, and yes to reloading.
+  expect tab.is_visible("Clock in") == not (has_begun and goes_back)
 }
