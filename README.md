@@ -30,7 +30,8 @@ The buttons under the scene do the same for a finger or a mouse.
 - Kicks, brakes and crashes rock her pile, and if it leans too far, the top box falls. She can pick
   that up from the bottom rung. Each box that's on the floor at closing costs $10.
 - A shift's number is its seed, and the first that's offered is today's date. The browser keeps your
-  best run of each shift, for the 200 shifts on which you most lately set one.
+  best run of each shift, for the 200 shifts on which you most lately set one. A run that isn't
+  finished isn't kept, so Back and reload ask first.
 - The ghost has her own stock and customers, so she never takes yours. If the address has a friend's
   ghost, you race that one until you dismiss it. Once the clock has started, the ghost stays the same.
 

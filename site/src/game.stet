@@ -1,4 +1,5 @@
 // The shift that's being played, and the clock that drives it.
+import router
 import ./address
 import ./input { Button }
 import ./rivals { Rival }
@@ -82,6 +83,12 @@ task pause_when_away {
 
   await Window.wait_for(["blur", "visibilitychange"])
   pause()
+}
+
+task guard_the_run {
+  run while @phase is :playing | :paused and @current.tick > 0
+
+  await router.ask_before_leaving("Leave this shift? A run is kept only if you finish it.")
 }
 
 task keep_time {
