@@ -134,8 +134,8 @@ fn advance(asked: Controls) {
   happenings = @current.advance(asked)
   tick = @current.tick
   if @recent.first() is some(oldest) and tick - oldest.tick > news_ticks { _ = @recent.remove(0) }
+  if @phase == :playing { sound.announce(happenings) }
   for happening in happenings {
-    if @phase == :playing { sound.announce(happening) }
     @news_count += 1
     @recent.push(News { id: @news_count, happening, tick, hand: @current.ladder.hand() })
   }

@@ -35,12 +35,14 @@ fn tones_for(happening: Happening) -> List<Tone> {
   }
 }
 
+fn tones_for_tick(happenings: [Happening]) -> List<Tone> { happenings.flat_map(tones_for) }
+
 pub fn toggle() {
   @muted.set(not @is_muted)
   wake()
 }
 
-pub fn announce(happening: Happening) { play(tones_for(happening)) }
+pub fn announce(happenings: [Happening]) { play(tones_for_tick(happenings)) }
 
 pub fn ring_closing_bell() {
   play([bell(659.0, 0.0), bell(523.0, 0.3), bell(587.0, 0.6), bell(392.0, 0.9)])

@@ -1,5 +1,7 @@
 import test_tabs { css, open_tab }
 import ./helpers { grab, hold, sell_one_pair }
+import ./rules/recordings { careful, greedy, reckless }
+import ./rules/shift { Shift }
 
 with test_tabs
 
@@ -16,4 +18,14 @@ test "the shop plays with its sound on until M mutes it, and that's remembered" 
   expect tab.attribute("Mute", "aria-pressed") == "true"
   tab.click("Mute")
   expect tab.attribute("Mute", "aria-pressed") == "false"
+}
+
+// Tones add up, and a speaker clips whatever is over 1.
+test "no tick of a recorded shift is louder than a speaker can play" {
+  recording = each(careful, greedy, reckless)
+  var played = Shift(recording.seed)
+  for asked in recording.ticks() {
+    at_once = tones_for_tick(played.advance(asked)).filter(tone => tone.delay == 0.0)
+    expect at_once.sum(tone => tone.volume) <= 1.0
+  }
 }
