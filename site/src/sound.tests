@@ -29,3 +29,10 @@ test "no tick of a recorded shift is louder than a speaker can play" {
     expect at_once.sum(tone => tone.volume) <= 1.0
   }
 }
+
+test "whatever happens in a tick is heard, and no tone is doubled" (happenings: List<Happening>) {
+  heard = tones_for_tick(happenings)
+  for happening in happenings {
+    for tone in tones_for(happening) { expect heard.count(other => other == tone) == 1 }
+  }
+}
