@@ -35,7 +35,15 @@ fn tones_for(happening: Happening) -> List<Tone> {
   }
 }
 
-fn tones_for_tick(happenings: [Happening]) -> List<Tone> { happenings.flat_map(tones_for) }
+// A whole pile is handed over at once, and a tone for each of its boxes would add up to a blast.
+fn tones_for_tick(happenings: [Happening]) -> List<Tone> {
+  var tones = List<Tone>()
+  for tone in happenings.flat_map(tones_for) {
+    if not tones.has(tone) { tones.push(tone) }
+  }
+
+  tones
+}
 
 pub fn toggle() {
   @muted.set(not @is_muted)
