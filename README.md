@@ -64,10 +64,10 @@ for every call of `Shift.advance`, which is how the page plays a tick. Nothing i
   (sway.stet, shift.stet)
 - **She sells only at the counter:** on the bottom rung, over the rug and going slowly. There she
   always hands over her whole pile. (shift.stet)
+- **A customer goes only with their shoes, or after 40 seconds,** and nobody waits longer than that.
+  (shop.stet, shift.stet)
 - **The clock moves on by one tick until closing,** and after that nothing changes. (shift.stet)
 - A box that's handed over isn't sent back while someone is waiting for that pair. (shop.stet)
-- A customer is sent away only once their patience has run out. That this takes 40 seconds, and that
-  they then leave at once, is only tested. (shop.stet)
 - Every slot, and every spot where a box can land, is in reach from some place on the rail and some
   rung. (ladder.stet)
 - A receipt's total is its shoes and tips, less $10 for each box on the floor, and is never negative.

@@ -1,9 +1,9 @@
 // One shift, from opening to closing. Its seed and the controls at each tick decide all of it.
 import ./controls { Controls, ticks_per_second }
-import ./customer { Customer }
+import ./customer { Customer, patience }
 import ./ladder { Ladder, climb_speed, friction, has_coasted, has_used_feet, slide_speed }
 import ./room { Point }
-import ./shop { Sale, Shop }
+import ./shop { Sale, Shop, is_waiting_or_served }
 import ./stock { BoxId, Stock, is_one_move, is_right_choice }
 import ./sway { Sway, tipping_lean }
 
@@ -151,6 +151,16 @@ pub fn Shift.advance(edit self, controls: Controls) -> List<Happening> {
   claim if is_open and is_at_counter(@ladder) { @shop.stock.armload.is_empty() }
   claim if not is_at_counter(@ladder) { @shop.sales == old @shop.sales }
 
+  // A customer goes only with their shoes, or once they've waited 40 seconds.
+  claim every customer in old @shop.waiting {
+    is_waiting_or_served(@shop, customer) or @tick >= customer.arrived_at + 40 * ticks_per_second
+  }
+
+  // Nobody waits longer than that.
+  claim if is_open {
+    every customer in @shop.waiting { @tick < customer.arrived_at + 40 * ticks_per_second }
+  }
+
   var news = List<Happening>()
   if @is_over() { return news }
 
@@ -202,6 +212,7 @@ fn Shift.ride(edit self, controls: Controls, edit news: List<Happening>) {
 // A box that falls carries on for a moment at the ladder's speed, on the side that the pile leaned.
 fn Shift.spill(edit self, edit news: List<Happening>) {
   claim only_the_shop_changed(old self, self) and is_added_to(old news, news)
+  claim @shop.waiting == old @shop.waiting
   spec pile = old @shop.stock.armload
   claim if @sway.topples(pile.size) {
     pile.last() is some(top)
@@ -227,6 +238,7 @@ spec fn only_handovers_between(before: Stock, after: Stock) -> Bool {
 fn Shift.serve(edit self, edit news: List<Happening>) {
   claim only_the_shop_changed(old self, self) and is_added_to(old news, news)
   claim only_handovers_between(old @shop.stock, @shop.stock)
+  claim every customer in old @shop.waiting { is_waiting_or_served(@shop, customer) }
   claim if is_at_counter(@ladder) {
     @shop.stock.armload.is_empty()
   } else {
@@ -237,6 +249,7 @@ fn Shift.serve(edit self, edit news: List<Happening>) {
   var pairs_sold = 0
   while @shop.hand_over_top(@tick, pairs_sold) is some(handover) {
     invariant is_added_to(old news, news) and only_handovers_between(old @shop.stock, @shop.stock)
+    invariant every customer in old @shop.waiting { is_waiting_or_served(@shop, customer) }
 
     match handover {
       :sold(sale) => {
@@ -248,11 +261,24 @@ fn Shift.serve(edit self, edit news: List<Happening>) {
   }
 }
 
+spec fn only_the_impatient_left(before: Shop, after: Shop, now: Int) -> Bool {
+  every customer in before.waiting {
+    after.waiting.has(customer) or now >= customer.arrived_at + patience
+  }
+}
+
 fn Shift.mind_the_door(edit self, edit news: List<Happening>) {
   claim only_the_shop_changed(old self, self) and is_added_to(old news, news)
-  claim identical(@shop.stock, old @shop.stock)
+  claim identical(@shop.stock, old @shop.stock) and @shop.sales == old @shop.sales
+  claim only_the_impatient_left(old @shop, @shop, @tick)
+  claim every customer in @shop.waiting { @tick < customer.arrived_at + patience }
 
-  while @shop.lose_impatient(@tick) is some(leaver) { news.push(:walked_out(leaver)) }
+  while @shop.lose_impatient(@tick) is some(leaver) {
+    invariant only_the_impatient_left(old @shop, @shop, @tick)
+
+    news.push(:walked_out(leaver))
+  }
+
   if @tick % arrival_gap != 0 or @is_over() { return }
   if @shop.admit(@tick) is some(newcomer) { news.push(:arrived(newcomer)) }
 }

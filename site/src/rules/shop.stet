@@ -110,6 +110,8 @@ pub fn Shop.lose_impatient(edit self, now: Int) -> Customer? {
     none => every customer in @waiting { now < customer.arrived_at + patience }
   }
 
+  claim every customer in old @waiting { result == customer or @waiting.has(customer) }
+
   index = try @waiting.find_where(customer => customer.patience_left(now) == 0)
   @walkouts += 1
   @waiting.remove(index)
@@ -136,6 +138,10 @@ pub fn Shop.drop_top(edit self, x: FloorX) -> BoxId? {
   @stock.release_top(:floor(x))
 }
 
+pub spec fn is_waiting_or_served(shop: Shop, customer: Customer) -> Bool {
+  shop.waiting.has(customer) or shop.sales.any(sale => sale.customer == customer)
+}
+
 // Sells the top box of her armload to whoever ordered it, or else sends it back to its shelf.
 pub fn Shop.hand_over_top(edit self, now: Int, pairs_before: Int) -> Handover? {
   claim match result {
@@ -147,6 +153,11 @@ pub fn Shop.hand_over_top(edit self, now: Int, pairs_before: Int) -> Handover? {
   // A box that someone is waiting for is never sent back.
   claim if result is some(:reshelved(id)) {
     every customer in old @waiting { customer.order != @stock.boxes[id].pair }
+  }
+
+  // Nobody goes but the buyer, and no buyer is forgotten.
+  claim every customer: Customer {
+    if is_waiting_or_served(old self, customer) { is_waiting_or_served(self, customer) }
   }
 
   top = try @stock.armload.last()
