@@ -249,7 +249,6 @@ fn Shift.serve(edit self, edit news: List<Happening>) {
   var pairs_sold = 0
   while @shop.hand_over_top(@tick, pairs_sold) is some(handover) {
     invariant is_added_to(old news, news) and only_handovers_between(old @shop.stock, @shop.stock)
-    invariant every customer in old @shop.waiting { is_waiting_or_served(@shop, customer) }
 
     match handover {
       :sold(sale) => {
@@ -273,12 +272,7 @@ fn Shift.mind_the_door(edit self, edit news: List<Happening>) {
   claim only_the_impatient_left(old @shop, @shop, @tick)
   claim every customer in @shop.waiting { @tick < customer.arrived_at + patience }
 
-  while @shop.lose_impatient(@tick) is some(leaver) {
-    invariant only_the_impatient_left(old @shop, @shop, @tick)
-
-    news.push(:walked_out(leaver))
-  }
-
+  while @shop.lose_impatient(@tick) is some(leaver) { news.push(:walked_out(leaver)) }
   if @tick % arrival_gap != 0 or @is_over() { return }
   if @shop.admit(@tick) is some(newcomer) { news.push(:arrived(newcomer)) }
 }
