@@ -11,6 +11,21 @@ It's written in Stet, whose pages are experimental. This one has been tried only
     stet prove
     stet release        # writes the site to site/dist
 
+## Questions for the owner
+
+The spec doesn't settle these. A change for any of the first three would change how saved ghosts
+and links play.
+
+- **Should crashing into the counter's bumper make a sale?** It does, since the ladder rebounds
+  slowly enough to sell on the same tick, before her pile has leaned. So she never has to brake
+  there. At top speed with five boxes, the crash spills none, and steady braking spills three. She
+  could instead have to steady herself first.
+- **Should she have to snatch while coasting?** She may stop under a box and climb, which only costs
+  the $15 tip. A grab at a standstill could instead be refused.
+- **Should the door shut before closing?** Customers come until two seconds before it, when most
+  orders can't be fetched in time. They cost her nothing.
+- **Should a saved ghost be shareable later?** A run's link is offered only on its receipt.
+
 ## How to play
 
 | Keys | What she does |
@@ -39,6 +54,8 @@ The buttons under the scene do the same for a finger or a mouse.
 
 These are proved of the code in site/src/rules, for any call that doesn't panic. Those in bold hold
 for every call of `Shift.advance`, which is how the page plays a tick. Nothing is proved of the page.
+The claims take her reach, the rug's length, the tipping point and the ladder's forces and speeds
+from the code, so those numbers are only tested.
 
 - **Every order is chosen from pairs still in stock,** and stays in stock while its customer waits.
   A pair counts as in stock if one of its boxes is unsold, even in her arms or on the floor. No two
@@ -89,8 +106,9 @@ The rest is only tested:
   clipboard's refusal comes from a fake, so no test has a real browser refuse.
 
 A tape from a link or from storage is checked at run time, and makes no ghost unless it's a whole
-shift. The sounds are tested only for playing without an error, and nobody has listened to them. The
-break that starts when the tab is hidden is tested, but not the one when its window loses the focus.
+shift. The sounds are tested for playing without an error and for not doubling a tone within a tick,
+but nobody has listened to them. The break that starts when the tab is hidden is tested. The one when
+its window loses the focus, and a real refusal of the clipboard, have been tried once in Chromium.
 
 ## The code
 

@@ -1,4 +1,5 @@
 // The page's address says which shift is on, so that a reload or a link gets the same one.
+// One that names no shift gets the day's.
 import browser
 import locale
 import router

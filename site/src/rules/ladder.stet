@@ -145,8 +145,8 @@ fn Ladder.climb(edit self, controls: Controls) {
   }
 }
 
-// No order is ever impossible to fill: wherever a box is, on the wall or on the floor, there's a
-// place on the rail and a rung from which it's in reach.
+// Wherever a box is, on the wall or on the floor, there's a place on the rail and a rung from which
+// it's in reach. That doesn't say that she can get there in time.
 pub proof fn every_box_can_be_reached(slot: Int, floor_x: room.FloorX) {
   require 0 <= slot < room.slot_count
   claim can_be_reached(room.slot_center(slot)) and can_be_reached(room.floor_center(floor_x))
