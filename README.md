@@ -11,21 +11,6 @@ It's written in Stet, whose pages are experimental. This one has been tried only
     stet prove
     stet release        # writes the site to site/dist
 
-## Questions for the owner
-
-The spec doesn't settle these. A change for any of the first three would change how saved ghosts
-and links play.
-
-- **Should crashing into the counter's bumper make a sale?** It does, since the ladder rebounds
-  slowly enough to sell on the same tick, before her pile has leaned. So she never has to brake
-  there. At top speed with five boxes, the crash spills none, and steady braking spills three. She
-  could instead have to steady herself first.
-- **Should she have to snatch while coasting?** She may stop under a box and climb, which only costs
-  the $15 tip. A grab at a standstill could instead be refused.
-- **Should the door shut before closing?** Customers come until two seconds before it, when most
-  orders can't be fetched in time. They cost her nothing.
-- **Should a saved ghost be shareable later?** A run's link is offered only on its receipt.
-
 ## How to play
 
 | Keys | What she does |
@@ -42,11 +27,13 @@ The buttons under the scene do the same for a finger or a mouse.
   nobody wants goes back to its shelf from there.
 - A customer waits 40 seconds. They tip up to $10 for speed, $15 for a box that was snatched on the
   fly and not dropped, and $5 for each pair that was sold before theirs from the same armload.
+- She may grab at a standstill, but that earns no flying tip.
+- Customers come until two seconds before closing. Any that she doesn't serve cost her nothing.
 - Kicks, brakes and crashes rock her pile, and if it leans too far, the top box falls. She can pick
   that up from the bottom rung. Each box that's on the floor at closing costs $10.
 - A shift's number is its seed, and the first that's offered is today's date. The browser keeps your
   best run of each shift, for the 200 shifts on which you most lately set one. A run that isn't
-  finished isn't kept, so Back and reload ask first.
+  finished isn't kept, so Back and reload ask first. A run's link is offered only on its receipt.
 - The ghost has her own stock and customers, so she never takes yours. If the address has a friend's
   ghost, you race that one until you dismiss it. Once the clock has started, the ghost stays the same.
 

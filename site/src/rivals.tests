@@ -47,6 +47,7 @@ test "a friend who opens the copied link races that run" {
   set_time_limit(180s)
   tab = clock_in()
   sell_two_pairs(tab)
+  expect not tab.is_visible("Challenge a friend")
   wait_for_closing(tab)
   tab.click("Challenge a friend")
   expect tab.screen().contains("Link copied.") and not tab.is_visible("Send this link")
@@ -59,6 +60,10 @@ test "a friend who opens the copied link races that run" {
   friend.click("Clock in")
   sell_one_pair(friend)
   expect verdict(friend) == ["You took $30", "You lost to your friend's ghost by $35."]
+
+  // Only the receipt offers a link.
+  tab.click("Pick another shift")
+  expect not tab.is_visible("Challenge a friend")
 }
 
 // The rules' own tests run as native code, and this runs them as the page's JavaScript.

@@ -35,7 +35,7 @@ test "nothing is sold away from the counter, or on the way past it" {
 }
 
 test "a grab is on the fly only if the ladder is still rolling fast" {
-  (kicks, is_flying) = each((1, false), (2, true))
+  (kicks, is_flying) = each((0, false), (1, false), (2, true))
   var shift = Shift(2)
   shift.hold(Controls { right: true }, kicks * 30)
   shift.climb_and_grab(2)
@@ -107,6 +107,14 @@ test "an idle shift ends after two minutes, having lost its customers" {
 
   // They came in at 0, 0, 0, 2, 40, 42, 44, 46 and 80 seconds.
   expect shift.is_over() and shift.seconds_left() == 0 and shift.shop.walkouts == 9
+}
+
+test "the last customer comes two seconds before closing, though there's room for more" {
+  var shift = Shift(2)
+  shift.hold(Controls {}, 14_000)
+  while shift.shop.lose_impatient(20_000) is not none {}
+  shift.hold(Controls {}, 400)
+  expect shift.shop.waiting.map(customer => customer.arrived_at) == [14_160]
 }
 
 test "whatever she does, every box is accounted for" (seed: Seed, moves: List<(Controls, u8)>) {
