@@ -2,6 +2,11 @@ fn Ladder.hold(edit self, controls: Controls, ticks: Int) {
   for _ in 0..ticks { _ = @advance(controls) }
 }
 
+// She's on the bottom rung, and will hit the bumper at this speed on the next tick.
+pub fn nearing(bumper: Int, impact: Int) -> Ladder {
+  Ladder { x: bumper, speed: (impact + 3) * (if bumper == room.left_bumper { -1 } else { 1 }) }
+}
+
 test "a held kick repeats four times a second, and builds speed" {
   var ladder = Ladder()
   ladder.hold(Controls { right: true }, 30)

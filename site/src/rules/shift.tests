@@ -1,3 +1,4 @@
+import ./ladder { nearing }
 import ./receipt { Receipt }
 
 // In shift 2, two of the first orders are straight above where her hand starts: box 12 at rung 4,
@@ -92,6 +93,13 @@ test "one kick spills all but the bottom seven boxes of her pile" {
   shift.hold(Controls {}, 300)
   expect shift.shop.stock.armload == [0, 1, 2, 3, 4, 5, 6][..min(boxes, 7)]
   expect Receipt(shift.shop).boxes_on_floor == max(boxes - 7, 0)
+}
+
+test "crashing home at top speed with five boxes sells none, and spills them all" {
+  var shift = laden_with(5)
+  shift.ladder = nearing(room.left_bumper, 3997)
+  shift.hold(Controls {}, 600)
+  expect Receipt(shift.shop) == Receipt { pairs: 0, shoes: 0, tips: 0, boxes_on_floor: 5 }
 }
 
 test "no shelf is in reach from the bottom rung" {
