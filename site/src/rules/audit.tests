@@ -2,6 +2,7 @@
 // game's helpers or constants. At every tick, her books have to agree with the shop's.
 import ./controls { Controls }
 import ./customer { Customer }
+import ./ladder { Ladder }
 import ./receipt { Receipt }
 import ./recordings { careful, greedy, reckless }
 import ./shift { Happening, Seed, Shift }
@@ -18,8 +19,10 @@ data Books {
   pile: List<Carried> = [],
   sums: Receipt = Receipt { pairs: 0, shoes: 0, tips: 0, boxes_on_floor: 0 },
   walkouts: Int = 0,
+  steady_from: Int = 0,
 }
 
+const one_second = 120
 const forty_seconds = 4800
 
 fn audit(seed: Seed, ticks: [Controls]) {
@@ -34,15 +37,27 @@ fn audit(seed: Seed, ticks: [Controls]) {
     news = shift.advance(asked)
     books.enter(news, now, was_fast, shift.shop)
     books.compare(shift.shop)
+    if books.can_hand_over(shift.ladder, now) {
+      expect books.pile.is_empty()
+    } else {
+      expect not news.any(happening => happening is :sold(_) | :reshelved(_))
+    }
+
     expect books.waiting.all(customer => now + 1 < customer.arrived_at + forty_seconds)
   }
+}
+
+// The clerk is at the counter, and hasn't crashed within a second.
+fn Books.can_hand_over(self, ladder: Ladder, now: Int) -> Bool {
+  ladder.height == 0 and ladder.x <= 450_000 and ladder.speed.abs() < 1000 and now >= @steady_from
 }
 
 // She looks at the shop only to see where a dropped box has landed.
 fn Books.enter(edit self, news: [Happening], now: Int, was_fast: Bool, shop: Shop) {
   for index, happening in news {
     match happening {
-      :kicked | :bumped(_) | :missed => {}
+      :kicked | :missed => {}
+      :bumped(speed) => if speed >= 1000 { @steady_from = now + one_second }
       :grabbed(id) => {
         expect @places[id] is :shelf | :floor(_)
         if @places[id] != :shelf { @sums.boxes_on_floor -= 1 }

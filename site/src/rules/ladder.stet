@@ -47,8 +47,10 @@ pub spec fn has_coasted(before: Ladder, after: Ladder) -> Bool {
   has_rolled(before.x, before.speed, after)
 }
 
+spec fn after_friction(speed: Int) -> Int { speed - speed.clamp(-friction, friction) }
+
 spec fn has_rolled(from: Int, starting_speed: Int, after: Ladder) -> Bool {
-  speed = starting_speed - starting_speed.clamp(-friction, friction)
+  speed = after_friction(starting_speed)
   if from + speed < room.left_bumper {
     after.x == room.left_bumper and after.speed == -speed / 4
   } else if from + speed > room.right_bumper {
@@ -61,6 +63,10 @@ spec fn has_rolled(from: Int, starting_speed: Int, after: Ladder) -> Bool {
 // For one tick, she has braked if she was asked to, or else kicked if she was and her leg was
 // ready.
 pub spec fn has_used_feet(before: Ladder, after: Ladder, controls: Controls) -> Bool {
+  has_rolled(before.x, pushed_speed(before, controls), after)
+}
+
+spec fn pushed_speed(before: Ladder, controls: Controls) -> Int {
   push = if controls.down {
     -before.speed.clamp(-brake_strength, brake_strength)
   } else if before.kick_wait <= 1 {
@@ -69,7 +75,13 @@ pub spec fn has_used_feet(before: Ladder, after: Ladder, controls: Controls) -> 
     0
   }
 
-  has_rolled(before.x, (before.speed + push).clamp(-top_speed, top_speed), after)
+  (before.speed + push).clamp(-top_speed, top_speed)
+}
+
+// On its next tick, the ladder hits either bumper at a speed of 1000 or more.
+pub spec fn will_crash(ladder: Ladder, controls: Controls) -> Bool {
+  speed = after_friction(if ladder.height > 0 { ladder.speed } else { pushed_speed(ladder, controls) })
+  speed.abs() >= 1000 and not (room.left_bumper <= ladder.x + speed <= room.right_bumper)
 }
 
 // Plays one tick.

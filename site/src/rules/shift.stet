@@ -1,7 +1,7 @@
 // One shift, from opening to closing. Its seed and the controls at each tick decide all of it.
 import ./controls { Controls, ticks_per_second }
 import ./customer { Customer, patience }
-import ./ladder { Ladder, climb_speed, friction, has_coasted, has_used_feet, slide_speed }
+import ./ladder { Ladder, climb_speed, friction, has_coasted, has_used_feet, slide_speed, will_crash }
 import ./room { Point }
 import ./shop { Sale, Shop, is_waiting_or_served }
 import ./stock { BoxId, Stock, is_one_move, is_right_choice }
@@ -150,6 +150,13 @@ pub fn Shift.advance(edit self, controls: Controls) -> List<Happening> {
   // She hands over her whole pile at the counter, and sells nothing anywhere else.
   claim if is_open and is_at_counter(@ladder) { @shop.stock.armload.is_empty() }
   claim if not is_at_counter(@ladder) { @shop.sales == old @shop.sales }
+
+  // A crash is no way to get a box to a buyer, or back to its shelf.
+  claim if will_crash(old @ladder, controls) {
+    every id, box in @shop.stock.boxes {
+      if box.place is :sold | :shelf { box == (old @shop.stock.boxes)[id] }
+    }
+  }
 
   // A customer goes only with their shoes, or once they've waited 40 seconds.
   claim every customer in old @shop.waiting {
