@@ -25,6 +25,9 @@ The buttons under the scene do the same for a finger or a mouse.
 
 - Wanted boxes are lit. To sell, be on the bottom rung over the rug, and slow down. Any box that
   nobody wants goes back to its shelf from there.
+- Hitting either bumper at a speed of 1000 or more is a crash, with a "Clang!". It leaves her shaken
+  for one second, which starts again if she crashes again. While she's shaken she hands nothing over,
+  and all else goes on as usual. Boxes that are in her arms at closing earn and cost nothing.
 - A customer waits 40 seconds. They tip up to $10 for speed, $15 for a box that was snatched on the
   fly and not dropped, and $5 for each pair that was sold before theirs from the same armload.
 - She may grab at a standstill, but that earns no flying tip.
@@ -66,8 +69,9 @@ from the code, so those numbers are only tested.
   lean that's shown and for a spill. If it leans too far its top box falls, and no other box ever
   does. How far a jolt rocks her, how she steadies and where a box lands are only tested.
   (sway.stet, shift.stet)
-- **She sells only at the counter:** on the bottom rung, over the rug and going slowly. There she
-  always hands over her whole pile. (shift.stet)
+- **She hands nothing over within a second of a crash,** which is on its own tick and the next 119.
+  **At any other time, she hands over her whole pile at the counter,** and sells nowhere else. That's
+  on the bottom rung, over the rug and going slowly. (ladder.stet, shift.stet)
 - **A customer goes only with their shoes, or after 40 seconds,** and nobody waits longer than that.
   (shop.stet, shift.stet)
 - **The clock moves on by one tick until closing,** and after that nothing changes. (shift.stet)

@@ -55,13 +55,12 @@ fn expect_drawn(tab: BrowserTab, plain: Shift) {
   expect tab.count(css(".shelved .carton")) == stock.boxes.count(box => box.place == :shelf)
 }
 
-test "a greedy shift's receipt has all 36 sales, and its link has every key that was pressed" {
+test "a greedy shift's receipt has all 10 sales, and its link has every key that was pressed" {
   set_time_limit(600s)
   tab = perform(greedy)
-
-  // A table would usually show just its first 25 rows.
-  expect tab.count(css(".receipt tbody tr")) == 36
-  expect tab.texts(css(".receipt dl div")) == ["36 pairs $1,512", "Tips $862", "Total $2,374"]
+  expect tab.count(css(".receipt tbody tr")) == 10
+  expect tab.texts(css(".receipt dl div"))
+    == ["10 pairs $432", "Tips $231", "2 boxes on the floor −$20", "Total $643"]
   wait(1s)
   tab.click("Challenge a friend")
   expect (tab.copied() else panic("nothing was copied")).ends_with(greedy.link())
@@ -71,8 +70,8 @@ test "a reckless shift's fines count in its receipt, in the race and in what's s
   set_time_limit(600s)
   tab = perform(reckless)
   expect tab.texts(css(".receipt dl div"))
-    == ["22 pairs $808", "Tips $308", "10 boxes on the floor −$100", "Total $1,016"]
+    == ["18 pairs $624", "Tips $255", "15 boxes on the floor −$150", "Total $729"]
   expect tab.texts(css(".verdict")) == ["You tied with your friend's ghost."]
   expect tab.stored(:local, "best-runs")
-    == `[{"seed":20270108,"total":1016,"tape":"` + reckless.text + `"}]`
+    == `[{"seed":20270108,"total":729,"tape":"` + reckless.text + `"}]`
 }

@@ -25,7 +25,7 @@ test "a ghost ends her shift exactly as it was played" {
 
 // If this fails, a change to the rules has made every saved ghost and link play differently.
 test "shift 2 still plays as it did when ghosts were first saved" {
-  expect Ghost.summon(2, autopilot_run(2).1)?.total == 1839
+  expect Ghost.summon(2, autopilot_run(2).1)?.total == 1987
 }
 
 // What happened in a shift. The fingerprint covers where she was and how her pile leaned at every
@@ -70,34 +70,34 @@ fn figures_of(happening: Happening, after: Shift) -> List<Int> {
 // The same goes for these, whose tapes are fixed, so that no autopilot can make up for the change.
 test "a careful shift's tape plays as it always has" {
   expect story_of(careful) == Story {
-    receipt: Receipt { pairs: 32, shoes: 1232, tips: 607, boxes_on_floor: 0 },
-    tallest_pile: 2,
+    receipt: Receipt { pairs: 32, shoes: 1232, tips: 627, boxes_on_floor: 0 },
+    tallest_pile: 3,
     spills: 0,
     bumps: 5,
     walkouts: 0,
-    fingerprint: 873008967,
+    fingerprint: 234561790,
   }
 }
 
 test "a greedy shift's tape plays as it always has" {
   expect story_of(greedy) == Story {
-    receipt: Receipt { pairs: 36, shoes: 1512, tips: 862, boxes_on_floor: 0 },
-    tallest_pile: 4,
-    spills: 6,
+    receipt: Receipt { pairs: 10, shoes: 432, tips: 231, boxes_on_floor: 2 },
+    tallest_pile: 6,
+    spills: 8,
     bumps: 3,
-    walkouts: 0,
-    fingerprint: 273269301,
+    walkouts: 6,
+    fingerprint: 431162329,
   }
 }
 
 test "a reckless shift's tape plays as it always has" {
   expect story_of(reckless) == Story {
-    receipt: Receipt { pairs: 22, shoes: 808, tips: 308, boxes_on_floor: 10 },
+    receipt: Receipt { pairs: 18, shoes: 624, tips: 255, boxes_on_floor: 15 },
     tallest_pile: 17,
-    spills: 18,
+    spills: 24,
     bumps: 59,
-    walkouts: 2,
-    fingerprint: 919391574,
+    walkouts: 3,
+    fingerprint: 517843569,
   }
 }
 

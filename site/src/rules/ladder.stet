@@ -1,5 +1,5 @@
 // The rolling ladder, and the clerk on it. Speeds are in units of length for each tick.
-import ./controls { Controls }
+import ./controls { Controls, ticks_per_second }
 import ./room { Point }
 
 pub const top_speed = 4000
@@ -9,6 +9,10 @@ pub const kick_ticks = 30
 pub const climb_speed = 2000
 pub const slide_speed = 4000
 pub const kick_strength = 900
+
+// Hitting a bumper at this speed or more is a crash, which leaves her shaken for a second.
+pub const crash_speed = 1000
+const shaken_ticks = ticks_per_second
 
 pub type Stance = standing | climbing | sliding | braking
 
@@ -23,16 +27,21 @@ pub type Ladder {
   pub readonly stance: Stance = :standing,
   // The ticks until her leg is ready to kick again.
   pub readonly kick_wait: Int = 0,
+  // The ticks until she's over her last crash.
+  pub readonly shaken_for: Int = 0,
   // The way that she last kicked: 1 for right, and -1 for left.
   pub readonly facing: Int = 1,
 }
   // The ladder stays on its rail, and she stays on the ladder.
   claim room.left_bumper <= @x <= room.right_bumper and -top_speed <= @speed <= top_speed
   claim 0 <= @height <= room.top_rung * room.rung_gap
+  claim 0 <= @shaken_for <= shaken_ticks
 
 pub fn Ladder.new() -> Ladder { Ladder {} }
 
 pub fn Ladder.is_on_bottom_rung(self) -> Bool { @height == 0 }
+
+pub fn Ladder.is_shaken(self) -> Bool { @shaken_for > 0 }
 
 pub fn Ladder.hand(self) -> Point {
   // It keeps its place beside her, however she's moving and whichever way she faces.
@@ -80,7 +89,8 @@ spec fn pushed_speed(before: Ladder, controls: Controls) -> Int {
 
 // On its next tick, the ladder hits either bumper at a speed of 1000 or more.
 pub spec fn will_crash(ladder: Ladder, controls: Controls) -> Bool {
-  speed = after_friction(if ladder.height > 0 { ladder.speed } else { pushed_speed(ladder, controls) })
+  speed =
+    after_friction(if ladder.height > 0 { ladder.speed } else { pushed_speed(ladder, controls) })
   speed.abs() >= 1000 and not (room.left_bumper <= ladder.x + speed <= room.right_bumper)
 }
 
@@ -103,8 +113,15 @@ pub fn Ladder.advance(edit self, controls: Controls) -> Knock? {
     has_used_feet(old self, self, controls)
   }
 
+  // She's shaken by just those bumps that the page calls a crash.
+  claim will_crash(old self, controls) == (result is some(:bump(speed)) and speed >= crash_speed)
+  claim @shaken_for
+    == if will_crash(old self, controls) { 120 } else { max(old @shaken_for - 1, 0) }
+
   has_kicked = @use_feet(controls)
   impact = @roll()
+  has_crashed = impact is some(speed) and speed >= crash_speed
+  @shaken_for = if has_crashed { shaken_ticks } else { max(@shaken_for - 1, 0) }
   @climb(controls)
   if impact is some(speed) { :bump(speed) } else if has_kicked { :kick } else { none }
 }

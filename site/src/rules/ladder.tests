@@ -56,6 +56,31 @@ test "a bumper throws the ladder back at a quarter of its speed" {
   expect ladder.x == 310_000 and ladder.speed == 500
 }
 
+test "a crash into either bumper shakes her for 120 ticks, and a gentler touch doesn't" {
+  (bumper, impact) = (each(room.left_bumper, room.right_bumper), each(999, 1000, 3997))
+  var ladder = nearing(bumper, impact)
+  for tick in 1..=130 {
+    ladder.hold(Controls {}, 1)
+    expect ladder.is_shaken() == (impact >= 1000 and tick <= 120)
+  }
+}
+
+test "another crash starts the second again, and a gentler touch lets it run on" {
+  (impact, ticks_left) = each((999, 49), (1000, 120))
+  var ladder = Ladder { ..nearing(room.left_bumper, impact), shaken_for: 50 }
+  ladder.hold(Controls {}, 1)
+  expect ladder.shaken_for == ticks_left
+}
+
+test "being shaken makes no difference to how she moves" (moves: List<(Controls, u8)>) {
+  var steady = Ladder(), shaken = Ladder { shaken_for: 120 }
+  for (controls, ticks) in moves {
+    steady.hold(controls, ticks)
+    shaken.hold(controls, ticks)
+    expect steady == Ladder { ..shaken, shaken_for: steady.shaken_for }
+  }
+}
+
 test "left alone, she always comes to rest on a rung" (moves: List<(Controls, u8)>) {
   var ladder = Ladder()
   for (controls, ticks) in moves { ladder.hold(controls, ticks) }

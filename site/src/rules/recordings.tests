@@ -1,10 +1,17 @@
 // Whole shifts that stand for the ghosts in people's browsers and links. Those can't be recorded
 // again, so nor should these be.
+import unicode
 import ./controls { Controls }
 import ./shift { Seed, closing_tick }
 import ./tape { Tape }
 
 pub data Recording { seed: Seed, text: Text }
+
+// The keys, in a tape's letters, and then none until closing.
+pub fn idle_after(seed: Seed, keys: Str) -> Recording {
+  ticks = unicode.split_where(keys, unicode.is_letter).filter_map(digits => digits.to_int()).sum()
+  Recording { seed, text: "{keys}a{closing_tick - ticks}" }
+}
 
 pub fn Recording.link(self) -> Text { "/?shift={@seed}#ghost={@text}" }
 
@@ -17,7 +24,7 @@ pub fn Recording.ticks(self) -> List<Controls> {
   @tape().stretches.flat_map(stretch => List.filled(stretch.ticks, stretch.controls))
 }
 
-// She fetches two boxes at a time, and drops none.
+// She fetches two or three boxes at a time, and drops none.
 pub const careful = Recording {
   seed: 2,
   text: [
@@ -33,7 +40,8 @@ pub const careful = Recording {
   ].join(""),
 }
 
-// She fetches every order at once, and picks up what she spills.
+// She fetches every order at once, until she crashes at the counter and leaves without selling.
+// From then on she has mostly the wrong boxes.
 pub const greedy = Recording {
   seed: 99_999_999,
   text: [

@@ -1,7 +1,9 @@
 // One shift, from opening to closing. Its seed and the controls at each tick decide all of it.
 import ./controls { Controls, ticks_per_second }
 import ./customer { Customer, patience }
-import ./ladder { Ladder, climb_speed, friction, has_coasted, has_used_feet, slide_speed, will_crash }
+import ./ladder {
+  Ladder, climb_speed, friction, has_coasted, has_used_feet, slide_speed, will_crash,
+}
 import ./room { Point }
 import ./shop { Sale, Shop, is_waiting_or_served }
 import ./stock { BoxId, Stock, is_one_move, is_right_choice }
@@ -90,6 +92,8 @@ spec fn is_at_counter(ladder: Ladder) -> Bool {
   ladder.height == 0 and ladder.x <= room.rug_end and -flying_speed < ladder.speed < flying_speed
 }
 
+spec fn can_hand_over(ladder: Ladder) -> Bool { is_at_counter(ladder) and ladder.shaken_for == 0 }
+
 // Plays one tick.
 pub fn Shift.advance(edit self, controls: Controls) -> List<Happening> {
   spec is_open = old @tick < closing_tick
@@ -120,7 +124,7 @@ pub fn Shift.advance(edit self, controls: Controls) -> List<Happening> {
   }
 
   // It stays on top of her pile, unless that topples or she hands it over.
-  claim if is_open and not @sway.topples(pile.size) and not is_at_counter(@ladder) {
+  claim if is_open and not @sway.topples(pile.size) and not can_hand_over(@ladder) {
     @shop.stock.armload == pile
   }
 
@@ -138,7 +142,7 @@ pub fn Shift.advance(edit self, controls: Controls) -> List<Happening> {
   // Her whole pile is measured. If it leans too far, its top box falls, and no other box ever does.
   claim if is_open and @sway.topples(pile.size) {
     @shop.stock.boxes[pile[pile.size - 1]].place is :floor(_)
-      and (is_at_counter(@ladder) or @shop.stock.armload == pile[..pile.size - 1])
+      and (can_hand_over(@ladder) or @shop.stock.armload == pile[..pile.size - 1])
   }
 
   claim every id, box in @shop.stock.boxes {
@@ -147,12 +151,18 @@ pub fn Shift.advance(edit self, controls: Controls) -> List<Happening> {
     }
   }
 
-  // She hands over her whole pile at the counter, and sells nothing anywhere else.
-  claim if is_open and is_at_counter(@ladder) { @shop.stock.armload.is_empty() }
-  claim if not is_at_counter(@ladder) { @shop.sales == old @shop.sales }
+  // A crash leaves her shaken for its own tick and the next 119, and nothing else shakes her.
+  spec has_crashed = will_crash(old @ladder, controls)
+  claim if is_open {
+    @ladder.shaken_for == if has_crashed { 120 } else { max(old @ladder.shaken_for - 1, 0) }
+  }
 
-  // A crash is no way to get a box to a buyer, or back to its shelf.
-  claim if will_crash(old @ladder, controls) {
+  // Unless she's shaken, she hands over her whole pile at the counter. She sells at no other time.
+  claim if is_open and can_hand_over(@ladder) { @shop.stock.armload.is_empty() }
+  claim if not can_hand_over(@ladder) { @shop.sales == old @shop.sales }
+
+  // Within a second of a crash, no box gets to a buyer, or back to its shelf.
+  claim if has_crashed or old @ladder.shaken_for > 1 {
     every id, box in @shop.stock.boxes {
       if box.place is :sold | :shelf { box == (old @shop.stock.boxes)[id] }
     }
@@ -246,13 +256,14 @@ fn Shift.serve(edit self, edit news: List<Happening>) {
   claim only_the_shop_changed(old self, self) and is_added_to(old news, news)
   claim only_handovers_between(old @shop.stock, @shop.stock)
   claim every customer in old @shop.waiting { is_waiting_or_served(@shop, customer) }
-  claim if is_at_counter(@ladder) {
+  claim if can_hand_over(@ladder) {
     @shop.stock.armload.is_empty()
   } else {
     identical(self, old self)
   }
 
   if not @is_on_rug() or not @ladder.is_on_bottom_rung() or @is_flying() { return }
+  if @ladder.is_shaken() { return }
   var pairs_sold = 0
   while @shop.hand_over_top(@tick, pairs_sold) is some(handover) {
     invariant is_added_to(old news, news) and only_handovers_between(old @shop.stock, @shop.stock)

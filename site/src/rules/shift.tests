@@ -1,5 +1,6 @@
 import ./ladder { nearing }
 import ./receipt { Receipt }
+import ./recordings { idle_after }
 
 // In shift 2, two of the first orders are straight above where her hand starts: box 12 at rung 4,
 // and box 19 at rung 11.
@@ -100,6 +101,64 @@ test "crashing home at top speed with five boxes sells none, and spills them all
   shift.ladder = nearing(room.left_bumper, 3997)
   shift.hold(Controls {}, 600)
   expect Receipt(shift.shop) == Receipt { pairs: 0, shoes: 0, tips: 0, boxes_on_floor: 5 }
+}
+
+// The ticks, counted from 1, on which a box leaves her arms.
+fn Shift.ticks_of_letting_go(edit self, ticks: [Controls]) -> List<Int> {
+  var found = List<Int>()
+  for index, asked in ticks {
+    if @advance(asked).any(happening => happening is :sold(_) | :reshelved(_) | :dropped(_)) {
+      found.push(index + 1)
+    }
+  }
+
+  found
+}
+
+test "a touch of the bumper doesn't hold up the handover, but a crash does, for 120 ticks" {
+  (impact, tick) = each((999, 1), (1000, 121))
+  var shift = laden_with(1)
+  shift.ladder = nearing(room.left_bumper, impact)
+  expect shift.ticks_of_letting_go(List.filled(600, Controls {})) == [tick]
+  expect shift.shop.stock.boxes[0].place is :shelf | :sold
+}
+
+test "riding home with the boots, she spills them, sells them late, or brakes and sells at once" {
+  (ride_home, crashes, tick, shoes, tips, boxes_on_floor) = each<(
+    Text,
+    List<Int>,
+    Int,
+    Int,
+    Int,
+    Int,
+  )>(
+    ("b121", [869], 884, 0, 0, 1),
+    ("b91", [930], 1050, 60, 23, 0),
+    ("b121a140i70", [], 846, 60, 24, 0),
+  )
+  ticks = idle_after(77, "c61e96a320q1i66{ride_home}").ticks()
+  var shift = Shift(77)
+  expect shift.ticks_of_letting_go(ticks) == [tick]
+  expect Receipt(shift.shop) == Receipt { pairs: 1 - boxes_on_floor, shoes, tips, boxes_on_floor }
+  expect shift.shop.stock.boxes[162].place != :shelf
+
+  var ladder = Ladder(), crashed_on = List<Int>()
+  for index, asked in ticks {
+    if ladder.advance(asked) is some(:bump(1000..)) { crashed_on.push(index + 1) }
+  }
+
+  expect crashed_on == crashes
+}
+
+test "a box that she's too shaken to hand over by closing earns and costs nothing" {
+  var shift = Shift(2)
+  shift.hold(Controls {}, 14_300)
+  wanted = shift.shop.stock.boxes.find_where(box => shift.shop.is_ordered(box.pair))
+  _ = shift.shop.grab(room.slot_center(wanted else panic("nobody is waiting")), false)
+  shift.ladder = nearing(room.left_bumper, 1000)
+  shift.hold(Controls {}, 300)
+  expect shift.is_over() and shift.shop.stock.armload.size == 1
+  expect Receipt(shift.shop) == Receipt { pairs: 0, shoes: 0, tips: 0, boxes_on_floor: 0 }
 }
 
 test "no shelf is in reach from the bottom rung" {

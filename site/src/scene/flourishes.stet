@@ -1,6 +1,7 @@
 // Words that float up for a moment after something happens.
+import ../rules/ladder { crash_speed }
 import ../rules/room { Point, pixel }
-import ../rules/shift { Happening, flying_speed }
+import ../rules/shift { Happening }
 import ../rules/shop { Shop }
 import ./counter { spot_x }
 import ./drawing { move_to }
@@ -22,7 +23,7 @@ pub view Flourishes(recent: List<News>, shop: Shop) {
         words="On the fly!"
       />
       :missed => <Shout at={above_hand} words="Can't reach" is_bad={true}/>
-      :bumped(speed) if speed >= flying_speed => <Shout
+      :bumped(speed) if speed >= crash_speed => <Shout
         at={above_hand}
         words="Clang!"
         is_bad={true}
