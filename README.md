@@ -89,9 +89,9 @@ The rest is only tested:
 
 - Prices, tips, walkouts and the receipt's sums are compared, at every tick of whole shifts, with
   books that are kept apart from the game's. (audit.tests)
-- A ghost replays her shift exactly. Three fixed tapes, which between them have a pile of 17, spills
+- A ghost replays her shift exactly. Four fixed tapes, which between them have a pile of 17, spills
   and crashes, have to play as they always have, tick for tick. (recordings.tests, ghost.tests)
-- Two of those tapes are typed into the page, which has to draw the same boxes as the rules have, and
+- Three of those tapes are typed into the page, which has to draw the same boxes as the rules have, and
   give the right receipt, link and saved run. (game.tests)
 - Links, saving, the controls, the clock's pace and the rest of what's drawn have examples. The
   clipboard's refusal comes from a fake, so no test has a real browser refuse.

@@ -1,6 +1,6 @@
 import test_tabs { BrowserTab, css, wait }
 import ./helpers { armload, ladder_x, open_muted, position }
-import ./rules/recordings { Recording, greedy, reckless }
+import ./rules/recordings { Recording, busy, greedy, reckless }
 import ./rules/tape { Stretch }
 
 with test_tabs
@@ -53,6 +53,15 @@ fn expect_drawn(tab: BrowserTab, plain: Shift) {
   fallen = stock.boxes.filter(box => box.place is :floor(_))
   expect tab.texts(css(".fallen text")) == fallen.map(box => box.pair.size_label())
   expect tab.count(css(".shelved .carton")) == stock.boxes.count(box => box.place == :shelf)
+}
+
+test "a busy shift's receipt has all 38 sales" {
+  set_time_limit(600s)
+  tab = perform(busy)
+
+  // A table would usually show just its first 25 rows.
+  expect tab.count(css(".receipt tbody tr")) == 38
+  expect tab.texts(css(".receipt dl div")) == ["38 pairs $1,472", "Tips $809", "Total $2,281"]
 }
 
 test "a greedy shift's receipt has all 10 sales, and its link has every key that was pressed" {

@@ -1,7 +1,7 @@
 import json
 import test_tabs { BrowserTab, css, wait }
 import ./helpers { clock_in, open_muted, position, sell_one_pair, sell_two_pairs, wait_for_closing }
-import ./rules/recordings { careful, greedy, reckless }
+import ./rules/recordings { busy, careful, greedy, reckless }
 
 with test_tabs
 
@@ -68,7 +68,7 @@ test "a friend who opens the copied link races that run" {
 
 // The rules' own tests run as native code, and this runs them as the page's JavaScript.
 test "old links come to the same totals in a browser" {
-  (recording, total) = each((careful, "1,859"), (greedy, "643"), (reckless, "729"))
+  (recording, total) = each((careful, "1,859"), (greedy, "643"), (reckless, "729"), (busy, "2,281"))
   tab = open_muted(recording.link())
   expect tab.texts(css(".rival")) == ["You'll race your friend's ghost, who took ${total}. Dismiss"]
 }

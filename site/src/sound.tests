@@ -1,6 +1,6 @@
 import test_tabs { css, open_tab }
 import ./helpers { grab, hold, sell_one_pair }
-import ./rules/recordings { careful, greedy, reckless }
+import ./rules/recordings { busy, careful, greedy, reckless }
 import ./rules/shift { Shift }
 
 with test_tabs
@@ -22,7 +22,7 @@ test "the shop plays with its sound on until M mutes it, and that's remembered" 
 
 // Tones add up, and a speaker clips whatever is over 1.
 test "no tick of a recorded shift is louder than a speaker can play" {
-  recording = each(careful, greedy, reckless)
+  recording = each(careful, greedy, reckless, busy)
   var played = Shift(recording.seed)
   for asked in recording.ticks() {
     at_once = tones_for_tick(played.advance(asked)).filter(tone => tone.delay == 0.0)

@@ -4,7 +4,7 @@ import ./controls { Controls }
 import ./customer { Customer }
 import ./ladder { Ladder }
 import ./receipt { Receipt }
-import ./recordings { careful, greedy, reckless }
+import ./recordings { busy, careful, greedy, reckless }
 import ./shift { Happening, Seed, Shift }
 import ./shoes { Pair }
 import ./shop { Sale, Shop }
@@ -119,7 +119,7 @@ fn Books.compare(self, shop: Shop) {
 }
 
 test "the books of each recorded shift are in order" {
-  recording = each(careful, greedy, reckless)
+  recording = each(careful, greedy, reckless, busy)
   audit(recording.seed, recording.ticks())
 }
 

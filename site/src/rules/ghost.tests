@@ -1,5 +1,5 @@
 import ./autopilot
-import ./recordings { Recording, careful, greedy, reckless }
+import ./recordings { Recording, busy, careful, greedy, reckless }
 import ./shift { Happening }
 
 // A whole shift of the autopilot's, and the text of its tape.
@@ -98,6 +98,17 @@ test "a reckless shift's tape plays as it always has" {
     bumps: 59,
     walkouts: 3,
     fingerprint: 517843569,
+  }
+}
+
+test "a busy shift's tape plays as it always has" {
+  expect story_of(busy) == Story {
+    receipt: Receipt { pairs: 38, shoes: 1472, tips: 809, boxes_on_floor: 0 },
+    tallest_pile: 4,
+    spills: 38,
+    bumps: 4,
+    walkouts: 0,
+    fingerprint: 704248604,
   }
 }
 

@@ -73,3 +73,19 @@ pub const reckless = Recording {
     "u1e24u1e24u1e24u1e24u1e24u1e24u1j90a204i100b180",
   ].join(""),
 }
+
+// She fetches four boxes at a time, and picks up what she spills. She crashes into both bumpers,
+// and waits at the counter until she's steady enough to sell.
+pub const busy = Recording {
+  seed: 37,
+  text: [
+    "c66e240a126q1i18m30q1m72i18b66e216a258q1i90m18c66e48a72q1j24b12i24b6e96a36q1j48b30e174m90i6",
+    "c6i6e138q1e42q1j12m84c36e234q1e30a12q1j132b96a156b6i18j156c36i12e216a6q1i42m66c6e144a18q1m72",
+    "c60e192a234q1m96i6b6i6e246q1j126b66a36b6a198i6j252c60e144a174q1m72c6e24q1e216a36q1i90m30i6",
+    "b66e72a156q1j36b6a24i6j24b6j186c6e234q1i24m96c36i12e186q1m96c6i6e258q1i96m36c42e72a78q1j36",
+    "b126a156i6j66c6i6e114q1j60b36j18i12c66e96a276q1m48i24b66e24q1e186q1e54a102q1j480c66e72a90q1",
+    "j12e96a150q1a24i42m30i18b6e72q1j36b66e48a186q1j180c36i6e240a18q1i102m18i6b66e48a30q1m24i36c6",
+    "e96a18q1m48c66e168a120q1i6m78b66e162q1a60i30m54i36c36e108q1i24m36i18b12q3i18c6a6q1i18b66e72",
+    "a36q1j54q34j204c6e210q1j24i12m72c36e138q1e18q1j84b96a18",
+  ].join(""),
+}
