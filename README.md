@@ -26,8 +26,9 @@ The buttons under the scene do the same for a finger or a mouse.
 - Wanted boxes are lit. To sell, be on the bottom rung over the rug, and slow down. Any box that
   nobody wants goes back to its shelf from there.
 - Hitting either bumper at a speed of 1000 or more is a crash, with a "Clang!". It leaves her shaken
-  for one second, which starts again if she crashes again. While she's shaken she hands nothing over,
-  and all else goes on as usual. Boxes that are in her arms at closing earn and cost nothing.
+  for one second, which starts again if she crashes again. While she's shaken, stars circle her head
+  and she hands nothing over. If she's on the rug with boxes, the advice says so, ahead of any other.
+  All else goes on as usual, and boxes that are in her arms at closing earn and cost nothing.
 - A customer waits 40 seconds. They tip up to $10 for speed, $15 for a box that was snatched on the
   fly and not dropped, and $5 for each pair that was sold before theirs from the same armload.
 - She may grab at a standstill, but that earns no flying tip.

@@ -1,23 +1,26 @@
 import test_tabs { BrowserTab, css, wait }
 import ./helpers { armload, ladder_x, open_muted, position }
-import ./rules/recordings { Recording, busy, greedy, reckless }
+import ./rules/recordings { Recording, busy, greedy, idle_after, reckless }
+import ./rules/shift { closing_tick }
 import ./rules/tape { Stretch }
 
 with test_tabs
 
 // Types a recorded shift on the keyboard, racing its own ghost. Whenever a box has moved, the page
 // has to show what the rules alone give.
-fn perform(run: Recording) -> BrowserTab {
+fn perform(run: Recording, last_tick: Int = closing_tick) -> BrowserTab {
   tab = open_muted(run.link())
   tab.click("Clock in")
   tab.set_frame_rate(5)
   var plain = Shift(run.seed), held = Controls {}
   for stretch in run.tape().stretches.flat_map(presses_of) {
+    ticks = min(stretch.ticks, last_tick - plain.tick)
+    if ticks == 0 { break }
     change_keys(tab, held, stretch.controls)
     held = stretch.controls
-    wait(time_at(plain.tick + stretch.ticks) - time_at(plain.tick))
+    wait(time_at(plain.tick + ticks) - time_at(plain.tick))
     stock_before = copy plain.shop.stock
-    for _ in 0..stretch.ticks { _ = plain.advance(held) }
+    for _ in 0..ticks { _ = plain.advance(held) }
     if plain.shop.stock != stock_before { expect_drawn(tab, plain) }
   }
 
@@ -49,6 +52,7 @@ fn change_keys(tab: BrowserTab, held: Controls, asked: Controls) {
 fn expect_drawn(tab: BrowserTab, plain: Shift) {
   (x, stock) = (F64(plain.ladder.x) / 1000.0, plain.shop.stock)
   expect ladder_x(tab) == x and position(tab, ".specter .ladder").0 == x
+  expect tab.count(css(".moving > .ladder .star")) == 3 * Int(plain.ladder.is_shaken())
   expect armload(tab) == stock.armload.map(id => stock.boxes[id].pair.size_label())
   fallen = stock.boxes.filter(box => box.place is :floor(_))
   expect tab.texts(css(".fallen text")) == fallen.map(box => box.pair.size_label())
@@ -83,4 +87,20 @@ test "a reckless shift's fines count in its receipt, in the race and in what's s
   expect tab.texts(css(".verdict")) == ["You tied with your friend's ghost."]
   expect tab.stored(:local, "best-runs")
     == `[{"seed":20270108,"total":729,"tape":"` + reckless.text + `"}]`
+}
+
+test "for a second after she crashes at the counter, she sees stars and is told why there's no sale" {
+  set_time_limit(120s)
+  shaken = "Shaken! Brake before the bumper to sell at once."
+  (tick, stars, advice, shouts, till) = each(
+    (929, 0, "Slide down and brake on the rug to sell.", "", "$0"),
+    (930, 3, shaken, "Clang!", "$0"),
+    (1049, 3, shaken, "Clang!", "$0"),
+    (1050, 0, "Climb while you coast.", "Clang! +$83", "$83"),
+  )
+  tab = perform(idle_after(77, "c61e96a320q1i66b91"), last_tick: tick)
+  expect tab.texts(css(".advice, .till")) == [till, advice]
+  expect tab.texts(css(".shout")).join(" ") == shouts
+  expect tab.count(css(".moving > .ladder .star")) == stars
+    and tab.count(css(".specter .star")) == stars
 }

@@ -14,7 +14,7 @@ pub view Pad() {
         <Icon name={icons.arrow_right}/>"Kick"
       </PadButton>
     </div>
-    <p class="advice" class.alarm={@advice is :too_high | :steady}>{@advice.words}</p>
+    <p class="advice" class.alarm={@advice is :shaken | :too_high | :steady}>{@advice.words}</p>
     <div class="moves">
       <PadButton button={:up} label="Climb"><Icon name={icons.arrow_up}/>"Climb"</PadButton>
       <PadButton button={:down} label="Slide, brake">

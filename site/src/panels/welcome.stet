@@ -33,7 +33,7 @@ view Lessons() {
       </li>
       <li class.now={@ladder.stance is :sliding | :braking}>
         <h3>"Slide, brake" <KeyCaps keys="down"/></h3>
-        "Stop on the rug to sell. Brake in taps, or a tall pile spills."
+        "Stop on the rug to sell. Brake in taps, or a tall pile spills. A crash delays the sale."
       </li>
     </ol>
   </div>

@@ -22,6 +22,11 @@ test "at closing time the demonstration starts again, and leaves no ghost" {
   expect tab.stored(:local, "best-runs") is none
 }
 
+test "the braking lesson warns of crashes" {
+  expect open_muted("/")
+    .has_text(css(".welcome li", showing: "Slide, brake"), "A crash delays the sale.")
+}
+
 test "an address with no proper shift gets today's" {
   tab = open_muted(each("/", "/?shift=0", "/?shift=soon", "/?shift=100000000"))
   expect tab.value("Shift no.") == "20270301"

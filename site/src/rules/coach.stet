@@ -1,9 +1,11 @@
 // The one piece of advice that suits this moment.
+import ./room
 import ./shift { Shift }
 import ./sway { tipping_lean }
 
 pub table Advice | words: Str {
   start          | "The clock starts with your first move."
+  shaken         | "Shaken! Brake before the bumper to sell at once."
   too_high       | "Too high to kick! Slide down to the bottom rung."
   grab           | "That's the one. Snatch it!"
   steady         | "Steady! The pile is about to go."
@@ -18,7 +20,15 @@ pub table Advice | words: Str {
 
 // `is_kicking` is whether the player is trying to kick.
 pub fn advise(shift: Shift, is_kicking: Bool) -> Advice {
+  // She's told why she can't sell, whatever else there is to say.
+  claim (result == :shaken)
+    == (shift.ladder.shaken_for > 0
+      and shift.ladder.x <= room.rug_end
+      and shift.shop.stock.armload.size > 0)
+
   is_aloft = not shift.ladder.is_on_bottom_rung()
+  has_boxes = not shift.shop.stock.armload.is_empty()
+  if shift.ladder.is_shaken() and shift.is_on_rug() and has_boxes { return :shaken }
   if shift.tick == 0 { return :start }
   if shift.box_in_reach() is some(id) and shift.shop.wanted_by(id) is not none { return :grab }
   if is_aloft and is_kicking { return :too_high }
@@ -27,7 +37,7 @@ pub fn advise(shift: Shift, is_kicking: Bool) -> Advice {
     return if shift.is_on_rug() { :brake } else { :deliver }
   }
 
-  if not shift.shop.stock.armload.is_empty() { return :unwanted }
+  if has_boxes { return :unwanted }
   if not shift.shop.stock.on_floor().is_empty() { return :tidy }
   if shift.ladder.speed != 0 { :climb } else if is_aloft { :stalled } else { :kick }
 }

@@ -1,5 +1,5 @@
 .ladder { --skin: #e9b48c; stroke-linecap: round; stroke-linejoin: round; }
-.timber, .wheel, .dress, .glove, .skin, .hair { stroke: var(--ink); stroke-width: 1.5; }
+.timber, .wheel, .dress, .glove, .skin, .hair, .star { stroke: var(--ink); stroke-width: 1.5; }
 
 .timber { fill: #e0b377; }
 .wheel { fill: var(--brass); }
@@ -7,6 +7,7 @@
 .apron, .glove { fill: white; }
 .skin { fill: var(--skin); }
 .hair { fill: #a8481c; }
+.star { fill: #ffe27a; }
 .outline { fill: var(--ink); stroke: var(--paper); stroke-width: 2; }
 
 .leg, .arms, .arms-edge, .strings, .features, .smile, .skid { fill: none; }

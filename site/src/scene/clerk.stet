@@ -28,6 +28,7 @@ pub view Rider(shift: Shift) {
       <Body wind={F64(shift.ladder.speed) / F64(top_speed)}/>
       <Head facing={shift.ladder.facing} tilt={@tilt}/>
       <Armload pile={@pile} tilt={@tilt}/>
+      if shift.ladder.is_shaken() { <Stars turn={F64(shift.ladder.shaken_for) / 20.0}/> }
     </g>
   </g>
 }
@@ -125,6 +126,18 @@ view Head(facing: Int, tilt: F64) {
       <path class="smile" d="M2-7q4 4 9 0"/>
     }
   </g>
+}
+
+// They circle her head while she's shaken.
+view Stars(turn: F64) {
+  for i in 0..3 {
+    angle = turn + 2.0 * pi * F64(i) / 3.0
+    <path
+      class="star"
+      transform="translate({28.0 * angle.cos()} {-120.0 + 8.0 * angle.sin()})"
+      d="M0-12l3.5 7.5 8 1-6 5.5 1.5 8-7-4-7 4 1.5-8-6-5.5 8-1z"
+    />
+  }
 }
 
 // The pile bends, so that each box is further out than the one below it.
