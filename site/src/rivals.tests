@@ -98,6 +98,33 @@ test "a friend's ghost can be dismissed, and a damaged one is explained" {
   expect tab.has_text(css(".rival"), "This link's ghost can't be read.")
 }
 
+const other_rules = "This link's ghost was recorded under other rules, so she can't be raced."
+const no_ghost = "Finish this shift, and you can race its ghost."
+
+test "a link and a saved run from before editions make no ghost, and keep no new run out" {
+  set_time_limit(180s)
+  tab = open_muted("/?shift=2#ghost={careful.text}")
+  tab.store(:local, "best-runs", `[{"seed":2,"total":1839,"tape":"` + careful.text + `"}]`)
+  tab.reload()
+  expect tab.texts(css(".rival")) == ["{other_rules} {no_ghost}"]
+  tab.click("Clock in")
+  tab.press("down")
+  wait(100ms)
+  expect tab.count(css(".specter, .ghost-till")) == 0
+  expect verdict(tab) == ["You took $0", "Next time, your ghost will work this shift beside you."]
+  tab.click("Challenge a friend")
+  (_, some(query)) = (tab.copied() else "").cut('?') else panic("no link was copied")
+
+  // The old link is still in the address, and now there's a ghost of their own to race.
+  tab.reload()
+  expect tab.texts(css(".rival")) == ["{other_rules} You'll race your ghost, who took $0."]
+  tab.click("Clock in")
+  expect tab.count(css(".specter, .ghost-till")) == 2
+
+  friend = open_muted("/?{query}", browser: "friend")
+  expect friend.texts(css(".rival")) == ["You'll race your friend's ghost, who took $0. Dismiss"]
+}
+
 test "typing the number of a shift that has a ghost brings her too" {
   tab = open_muted("/")
   tab.store(:local, "best-runs", `[{"seed":2,"total":30,"tape":"e96q1i14303"}]`)
