@@ -2,7 +2,7 @@
 // takes a box or a customer from the player.
 import ./receipt { Receipt }
 import ./shift { Seed, Shift, closing_tick }
-import ./tape { Tape }
+import ./tape { Tape, edition }
 
 pub type Ghost {
   pub readonly shift: Shift,
@@ -16,6 +16,9 @@ pub type Ghost {
 // This is none unless the text is the tape of a whole shift.
 pub fn Ghost.summon(seed: Seed, text: Str) -> Ghost? {
   claim if result is some(ghost) { ghost.total >= 0 }
+
+  // Every ghost is made here, and none from a tape that doesn't name this edition.
+  claim if result is not none { text.starts_with("{edition}.") }
 
   fresh = Ghost { shift: Shift(seed), tape: try Tape.from_text(text, closing_tick) }
   var rehearsal = copy fresh

@@ -1,6 +1,10 @@
 // A recording of the controls, which is short enough as text to put in a link.
 import ./controls { Controls }
 
+// The edition of the rules. Raise it with any change that makes a tape play differently, since the
+// replay would no longer be its player's run.
+pub const edition = 1
+
 // The same controls, for some ticks in a row.
 pub data Stretch { controls: Controls, ticks: Int }
 
