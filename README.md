@@ -40,6 +40,10 @@ The buttons under the scene do the same for a finger or a mouse.
   finished isn't kept, so Back and reload ask first. A run's link is offered only on its receipt.
 - The ghost has her own stock and customers, so she never takes yours. If the address has a friend's
   ghost, you race that one until you dismiss it. Once the clock has started, the ghost stays the same.
+- A ghost does exactly what her player did, or there's no ghost. So a saved run and a link say which
+  edition of the rules they were played under, and one from another edition, or from before editions,
+  makes none. The welcome says so of such a link, if it's otherwise whole, and you race your own ghost
+  if you have one. Such a saved run keeps no new run out.
 
 ## The rules that it keeps
 
@@ -81,6 +85,8 @@ from the code, so those numbers are only tested.
   rung. (ladder.stet)
 - A receipt's total is its shoes and tips, less $10 for each box on the floor, and is never negative.
   Adding up those three figures is only tested. (receipt.stet)
+- No ghost is made from a tape that doesn't name this edition of the rules. That one which does name it
+  makes a ghost, and that the edition is raised when the rules change, are only tested. (ghost.stet)
 - A run is kept just if its ghost takes more than the saved ghost of that shift, or there's none that
   can be played. Both are replayed to find out. Another shift is forgotten only to stay within 200,
   and then it's the oldest. The replay itself, handing over the right run and storing the list are
@@ -91,7 +97,7 @@ The rest is only tested:
 - Prices, tips, walkouts and the receipt's sums are compared, at every tick of whole shifts, with
   books that are kept apart from the game's. (audit.tests)
 - A ghost replays her shift exactly. Four fixed tapes, which between them have a pile of 17, spills
-  and crashes, have to play as they always have, tick for tick. (recordings.tests, ghost.tests)
+  and crashes, have to play the same throughout an edition, tick for tick. (recordings.tests, ghost.tests)
 - Three of those tapes are typed into the page, which has to draw the same boxes as the rules have, and
   give the right receipt, link and saved run. (game.tests)
 - Links, saving, the controls, the clock's pace and the rest of what's drawn have examples. The
@@ -107,8 +113,8 @@ its window loses the focus, and a real refusal of the clipboard, have been tried
 All of it is in site/src.
 
 - rules/ has the game, with no vars or views. It moves in ticks, in whole numbers, so a seed and a
-  tape of the controls give the same shift every time. A ghost is such a tape, so a change to the
-  rules changes how old ghosts play. The fixed tapes are there to warn of that.
+  tape of the controls give the same shift every time. A ghost is such a tape, so a change to how
+  one plays has to raise `edition` in tape.stet. The fixed tapes are there to warn of that.
 - game.stet, input.stet, hotkeys.stet, rivals.stet, address.stet and sound.stet hold the page's
   state, and copier.stet puts the clipboard behind a port.
 - scene/ draws the shop in SVG, and panels/ has the HTML round it.

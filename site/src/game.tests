@@ -86,7 +86,7 @@ test "a reckless shift's fines count in its receipt, in the race and in what's s
     == ["18 pairs $624", "Tips $255", "15 boxes on the floor −$150", "Total $729"]
   expect tab.texts(css(".verdict")) == ["You tied with your friend's ghost."]
   expect tab.stored(:local, "best-runs")
-    == `[{"seed":20270108,"total":729,"tape":"` + reckless.text + `"}]`
+    == `[{"seed":20270108,"total":729,"tape":"` + reckless.text() + `"}]`
 }
 
 test "for a second after she crashes at the counter, she sees stars and is told why there's no sale" {

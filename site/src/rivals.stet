@@ -3,7 +3,8 @@ import storage
 import ./address
 import ./rules/best_runs { BestRun, keep_if_best, saved_ghost }
 import ./rules/ghost { Ghost }
-import ./rules/shift { Seed }
+import ./rules/shift { Seed, closing_tick }
+import ./rules/tape { is_from_other_rules }
 
 pub data Rival { ghost: Ghost, is_friend: Bool }
 
@@ -17,7 +18,12 @@ live best_runs = storage.slot("best-runs", List<BestRun>())
 live own_ghost = saved_ghost(@best_runs.value, address.seed)
 live friends_ghost = summon(address.linked_seed, address.tape)
 
-pub live is_link_broken = address.tape is not none and @friends_ghost is none
+pub live is_link_from_other_rules = address.linked_seed is not none
+  and address.tape is some(text)
+  and is_from_other_rules(text, closing_tick)
+
+pub live is_link_broken =
+  address.tape is not none and @friends_ghost is none and not @is_link_from_other_rules
 
 // Who the player will race if they clock in now.
 pub live next = @friends_ghost.map(found => Rival { ghost: found, is_friend: true })

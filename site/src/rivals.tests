@@ -6,7 +6,7 @@ import ./rules/recordings { busy, careful, greedy, reckless }
 with test_tabs
 
 // She climbs four rungs, grabs, slides down, and sells for $30.
-const one_sale_link = "/?shift=2#ghost=e96q1i14303"
+const one_sale_link = "/?shift=2#ghost=1.e96q1i14303"
 
 fn verdict(tab: BrowserTab) -> List<Text> {
   wait_for_closing(tab)
@@ -67,7 +67,7 @@ test "a friend who opens the copied link races that run" {
 }
 
 // The rules' own tests run as native code, and this runs them as the page's JavaScript.
-test "old links come to the same totals in a browser" {
+test "the fixed tapes' links come to the same totals in a browser" {
   (recording, total) = each((careful, "1,859"), (greedy, "643"), (reckless, "729"), (busy, "2,281"))
   tab = open_muted(recording.link())
   expect tab.texts(css(".rival")) == ["You'll race your friend's ghost, who took ${total}. Dismiss"]
@@ -94,7 +94,7 @@ test "a friend's ghost can be dismissed, and a damaged one is explained" {
   tab = open_muted(one_sale_link)
   tab.click("Dismiss")
   expect tab.texts(css(".rival")) == ["Finish this shift, and you can race its ghost."]
-  tab.visit("/?shift=2#ghost=e96q1i14")
+  tab.visit("/?shift=2#ghost=1.e96q1i14")
   expect tab.has_text(css(".rival"), "This link's ghost can't be read.")
 }
 
@@ -103,8 +103,8 @@ const no_ghost = "Finish this shift, and you can race its ghost."
 
 test "a link and a saved run from before editions make no ghost, and keep no new run out" {
   set_time_limit(180s)
-  tab = open_muted("/?shift=2#ghost={careful.text}")
-  tab.store(:local, "best-runs", `[{"seed":2,"total":1839,"tape":"` + careful.text + `"}]`)
+  tab = open_muted("/?shift=2#ghost={careful.keys}")
+  tab.store(:local, "best-runs", `[{"seed":2,"total":1839,"tape":"` + careful.keys + `"}]`)
   tab.reload()
   expect tab.texts(css(".rival")) == ["{other_rules} {no_ghost}"]
   tab.click("Clock in")
@@ -125,9 +125,37 @@ test "a link and a saved run from before editions make no ghost, and keep no new
   expect friend.texts(css(".rival")) == ["You'll race your friend's ghost, who took $0. Dismiss"]
 }
 
+test "a link is put down to other rules only if it's otherwise whole" {
+  unreadable = "This link's ghost can't be read. It may have been cut short."
+  (link, message) = each(
+    ("/?shift=2#ghost=a14400", other_rules),
+    ("/?shift=2#ghost=0.a14400", other_rules),
+    ("/?shift=2#ghost=2.a14400", other_rules),
+    ("/?shift=2#ghost=11.a14400", other_rules),
+    ("/?shift=2#ghost=a144", unreadable),
+    ("/?shift=2#ghost=1.a144", unreadable),
+    ("/?shift=2#ghost=2.a144", unreadable),
+    ("/?shift=2#ghost=x.a14400", unreadable),
+    ("/?shift=2#ghost=.a14400", unreadable),
+    ("/?shift=2#ghost=", unreadable),
+    ("/#ghost=a14400", unreadable),
+    ("/?shift=2x#ghost=2.a14400", unreadable),
+  )
+  expect open_muted(link).texts(css(".rival")) == ["{message} {no_ghost}"]
+}
+
+test "a full list of runs from other rules has room for a new one, however much they took" {
+  (label, seed) = (each("", "2."), each(2, 201))
+  var runs =
+    List.filled_by(200, i => BestRun { seed: i + 1, total: 1839, tape: label + careful.keys })
+  expect saved_ghost(runs, seed) is none
+  keep_if_best(edit runs, BestRun { seed, total: 0, tape: "1.a14400" })
+  expect saved_ghost(runs, seed)?.total == 0 and runs.size == 200
+}
+
 test "typing the number of a shift that has a ghost brings her too" {
   tab = open_muted("/")
-  tab.store(:local, "best-runs", `[{"seed":2,"total":30,"tape":"e96q1i14303"}]`)
+  tab.store(:local, "best-runs", `[{"seed":2,"total":30,"tape":"1.e96q1i14303"}]`)
   tab.type("Shift no.", "2")
   tab.click("Clock in")
   expect tab.count(css(".specter, .ghost-till")) == 2
@@ -143,7 +171,7 @@ test "a friend's ghost comes before the player's own, who's back once she's dism
 
 // What a browser holds after $30 runs of these shifts, oldest first.
 fn saved_runs(seeds: [Int]) -> Text {
-  runs = seeds.map(seed => `{"seed":` + "{seed}" + `,"total":30,"tape":"e96q1i14303"}`)
+  runs = seeds.map(seed => `{"seed":` + "{seed}" + `,"total":30,"tape":"1.e96q1i14303"}`)
   "[{runs.join(",")}]"
 }
 
@@ -174,9 +202,9 @@ test "with no room to save, there's still a ghost to race" {
 test "a new run has to beat the saved ghost, and not the total that was saved beside her" {
   set_time_limit(180s)
   (saved, best) = each(
-    (BestRun { seed: 2, total: 900, tape: "e96q1i14303" }, "65"),
-    (BestRun { seed: 2, total: 900, tape: "e96q1i14" }, "65"),
-    (BestRun { seed: 2, total: 30, tape: careful.text }, "1,859"),
+    (BestRun { seed: 2, total: 900, tape: "1.e96q1i14303" }, "65"),
+    (BestRun { seed: 2, total: 900, tape: "1.e96q1i14" }, "65"),
+    (BestRun { seed: 2, total: 30, tape: careful.text() }, "1,859"),
   )
   tab = clock_in()
   tab.store(:local, "best-runs", "[{json.encode(saved)}]")
@@ -194,13 +222,13 @@ test "a friend's link to the shift that the player has clocked in for brings her
 }
 
 test "a link that has lost its shift's number has no ghost" {
-  tab = open_muted("/#ghost={careful.text}")
+  tab = open_muted("/#ghost={careful.text()}")
   expect tab.has_text(css(".rival"), "This link's ghost can't be read.")
 }
 
 test "the ghost that's raced is the one in the address at the first move, whatever came before" {
   set_time_limit(300s)
-  idle_link = "/?shift=2#ghost=a14400"
+  idle_link = "/?shift=2#ghost=1.a14400"
   tab = open_muted(each("/", "/?shift=2", one_sale_link))
   tab.click("Clock in")
   if each(false, true) { tab.press("p") }
@@ -209,9 +237,10 @@ test "the ghost that's raced is the one in the address at the first move, whatev
     ("/?shift=2", ""),
     (one_sale_link, "$30"),
     (idle_link, "$0"),
-    ("/?shift=2#ghost=e96", ""),
-    ("/#ghost=a14400", ""),
-    ("/?shift=2x#ghost=a14400", ""),
+    ("/?shift=2#ghost=1.e96", ""),
+    ("/?shift=2#ghost=a14400", ""),
+    ("/#ghost=1.a14400", ""),
+    ("/?shift=2x#ghost=1.a14400", ""),
   )
   tab.visit(link)
   for way_in in ["Clock in", "Back to work"] {

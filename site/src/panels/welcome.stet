@@ -75,6 +75,9 @@ view RivalNote() {
     if rivals.is_link_broken {
       "This link's ghost can't be read. It may have been cut short. "
     }
+    if rivals.is_link_from_other_rules {
+      "This link's ghost was recorded under other rules, so she can't be raced. "
+    }
     if rivals.next is some(next) {
       "You'll race {next.name()}, who took ${next.ghost.total.with_commas()}. "
       if next.is_friend {

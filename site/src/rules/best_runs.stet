@@ -5,8 +5,8 @@ import ./shift { Seed }
 
 const shifts_remembered = 200
 
-// A run is judged by playing its tape, since the rules may have changed. Only older builds of the
-// page read `total`, and they can't load a list that's without it.
+// A run is judged by playing its tape, so one from another edition of the rules counts for nothing.
+// Only older builds of the page read `total`, and they can't load a list that's without it.
 pub data BestRun { seed: Int, total: Int, tape: Text }
 BestRun is Json
 

@@ -23,8 +23,9 @@ test "a ghost ends her shift exactly as it was played" {
   expect ghost.shift == played
 }
 
-// If this fails, a change to the rules has made every saved ghost and link play differently.
-test "shift 2 still plays as it did when ghosts were first saved" {
+// If a change to the rules makes this fail, saved ghosts and links will play differently too. Raise
+// `edition` in tape.stet before you change what's expected.
+test "shift 2 still plays as it did when this edition began" {
   expect Ghost.summon(2, autopilot_run(2).1)?.total == 1987
 }
 
@@ -68,7 +69,7 @@ fn figures_of(happening: Happening, after: Shift) -> List<Int> {
 }
 
 // The same goes for these, whose tapes are fixed, so that no autopilot can make up for the change.
-test "a careful shift's tape plays as it always has" {
+test "a careful shift's tape plays as it always has in this edition" {
   expect story_of(careful) == Story {
     receipt: Receipt { pairs: 32, shoes: 1232, tips: 627, boxes_on_floor: 0 },
     tallest_pile: 3,
@@ -79,7 +80,7 @@ test "a careful shift's tape plays as it always has" {
   }
 }
 
-test "a greedy shift's tape plays as it always has" {
+test "a greedy shift's tape plays as it always has in this edition" {
   expect story_of(greedy) == Story {
     receipt: Receipt { pairs: 10, shoes: 432, tips: 231, boxes_on_floor: 2 },
     tallest_pile: 6,
@@ -90,7 +91,7 @@ test "a greedy shift's tape plays as it always has" {
   }
 }
 
-test "a reckless shift's tape plays as it always has" {
+test "a reckless shift's tape plays as it always has in this edition" {
   expect story_of(reckless) == Story {
     receipt: Receipt { pairs: 18, shoes: 624, tips: 255, boxes_on_floor: 15 },
     tallest_pile: 17,
@@ -101,7 +102,7 @@ test "a reckless shift's tape plays as it always has" {
   }
 }
 
-test "a busy shift's tape plays as it always has" {
+test "a busy shift's tape plays as it always has in this edition" {
   expect story_of(busy) == Story {
     receipt: Receipt { pairs: 38, shoes: 1472, tips: 809, boxes_on_floor: 0 },
     tallest_pile: 4,
@@ -113,6 +114,6 @@ test "a busy shift's tape plays as it always has" {
 }
 
 test "a tape of part of a shift makes no ghost" {
-  expect Ghost.summon(2, "e96q1i14303")?.total == 30
-  expect Ghost.summon(2, "e96q1i1430") is none
+  expect Ghost.summon(2, "1.e96q1i14303")?.total == 30
+  expect Ghost.summon(2, "1.e96q1i1430") is none
 }

@@ -5,18 +5,21 @@ import ./controls { Controls }
 import ./shift { Seed, closing_tick }
 import ./tape { Tape }
 
-pub data Recording { seed: Seed, text: Text }
+pub data Recording { seed: Seed, keys: Text }
+
+// They're runs of the first edition.
+pub fn Recording.text(self) -> Text { "1.{@keys}" }
 
 // The keys, in a tape's letters, and then none until closing.
 pub fn idle_after(seed: Seed, keys: Str) -> Recording {
   ticks = unicode.split_where(keys, unicode.is_letter).filter_map(digits => digits.to_int()).sum()
-  Recording { seed, text: "{keys}a{closing_tick - ticks}" }
+  Recording { seed, keys: "{keys}a{closing_tick - ticks}" }
 }
 
-pub fn Recording.link(self) -> Text { "/?shift={@seed}#ghost={@text}" }
+pub fn Recording.link(self) -> Text { "/?shift={@seed}#ghost={@text()}" }
 
 pub fn Recording.tape(self) -> Tape {
-  Tape.from_text(@text, closing_tick) else panic("the tape was refused")
+  Tape.from_text(@text(), closing_tick) else panic("the tape was refused")
 }
 
 // What was asked for at each tick.
@@ -27,7 +30,7 @@ pub fn Recording.ticks(self) -> List<Controls> {
 // She fetches two or three boxes at a time, and drops none.
 pub const careful = Recording {
   seed: 2,
-  text: [
+  keys: [
     "c31e216a140q1i73m35i5b61e72a135q1j36c1i11e253q1i44m83c61e168a195q1a67i61m23b1e48a4q1j24b31",
     "a68b1a201i2a1i3j16b1j21i15c61e144a158q1m72i23b61e216a142q1j108i4e133q1i8m59c61e120a172q1m60",
     "i24b31e168a73q1j84b31a13b17a30i2a1i10j8b1i7j22i16c61e72a72q1e72a171q1j72b121a251i1j15b1j21",
@@ -44,7 +47,7 @@ pub const careful = Recording {
 // From then on she has mostly the wrong boxes.
 pub const greedy = Recording {
   seed: 99_999_999,
-  text: [
+  keys: [
     "c66e114q1e30a78q1a84i6q1i18m60i24b12q4i18c6a6q1i18b36e120a114q1j60b36a36b6a60i12j18b6a18q1",
     "j132c66e222q1e18a72i6q1j90m36i18b66e72a360q1m36c36e120a54q1e48a42q1j72m12c6i12e222m114b6i12",
     "e246q1i30m96c36e186q1j96b66a36b6a246i6j246b6i6e258q1i60m72c66e144a138q1m72i24b66e66q1e102a66",
@@ -59,7 +62,7 @@ pub const greedy = Recording {
 // She piles up boxes that nobody wants, grabs as she slides, and crashes into both bumpers.
 pub const reckless = Recording {
   seed: 20_270_108,
-  text: [
+  keys: [
     "e18q1m12c66e96a36q1i18m30i36b66e72a18i23r1e17d14j28x1q1m6i24c36i31y1B1F1k9f13q1m12i12c6e72",
     "a54q1m36i12b36i6e54i100b291e162q1i12m72c66e144a78q1a168i18q1m54i18b66e168a78i100b256c18i6e78",
     "i14y1i14y1i14y1i14y1e162q1i48m36c6e6i100b268c6e72a144q1m36c6e234q1m120c6i6e108i14y1i14y1i14",
@@ -78,7 +81,7 @@ pub const reckless = Recording {
 // and waits at the counter until she's steady enough to sell.
 pub const busy = Recording {
   seed: 37,
-  text: [
+  keys: [
     "c66e240a126q1i18m30q1m72i18b66e216a258q1i90m18c66e48a72q1j24b12i24b6e96a36q1j48b30e174m90i6",
     "c6i6e138q1e42q1j12m84c36e234q1e30a12q1j132b96a156b6i18j156c36i12e216a6q1i42m66c6e144a18q1m72",
     "c60e192a234q1m96i6b6i6e246q1j126b66a36b6a198i6j252c60e144a174q1m72c6e24q1e216a36q1i90m30i6",

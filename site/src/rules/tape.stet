@@ -22,16 +22,30 @@ pub fn Tape.record(edit self, asked: Controls) {
   }
 }
 
-// Each stretch is written as a letter for its controls, and then its ticks, as in "c72e130q1".
-// Saved ghosts and links depend on this form.
+// A tape is written as its edition, a dot and its keys, as in "1.c72e130q1". There, each stretch is
+// a letter for its controls, and then its ticks. Saved ghosts and links depend on this form.
 const letters = "abcdefghijklmnopqrstuvwxyzABCDEF"
 
 pub fn Tape.to_text(self) -> Text {
-  @stretches.map(stretch => "{Char(letters[to_bits(stretch.controls)])}{stretch.ticks}").join("")
+  keys = @stretches.map(stretch => "{Char(letters[to_bits(stretch.controls)])}{stretch.ticks}")
+  "{edition}.{keys.join("")}"
 }
 
-// The text may come from anyone, so this accepts only a tape of just the length that's expected.
+// The text may come from anyone, so this accepts only a tape of this edition, and of just the
+// length that's expected.
 pub fn Tape.from_text(text: Str, length: Size) -> Tape? {
+  read_keys(try text.strip_prefix("{edition}."), length)
+}
+
+// Whether a tape is whole, but is from another edition or from before there were any.
+pub fn is_from_other_rules(text: Str, length: Size) -> Bool {
+  (number, some(keys)) = text.cut('.') else return read_keys(text, length) is not none
+  number.parse_digits(10) is some(other)
+    and other != edition
+    and read_keys(keys, length) is not none
+}
+
+fn read_keys(text: Str, length: Size) -> Tape? {
   var stretches = List<Stretch>(), ticks_left: Int = length, at = 0
   while at < text.size {
     bits = try letters.bytes.find(text[at])
