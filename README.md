@@ -7,7 +7,7 @@ receipt, and with a ghost of your run that you can race, or send to a friend as 
 It's written in Stet, whose pages are experimental. This one has been tried only in Chromium.
 
     stet run --watch    # serves the page, and prints its address
-    stet test           # needs Node 22.15 or later, and Chromium
+    stet test           # needs Node 22.15 or later, and Chromium. --scripts also runs test/
     stet prove
     stet release        # writes the site to site/dist
 
@@ -21,7 +21,8 @@ It's written in Stet, whose pages are experimental. This one has been tried only
 | Space | Snatches the box that's in brackets. |
 | P or Esc, and M | Pause, and mute. |
 
-The buttons under the scene do the same for a finger or a mouse.
+The buttons under the scene do the same for a finger or a mouse. A break starts by itself when the tab
+is hidden or its window loses the focus.
 
 - Wanted boxes are lit. To sell, be on the bottom rung over the rug, and slow down. Any box that
   nobody wants goes back to its shelf from there.
@@ -100,17 +101,17 @@ The rest is only tested:
   and crashes, have to play the same throughout an edition, tick for tick. (recordings.tests, ghost.tests)
 - Three of those tapes are typed into the page, which has to draw the same boxes as the rules have, and
   give the right receipt, link and saved run. (game.tests)
-- Links, saving, the controls, the clock's pace and the rest of what's drawn have examples. The
-  clipboard's refusal comes from a fake, so no test has a real browser refuse.
+- Links, saving, the controls, the clock's pace and the rest of what's drawn have examples.
+- Scripts drive the built page in Chromium, where its window loses the focus and the browser itself
+  refuses to copy a link. What takes the focus is a frame, and not another program. (test/)
 
 A tape from a link or from storage is checked at run time, and makes no ghost unless it's a whole
 shift. The sounds are tested for playing without an error and for not doubling a tone within a tick,
-but nobody has listened to them. The break that starts when the tab is hidden is tested. The one when
-its window loses the focus, and a real refusal of the clipboard, have been tried once in Chromium.
+but nobody has listened to them.
 
 ## The code
 
-All of it is in site/src.
+All of it is in site/src, apart from the scripts in test/.
 
 - rules/ has the game, with no vars or views. It moves in ticks, in whole numbers, so a seed and a
   tape of the controls give the same shift every time. A ghost is such a tape, so a change to how

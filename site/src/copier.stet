@@ -1,4 +1,4 @@
-// Copying a link. It's a port so that a test can have it refused, which no test's browser will do.
+// Copying a link. It's a port so that a page test can have it refused, which its browser won't do.
 
 pub port Copier {
   put(text: Str) within forever -> copied | refused
