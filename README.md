@@ -21,6 +21,9 @@ It's written in Stet, whose pages are experimental. This one has been tried only
 | Space | Snatches the box that's in brackets. |
 | P or Esc, and M | Pause, and mute. |
 
+W, A, S and D go by their places. P and M go by the letter, but where the keys in their places type
+letters that aren't Latin, those keys pause and mute.
+
 The buttons under the scene do the same for a finger or a mouse. A break starts by itself when the tab
 is hidden or its window loses the focus.
 
@@ -102,8 +105,9 @@ The rest is only tested:
 - Three of those tapes are typed into the page, which has to draw the same boxes as the rules have, and
   give the right receipt, link and saved run. (game.tests)
 - Links, saving, the controls, the clock's pace and the rest of what's drawn have examples.
-- Scripts drive the built page in Chromium, where its window loses the focus and the browser itself
-  refuses to copy a link. What takes the focus is a frame, and not another program. (test/)
+- Scripts drive the built page in Chromium, where its window loses the focus, the browser itself
+  refuses to copy a link, and keys come as other layouts send them. What takes the focus is a frame,
+  and not another program. (test/)
 
 A tape from a link or from storage is checked at run time, and makes no ghost unless it's a whole
 shift. The sounds are tested for playing without an error and for not doubling a tone within a tick,
