@@ -21,11 +21,9 @@ It's written in Stet, whose pages are experimental. This one has been tried only
 | Space | Snatches the box that's in brackets. |
 | P or Esc, and M | Pause, and mute. |
 
-W, A, S and D go by their places. P and M go by the letter, but where the keys in their places type
-letters that aren't Latin, those keys pause and mute.
-
-The buttons under the scene do the same for a finger or a mouse. A break starts by itself when the tab
-is hidden or its window loses the focus.
+The buttons under the scene do the same for a finger or a mouse. W, A, S and D go by their places. P
+and M go by the letter, but where the keys in their places type letters that aren't Latin, those keys
+pause and mute. A break starts by itself when the tab is hidden or its window loses the focus.
 
 - Wanted boxes are lit. To sell, be on the bottom rung over the rug, and slow down. Any box that
   nobody wants goes back to its shelf from there.
@@ -85,12 +83,14 @@ from the code, so those numbers are only tested.
   (shop.stet, shift.stet)
 - **The clock moves on by one tick until closing,** and after that nothing changes. (shift.stet)
 - A box that's handed over isn't sent back while someone is waiting for that pair. (shop.stet)
+- The advice is "Shaken!" just when she's shaken, on the rug and holding boxes. (coach.stet)
 - Every slot, and every spot where a box can land, is in reach from some place on the rail and some
   rung. (ladder.stet)
 - A receipt's total is its shoes and tips, less $10 for each box on the floor, and is never negative.
   Adding up those three figures is only tested. (receipt.stet)
-- No ghost is made from a tape that doesn't name this edition of the rules. That one which does name it
-  makes a ghost, and that the edition is raised when the rules change, are only tested. (ghost.stet)
+- No ghost is made from a tape that doesn't name this edition of the rules. That a whole tape of
+  this edition does make one is only tested. Raising the edition is left to whoever changes the rules.
+  (ghost.stet)
 - A run is kept just if its ghost takes more than the saved ghost of that shift, or there's none that
   can be played. Both are replayed to find out. Another shift is forgotten only to stay within 200,
   and then it's the oldest. The replay itself, handing over the right run and storing the list are
@@ -98,12 +98,13 @@ from the code, so those numbers are only tested.
 
 The rest is only tested:
 
-- Prices, tips, walkouts and the receipt's sums are compared, at every tick of whole shifts, with
-  books that are kept apart from the game's. (audit.tests)
+- Prices, tips, handovers, walkouts and the receipt's sums are compared, at every tick of whole
+  shifts, with books that are kept apart from the game's. (audit.tests)
 - A ghost replays her shift exactly. Four fixed tapes, which between them have a pile of 17, spills
-  and crashes, have to play the same throughout an edition, tick for tick. (recordings.tests, ghost.tests)
-- Three of those tapes are typed into the page, which has to draw the same boxes as the rules have, and
-  give the right receipt, link and saved run. (game.tests)
+  and crashes, have to play the same throughout an edition, tick for tick. (recordings.tests,
+  ghost.tests)
+- Three of those tapes are typed into the page, which has to draw the same boxes as the rules have,
+  and give the right receipt, link and saved run. (game.tests)
 - Links, saving, the controls, the clock's pace and the rest of what's drawn have examples.
 - Scripts drive the built page in Chromium, where its window loses the focus, the browser itself
   refuses to copy a link, and keys come as other layouts send them. What takes the focus is a frame,

@@ -59,7 +59,7 @@ pub const greedy = Recording {
   ].join(""),
 }
 
-// She piles up boxes that nobody wants, grabs as she slides, and crashes into both bumpers.
+// She piles up boxes that nobody wants, grabs as she slides, and keeps crashing at the counter.
 pub const reckless = Recording {
   seed: 20_270_108,
   keys: [

@@ -40,6 +40,8 @@ pub type Shift {
 }
 
 pub fn Shift.new(seed: Seed) -> Shift {
+  claim result.ladder.shaken_for == 0
+
   var opened = Shop(seed)
   for _ in 0..opening_crowd { _ = opened.admit(0) }
   Shift { shop: opened }
