@@ -43,13 +43,12 @@ data Line { box: Int, shoes: Text, buyer: Text, price: Int, tip: Int }
 Line is fields.Fields
 
 fn line_for(sale: Sale) -> Line {
-  order = sale.customer.order
-  shoes = if sale.was_flying { "{order.label()} ★" } else { order.label() }
+  shoes = if sale.was_flying { "{sale.pair.label()} ★" } else { sale.pair.label() }
   Line {
     box: sale.box,
     shoes,
     buyer: sale.customer.name(),
-    price: order.style.price,
+    price: sale.pair.style.price,
     tip: sale.tip,
   }
 }

@@ -71,14 +71,18 @@ fn Books.enter(edit self, news: [Happening], now: Int, was_fast: Bool, shop: Sho
       }
       :reshelved(id) => {
         expect @pile.pop()?.id == id
-        expect @waiting.all(customer => customer.order != @pairs[id])
+        expect @waiting.all(customer => not customer.order.has(@pairs[id]))
         @places[id] = :shelf
       }
       :sold(sale) => @enter_sale(sale, now, news[..index].count(earlier => earlier is :sold(_)))
       :arrived(newcomer) => {
         expect newcomer.arrived_at == now + 1 and 0 <= newcomer.spot < 4
-        expect @waiting.all(other => other.spot != newcomer.spot and other.order != newcomer.order)
-        expect any id in 0..180 { @pairs[id] == newcomer.order and @places[id] != :sold }
+        expect @waiting.all(other => other.spot != newcomer.spot)
+        for pair in newcomer.order {
+          expect @waiting.all(other => not other.order.has(pair))
+          expect any id in 0..180 { @pairs[id] == pair and @places[id] != :sold }
+        }
+
         @waiting.push(newcomer)
       }
       :walked_out(leaver) => {
@@ -92,7 +96,7 @@ fn Books.enter(edit self, news: [Happening], now: Int, was_fast: Bool, shop: Sho
 
 fn Books.enter_sale(edit self, sale: Sale, now: Int, sold_before: Int) {
   top = @pile.pop() else panic("she sold from empty arms")
-  expect sale.box == top.id and sale.customer.order == @pairs[top.id]
+  expect sale.box == top.id and sale.pair == @pairs[top.id] and sale.customer.order.has(sale.pair)
 
   // The tip for speed loses a dollar every four seconds.
   for_speed = 10 - (now - sale.customer.arrived_at) / 480

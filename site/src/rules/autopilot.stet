@@ -23,8 +23,9 @@ pub fn steer(shift: Shift) -> Controls {
 // She serves whoever has waited longest.
 fn next_box(shift: Shift) -> Point? {
   stock = shift.shop.stock
-  customer = try shift.shop.waiting.first_where(waiting => not stock.is_carried(waiting.order))
-  stock.center(try stock.boxes.find_where(box => box.pair == customer.order and box.place != :sold))
+  customer = try shift.shop.waiting.first_where(waiting => not shift.shop.can_serve(waiting))
+  pair = try customer.order.first_where(ordered => not stock.is_carried(ordered))
+  stock.center(try stock.boxes.find_where(box => box.pair == pair and box.place != :sold))
 }
 
 // She leaves the bottom rung once she'll coast as far as the box, but won't pass it before she's

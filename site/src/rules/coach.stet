@@ -11,6 +11,7 @@ pub table Advice | words: Str {
   steady         | "Steady! The pile is about to go."
   brake          | "Slide down and brake on the rug to sell."
   deliver        | "Ride back to the rug to sell, or risk another box."
+  fetch_the_rest | "A party buys all its pairs at once. Fetch the rest."
   unwanted       | "Nobody's waiting for that. Stop on the rug to send it back."
   tidy           | "Grab fallen boxes from the bottom rung, or they're $10 each at closing."
   climb          | "Climb while you coast."
@@ -33,10 +34,11 @@ pub fn advise(shift: Shift, is_kicking: Bool) -> Advice {
   if shift.box_in_reach() is some(id) and shift.shop.wanted_by(id) is not none { return :grab }
   if is_aloft and is_kicking { return :too_high }
   if shift.lean().abs() > tipping_lean * 3 / 4 { return :steady }
-  if shift.shop.waiting.any(customer => shift.shop.stock.is_carried(customer.order)) {
+  if shift.shop.waiting.any(customer => shift.shop.can_serve(customer)) {
     return if shift.is_on_rug() { :brake } else { :deliver }
   }
 
+  if shift.shop.stock.armload.any(id => shift.shop.fate(id) == :kept) { return :fetch_the_rest }
   if has_boxes { return :unwanted }
   if not shift.shop.stock.on_floor().is_empty() { return :tidy }
   if shift.ladder.speed != 0 { :climb } else if is_aloft { :stalled } else { :kick }

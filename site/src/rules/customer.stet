@@ -1,4 +1,4 @@
-// Someone at the counter, and what they pay.
+// Someone at the counter, alone or as a party, and what they pay.
 import ./controls { ticks_per_second }
 import ./shoes { Pair }
 
@@ -14,8 +14,9 @@ const names: List<Text> = [
   "Mme. Roux", "Prof. Iyer", "Ms. Ortiz", "Old Tom", "Lady Wren", "Mr. Sato",
 ]
 
-// Customers are numbered in the order that they come in. `spot` is where they stand.
-pub data Customer { key number: Int, spot: Int, order: Pair, arrived_at: Int }
+// Customers are numbered in the order that they come in. `spot` is where they stand. A party is one
+// customer, whose order has a pair for each of its members.
+pub data Customer { key number: Int, spot: Int, order: List<Pair>, arrived_at: Int }
 
 pub fn Customer.name(self) -> Text { names[@number % names.size] }
 
@@ -34,8 +35,8 @@ pub fn Customer.tip(self, now: Int, was_flying: Bool, pairs_before: Int) -> Int 
 }
 
 test "a tip shrinks by a dollar every four seconds, and grows with showmanship" {
-  order = Pair { style: :boots, half_sizes: 14 }
-  customer = Customer { number: 0, spot: 0, order, arrived_at: 1200 }
+  pair = Pair { style: :boots, half_sizes: 14 }
+  customer = Customer { number: 0, spot: 0, order: [pair], arrived_at: 1200 }
   expect customer.tip(1679, false, 0) == 10
   expect customer.tip(1680, false, 0) == 9
   expect customer.tip(5999, false, 0) == 1

@@ -64,7 +64,8 @@ fn figures_of(happening: Happening, after: Shift) -> List<Int> {
     :grabbed(id) | :reshelved(id) => [id]
     :dropped(id) => [id, (after.shop.stock.center(id) else panic("it didn't land")).x]
     :sold(sale) => [sale.box, sale.customer.number, sale.paid()]
-    :arrived(who) | :walked_out(who) => [who.spot, Int(who.order.style), who.order.half_sizes]
+    :arrived(who) | :walked_out(who) =>
+      who.order.flat_map(pair => [who.spot, Int(pair.style), pair.half_sizes])
   }
 }
 

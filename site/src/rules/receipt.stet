@@ -8,7 +8,7 @@ pub data Receipt { pairs: Int, shoes: Int, tips: Int, boxes_on_floor: Int }
 pub fn Receipt.new(shop: Shop) -> Receipt {
   Receipt {
     pairs: shop.sales.size,
-    shoes: shop.sales.sum(sale => sale.customer.order.style.price),
+    shoes: shop.sales.sum(sale => sale.pair.style.price),
     tips: shop.sales.sum(sale => sale.tip),
     boxes_on_floor: shop.stock.boxes.count(box => box.place is :floor(_)),
   }

@@ -96,6 +96,15 @@ spec fn is_at_counter(ladder: Ladder) -> Bool {
 
 spec fn can_hand_over(ladder: Ladder) -> Bool { is_at_counter(ladder) and ladder.shaken_for == 0 }
 
+spec fn holds_only_part_orders(stock: Stock, shop: Shop) -> Bool {
+  every id in stock.armload {
+    any customer in shop.waiting {
+      customer.order.has(stock.boxes[id].pair)
+        and not customer.order.all(pair => stock.is_carried(pair))
+    }
+  }
+}
+
 // Plays one tick.
 pub fn Shift.advance(edit self, controls: Controls) -> List<Happening> {
   spec is_open = old @tick < closing_tick
@@ -159,8 +168,9 @@ pub fn Shift.advance(edit self, controls: Controls) -> List<Happening> {
     @ladder.shaken_for == if has_crashed { 120 } else { max(old @ladder.shaken_for - 1, 0) }
   }
 
-  // Unless she's shaken, she hands over her whole pile at the counter. She sells at no other time.
-  claim if is_open and can_hand_over(@ladder) { @shop.stock.armload.is_empty() }
+  // Unless she's shaken, she hands over her pile at the counter, but for what she's keeping for a
+  // party. She sells at no other time.
+  claim if is_open and can_hand_over(@ladder) { holds_only_part_orders(@shop.stock, old @shop) }
   claim if not can_hand_over(@ladder) { @shop.sales == old @shop.sales }
 
   // Within a second of a crash, no box gets to a buyer, or back to its shelf.
@@ -259,24 +269,20 @@ fn Shift.serve(edit self, edit news: List<Happening>) {
   claim only_handovers_between(old @shop.stock, @shop.stock)
   claim every customer in old @shop.waiting { is_waiting_or_served(@shop, customer) }
   claim if can_hand_over(@ladder) {
-    @shop.stock.armload.is_empty()
+    holds_only_part_orders(@shop.stock, old @shop)
   } else {
     identical(self, old self)
   }
 
   if not @is_on_rug() or not @ladder.is_on_bottom_rung() or @is_flying() { return }
   if @ladder.is_shaken() { return }
-  var pairs_sold = 0
-  while @shop.hand_over_top(@tick, pairs_sold) is some(handover) {
-    invariant is_added_to(old news, news) and only_handovers_between(old @shop.stock, @shop.stock)
+  for handover in @shop.hand_over(@tick) {
+    invariant is_added_to(old news, news)
 
-    match handover {
-      :sold(sale) => {
-        news.push(:sold(sale))
-        pairs_sold += 1
-      }
-      :reshelved(id) => news.push(:reshelved(id))
-    }
+    news.push(match handover {
+      :sold(sale) => :sold(sale)
+      :reshelved(id) => :reshelved(id)
+    })
   }
 }
 

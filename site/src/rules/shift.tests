@@ -1,6 +1,9 @@
+import ./coach { advise }
 import ./ladder { nearing }
 import ./receipt { Receipt }
 import ./recordings { idle_after }
+import ./shoes { Pair }
+import ./shop { shop_with }
 
 // In shift 2, two of the first orders are straight above where her hand starts: box 12 at rung 4,
 // and box 19 at rung 11.
@@ -192,4 +195,117 @@ test "whatever she does, every box is accounted for" (seed: Seed, moves: List<(C
     shelved = shift.shop.stock.boxes.count(box => box.place == :shelf)
     expect shelved + shift.shop.stock.armload.size + sums.boxes_on_floor + sums.pairs == 180
   }
+}
+
+// The rest of these are about parties.
+
+const boots = Pair { style: :boots, half_sizes: 16 }
+const heels = Pair { style: :heels, half_sizes: 12 }
+const loafers = Pair { style: :loafers, half_sizes: 11 }
+const sneakers = Pair { style: :sneakers, half_sizes: 22 }
+const slippers = Pair { style: :slippers, half_sizes: 10 }
+
+const fetch_the_rest = "A party buys all its pairs at once. Fetch the rest."
+
+// She's at the counter with empty arms, and customers with just these orders are waiting.
+fn shift_with(orders: [List<Pair>]) -> Shift { Shift { shop: shop_with(orders) } }
+
+// Puts a box from the wall on her pile, without the ride.
+fn Shift.fetch(edit self, pair: Pair, is_flying: Bool = false) -> BoxId {
+  slot = @shop.stock.boxes.find_where(box => box.pair == pair and box.place == :shelf)
+  center = room.slot_center(slot else panic("it isn't on the wall"))
+  @shop.grab(center, is_flying) else panic("the grab missed")
+}
+
+fn Shift.pile(self) -> List<Pair> { @shop.stock.armload.map(id => @shop.stock.boxes[id].pair) }
+
+fn Shift.prices_and_tips(self) -> List<(Int, Int)> {
+  @shop.sales.map(sale => (sale.pair.style.price, sale.tip))
+}
+
+// She's at the counter with two of a party's three pairs, which she snatched on the fly.
+fn with_part_of_an_order() -> Shift {
+  var shift = shift_with([[boots, heels, loafers], [sneakers]])
+  for pair in [boots, sneakers, slippers, heels] {
+    _ = shift.fetch(pair, is_flying: pair == boots or pair == heels)
+  }
+
+  shift
+}
+
+test "she keeps part of a party's order, and hands over the rest of her pile" {
+  var shift = with_part_of_an_order()
+  expect shift.advance(Controls {}) is [:reshelved(_), :sold(_)]
+  expect shift.prices_and_tips() == [(28, 10)] and shift.pile() == [boots, heels]
+  expect advise(shift, false).words == fetch_the_rest
+  expect shift.advance(Controls {}).is_empty() and shift.pile() == [boots, heels]
+}
+
+test "a party buys once she has all of its pairs, and tips for each" {
+  var shift = with_part_of_an_order()
+  shift.hold(Controls {}, 1)
+  _ = shift.fetch(loafers)
+  shift.tick = 21 * 120
+  shift.hold(Controls {}, 1)
+  expect shift.prices_and_tips()[1..] == [(36, 5), (52, 25), (60, 30)]
+  expect shift.pile().is_empty() and shift.shop.waiting.is_empty()
+}
+
+test "the armload tip counts the pairs that were sold from above, to anyone" {
+  var shift = shift_with([[boots, heels], [sneakers], [loafers, slippers]])
+  for pair in [boots, loafers, sneakers, heels] { _ = shift.fetch(pair) }
+  shift.hold(Controls {}, 1)
+  expect shift.prices_and_tips() == [(52, 10), (28, 15), (60, 20)] and shift.pile() == [loafers]
+}
+
+test "of two boxes of a party's pair she keeps the upper, until the party walks out" {
+  var shift = shift_with([[boots, heels]])
+  (lower, upper) = (shift.fetch(boots), shift.fetch(boots))
+  expect shift.advance(Controls {}) == [:reshelved(lower)]
+  shift.hold(Controls {}, 4798)
+  expect shift.advance(Controls {}) is [:walked_out(_), ..] and shift.shop.stock.armload == [upper]
+  expect shift.advance(Controls {}) == [:reshelved(upper)] and shift.shop.walkouts == 1
+}
+
+test "of two boxes of a party's pair the upper is sold" {
+  var shift = shift_with([[boots, heels]])
+  (bottom, middle, top) = (shift.fetch(boots), shift.fetch(heels), shift.fetch(boots))
+  shift.hold(Controls {}, 1)
+  expect shift.shop.sales.map(sale => sale.box) == [top, middle]
+  expect shift.shop.stock.boxes[bottom].place == :shelf
+}
+
+test "a party walks out with nothing while she's shaken, and then its boxes go back" {
+  var shift = shift_with([[boots, heels]])
+  (lower, upper) = (shift.fetch(boots), shift.fetch(heels))
+  shift.tick = 4800 - 60
+  shift.ladder = nearing(room.left_bumper, 1000)
+  shift.hold(Controls {}, 120)
+  expect shift.shop.walkouts == 1 and shift.pile() == [boots, heels]
+  expect shift.advance(Controls {}) == [:reshelved(upper), :reshelved(lower)]
+  expect Receipt(shift.shop).total() == 0
+}
+
+test "she's told to fetch the rest only if nothing that she holds would sell" {
+  (pile, words) = each<(List<Pair>, Text)>(
+    ([boots], fetch_the_rest),
+    ([boots, boots, slippers], fetch_the_rest),
+    ([boots, sneakers], "Slide down and brake on the rug to sell."),
+    ([boots, heels], "Slide down and brake on the rug to sell."),
+    ([slippers], "Nobody's waiting for that. Stop on the rug to send it back."),
+  )
+  var shift = shift_with([[boots, heels], [sneakers]])
+  shift.tick = 1
+  for pair in pile { _ = shift.fetch(pair) }
+  expect advise(shift, false).words == words
+}
+
+test "more urgent advice comes before the advice to fetch the rest" {
+  var shift = shift_with([[boots, heels]])
+  _ = shift.fetch(boots)
+  shift.hold(Controls { up: true }, 24)
+  expect advise(shift, false) == :fetch_the_rest and advise(shift, true) == :too_high
+  shift.ladder = nearing(room.left_bumper, 1000)
+  shift.hold(Controls {}, 1)
+  expect advise(shift, false) == :shaken
 }

@@ -7,9 +7,9 @@ import ./stock { BoxId, ShoeBox, Stock, is_one_move, is_right_choice }
 
 pub const counter_spots = 4
 
-pub data Sale { customer: Customer, key box: BoxId, tip: Int, was_flying: Bool }
+pub data Sale { customer: Customer, key box: BoxId, pair: Pair, tip: Int, was_flying: Bool }
 
-pub fn Sale.paid(self) -> Int { @customer.order.style.price + @tip }
+pub fn Sale.paid(self) -> Int { @pair.style.price + @tip }
 
 // What became of a box that she put on the counter.
 pub type Handover = sold(Sale) | reshelved(BoxId)
@@ -25,17 +25,23 @@ pub type Shop {
   snatched: Set<BoxId> = Set(),
 }
   // An order stays in stock for as long as its customer waits.
-  claim every customer in @waiting { @stock.has(customer.order) }
+  claim every customer in @waiting { customer.order.all(pair => @stock.has(pair)) }
   // No two customers wait for the same pair, so one can't buy the last box from under the other.
   claim every later in 0..@waiting.size {
-    every earlier in 0..later { @waiting[earlier].order != @waiting[later].order }
+    every earlier in 0..later { are_apart(@waiting[earlier], @waiting[later]) }
   }
   // Each sold box is in the sales once, and no other box is there at all.
   claim every id in 0..room.slot_count {
     @sales.count(sale => sale.box == id) == (if @stock.boxes[id].place == :sold { 1 } else { 0 })
   }
   // Nobody leaves with the wrong shoes.
-  claim every sale in @sales { @stock.boxes[sale.box].pair == sale.customer.order }
+  claim every sale in @sales {
+    @stock.boxes[sale.box].pair == sale.pair and sale.customer.order.has(sale.pair)
+  }
+
+spec fn are_apart(one: Customer, other: Customer) -> Bool {
+  every pair in one.order { not other.order.has(pair) }
+}
 
 pub fn Shop.new(seed: Int) -> Shop { Shop { seed, stock: Stock(seed) } }
 
@@ -43,11 +49,20 @@ pub fn Shop.new(seed: Int) -> Shop { Shop { seed, stock: Stock(seed) } }
 pub fn Shop.wanted_by(self, id: BoxId) -> Customer? {
   box = @stock.boxes[id]
   if box.place == :sold or @stock.is_carried(box.pair) { return none }
-  @waiting.first_where(customer => customer.order == box.pair)
+  @ordered_by(box.pair)
+}
+
+fn Shop.ordered_by(self, pair: Pair) -> Customer? {
+  @waiting.first_where(customer => customer.order.has(pair))
 }
 
 pub fn Shop.is_ordered(self, pair: Pair) -> Bool {
-  @waiting.any(customer => customer.order == pair)
+  @waiting.any(customer => customer.order.has(pair))
+}
+
+// Whether her pile has all that this customer ordered.
+pub fn Shop.can_serve(self, customer: Customer) -> Bool {
+  customer.order.all(pair => @stock.is_carried(pair))
 }
 
 fn Shop.can_be_ordered(self, box: ShoeBox) -> Bool {
@@ -59,7 +74,7 @@ fn Shop.can_be_ordered(self, box: ShoeBox) -> Bool {
 // played.
 fn Shop.choose_order(self) -> Pair? {
   claim if result is some(pair) {
-    @stock.has(pair) and @waiting.all(other => other.order != pair)
+    @stock.has(pair) and @waiting.all(other => not other.order.has(pair))
   }
 
   claim (result is none) == @stock.boxes.all(box => not @can_be_ordered(box))
@@ -73,7 +88,7 @@ fn Shop.choose_order(self) -> Pair? {
 // Lets the next customer in, if there's room at the counter and something left to order.
 pub fn Shop.admit(edit self, now: Int) -> Customer? {
   claim if result is some(customer) {
-    @stock.has(customer.order) and @waiting == old @waiting + [customer]
+    customer.order.all(pair => @stock.has(pair)) and @waiting == old @waiting + [customer]
   }
 
   claim identical(@stock, old @stock)
@@ -84,12 +99,12 @@ pub fn Shop.admit(edit self, now: Int) -> Customer? {
       any customer in @waiting { customer.spot == spot }
     })
       or (every box in @stock.boxes {
-        box.place == :sold or any customer in @waiting { customer.order == box.pair }
+        box.place == :sold or any customer in @waiting { customer.order.has(box.pair) }
       })
   }
 
   spot = try @free_spot()
-  customer = Customer { number: @admitted, spot, order: try @choose_order(), arrived_at: now }
+  customer = Customer { number: @admitted, spot, order: [try @choose_order()], arrived_at: now }
   @admitted += 1
   @waiting.push(customer)
   customer
@@ -134,40 +149,55 @@ pub fn Shop.drop_top(edit self, x: FloorX) -> BoxId? {
   claim result == (old @stock.armload).last()
   claim if result is some(id) { is_one_move(old @stock, @stock, id, :floor(x)) }
 
-  if @stock.armload.is_empty() { return none }
-  @stock.release_top(:floor(x))
+  top = try @stock.armload.last()
+  @stock.release(top, :floor(x))
+  top
 }
 
 pub spec fn is_waiting_or_served(shop: Shop, customer: Customer) -> Bool {
   shop.waiting.has(customer) or shop.sales.any(sale => sale.customer == customer)
 }
 
-// Sells the top box of her armload to whoever ordered it, or else sends it back to its shelf.
-pub fn Shop.hand_over_top(edit self, now: Int, pairs_before: Int) -> Handover? {
-  claim match result {
-    some(:sold(sale)) => is_one_move(old @stock, @stock, sale.box, :sold)
-    some(:reshelved(id)) => is_one_move(old @stock, @stock, id, :shelf)
-    none => (old @stock.armload).is_empty()
+// What would become of a box of her pile, if she were at the counter.
+pub type Fate = sold_to(Customer) | kept | sent_back
+
+pub fn Shop.fate(self, id: BoxId) -> Fate {
+  pair = @stock.boxes[id].pair
+  if @stock.uppermost(pair) != id { return :sent_back }
+  customer = @ordered_by(pair) else return :sent_back
+  if @can_serve(customer) { :sold_to(customer) } else { :kept }
+}
+
+// Hands over her pile from the top down, but for the boxes of a party whose order isn't complete.
+pub fn Shop.hand_over(edit self, now: Int) -> List<Handover> {
+  // Nobody goes but the buyers, and no buyer is forgotten.
+  claim every customer in old @waiting { is_waiting_or_served(self, customer) }
+
+  // Every fate is settled first, since a party's order is no longer whole once a box of it is sold.
+  fates = @stock.armload.map(id => (id, @fate(id)))
+  @waiting = @waiting.filter(customer => not @can_serve(customer))
+  var handovers = List<Handover>(), pairs_sold = 0
+  for (id, fate) in fates.reversed() {
+    match fate {
+      :sold_to(customer) => {
+        handovers.push(:sold(@sell(id, customer, now, pairs_sold)))
+        pairs_sold += 1
+      }
+      :sent_back => {
+        @stock.release(id, :shelf)
+        handovers.push(:reshelved(id))
+      }
+      :kept => {}
+    }
   }
 
-  // A box that someone is waiting for is never sent back.
-  claim if result is some(:reshelved(id)) {
-    every customer in old @waiting { customer.order != @stock.boxes[id].pair }
-  }
+  handovers
+}
 
-  // Nobody goes but the buyer, and no buyer is forgotten.
-  claim every customer: Customer {
-    if is_waiting_or_served(old self, customer) { is_waiting_or_served(self, customer) }
-  }
-
-  top = try @stock.armload.last()
-  pair = @stock.boxes[top].pair
-  buyer = @waiting.find_where(customer => customer.order == pair)
-  index = buyer else return :reshelved(@stock.release_top(:shelf))
-  was_flying = @was_snatched(top)
-  customer = @waiting.remove(index)
-  box = @stock.release_top(:sold)
-  sale = Sale { customer, box, tip: customer.tip(now, was_flying, pairs_before), was_flying }
+fn Shop.sell(edit self, box: BoxId, customer: Customer, now: Int, pairs_before: Int) -> Sale {
+  (pair, was_flying) = (@stock.boxes[box].pair, @was_snatched(box))
+  sale = Sale { customer, box, pair, tip: customer.tip(now, was_flying, pairs_before), was_flying }
+  @stock.release(box, :sold)
   @sales.push(sale)
-  :sold(sale)
+  sale
 }

@@ -64,6 +64,11 @@ pub fn Stock.has(self, pair: Pair) -> Bool {
 
 pub fn Stock.is_carried(self, pair: Pair) -> Bool { @armload.any(id => @boxes[id].pair == pair) }
 
+// The highest box of this pair in her pile.
+pub fn Stock.uppermost(self, pair: Pair) -> BoxId? {
+  @armload.last_where(id => @boxes[id].pair == pair)
+}
+
 // The middle of a box, if it's somewhere that she could take it from.
 pub fn Stock.center(self, id: BoxId) -> Point? {
   claim (result is none) == (@boxes[id].place is :arms | :sold)
@@ -162,13 +167,12 @@ pub fn Stock.grab(edit self, hand: Point) -> BoxId? {
   id
 }
 
-// Moves the top box of her armload to the floor, to a buyer or back to its shelf.
-pub fn Stock.release_top(edit self, place: Place) -> BoxId {
-  proved require not @armload.is_empty() and place != :arms
-  claim old @armload == @armload + [result] and (old @boxes)[result].place == :arms
-  claim is_one_move(old self, self, result, place)
+// Moves a box of her armload to the floor, to a buyer or back to its shelf. Those above it settle.
+pub fn Stock.release(edit self, id: BoxId, place: Place) {
+  proved require @boxes[id].place == :arms and place != :arms
+  claim @armload == (old @armload).filter(held => held != id)
+  claim is_one_move(old self, self, id, place)
 
-  id = @armload.pop() else panic("her arms are empty")
+  @armload.retain(held => held != id)
   @boxes[id].place = place
-  id
 }

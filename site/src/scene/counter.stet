@@ -34,7 +34,7 @@ view Shopper(customer: Customer, mood: Mood) {
       <path class="collar" d="M-9 17L0 36l9-19z"/>
       <Face number={customer.number} mood={mood}/>
       if mood == :pleased {
-        <g transform="translate(0 36) scale(0.8)"><Carton pair={customer.order}/></g>
+        <g transform="translate(0 36) scale(0.8)"><Carton pair={customer.order[0]}/></g>
       }
     </g>
   </g>
