@@ -24,6 +24,9 @@ pub view TillRoll(shop: Shop) {
         <dt>{@sums.pairs.with_noun("pair", "pairs")}</dt><dd>"${@sums.shoes.with_commas()}"</dd>
       </div>
       <div><dt>"Tips"</dt><dd>"${@sums.tips.with_commas()}"</dd></div>
+      if @sums.bonuses > 0 {
+        <div><dt>"Party bonuses"</dt><dd>"${@sums.bonuses.with_commas()}"</dd></div>
+      }
       if @sums.boxes_on_floor > 0 {
         <div>
           <dt>"{@sums.boxes_on_floor.with_noun("box", "boxes")} on the floor"</dt>

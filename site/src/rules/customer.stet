@@ -8,6 +8,7 @@ pub const patience = 40 * ticks_per_second
 const best_speed_tip = 10
 pub const flying_tip = 15
 pub const armload_tip = 5
+pub const bonus_per_pair = 25
 
 const names: List<Text> = [
   "Mrs. Alder", "Mr. Okafor", "Miss Quill", "Dr. Varga", "Capt. Rhee", "Aunt Bea", "Mr. Finch",
@@ -18,7 +19,11 @@ const names: List<Text> = [
 // customer, whose order has a pair for each of its members.
 pub data Customer { key number: Int, spot: Int, order: List<Pair>, arrived_at: Int }
 
-pub fn Customer.name(self) -> Text { names[@number % names.size] }
+pub fn Customer.is_party(self) -> Bool { @order.size > 1 }
+
+pub fn Customer.name(self) -> Text {
+  if @is_party() { "Party of {@order.size}" } else { names[@number % names.size] }
+}
 
 // The ticks that are left until they walk out.
 pub fn Customer.patience_left(self, now: Int) -> Int {

@@ -3,26 +3,27 @@ import ./shop { Shop }
 
 pub const floor_fine = 10
 
-pub data Receipt { pairs: Int, shoes: Int, tips: Int, boxes_on_floor: Int }
+pub data Receipt { pairs: Int, shoes: Int, tips: Int, bonuses: Int = 0, boxes_on_floor: Int }
 
 pub fn Receipt.new(shop: Shop) -> Receipt {
   Receipt {
     pairs: shop.sales.size,
     shoes: shop.sales.sum(sale => sale.pair.style.price),
     tips: shop.sales.sum(sale => sale.tip),
+    bonuses: shop.sales.sum(sale => sale.bonus),
     boxes_on_floor: shop.stock.boxes.count(box => box.place is :floor(_)),
   }
 }
 
 // What's in the till while the shop is open.
-pub fn Receipt.takings(self) -> Int { @shoes + @tips }
+pub fn Receipt.takings(self) -> Int { @shoes + @tips + @bonuses }
 
 // Each box that's on the floor at closing time is fined, but she never owes the shop money.
 pub fn Receipt.fines(self) -> Int { min(@boxes_on_floor * floor_fine, @takings()) }
 
 pub fn Receipt.total(self) -> Int {
   claim result >= 0
-  claim result == max(@shoes + @tips - 10 * @boxes_on_floor, 0)
+  claim result == max(@shoes + @tips + @bonuses - 10 * @boxes_on_floor, 0)
 
   @takings() - @fines()
 }
@@ -39,6 +40,7 @@ pub table rank(total: Int) -> Str {
 
 expect Receipt { pairs: 2, shoes: 80, tips: 17, boxes_on_floor: 3 }.total() == 67
 expect Receipt { pairs: 1, shoes: 20, tips: 4, boxes_on_floor: 3 }.fines() == 24
+expect Receipt { pairs: 2, shoes: 48, tips: 2, bonuses: 50, boxes_on_floor: 6 }.total() == 40
 
 test "each rank begins at its round number" {
   (from, title) = each(

@@ -241,7 +241,7 @@ test "she keeps part of a party's order, and hands over the rest of her pile" {
   expect shift.advance(Controls {}).is_empty() and shift.pile() == [boots, heels]
 }
 
-test "a party buys once she has all of its pairs, and tips for each" {
+test "a party buys once she has all of its pairs, and tips for each, and pays a bonus" {
   var shift = with_part_of_an_order()
   shift.hold(Controls {}, 1)
   _ = shift.fetch(loafers)
@@ -249,6 +249,36 @@ test "a party buys once she has all of its pairs, and tips for each" {
   shift.hold(Controls {}, 1)
   expect shift.prices_and_tips()[1..] == [(36, 5), (52, 25), (60, 30)]
   expect shift.pile().is_empty() and shift.shop.waiting.is_empty()
+  expect Receipt(shift.shop).bonuses == 75 and Receipt(shift.shop).takings() == 38 + 283
+}
+
+// Her top box falls beside the rug, and she picks it up again.
+fn Shift.fumble(edit self) {
+  _ = @shop.drop_top(426_000)
+  _ = @shop.grab(@ladder.hand(), false)
+}
+
+test "a party's bonus is lost if one of its boxes falls, but not if another does" {
+  (is_theirs, heels_tip, rise) = each((true, 10, 193), (false, 25, 283))
+  var shift = with_part_of_an_order()
+  shift.hold(Controls {}, 1)
+  if not is_theirs { _ = shift.fetch(slippers) }
+  shift.fumble()
+  expect shift.shop.offers_bonus(shift.shop.waiting[0]) == not is_theirs
+  shift.hold(Controls {}, 1)
+  _ = shift.fetch(loafers)
+  shift.tick = 21 * 120
+  shift.hold(Controls {}, 1)
+  expect shift.prices_and_tips()[1..] == [(36, 5), (52, heels_tip), (60, 30)]
+  expect Receipt(shift.shop).takings() == 38 + rise
+}
+
+test "a spare box that falls on the very tick of the handover costs its party's bonus, and no other's" {
+  var shift = shift_with([[boots, heels], [loafers, sneakers, slippers]])
+  for pair in [boots, heels, loafers, sneakers, slippers, boots] { _ = shift.fetch(pair) }
+  shift.sway = Sway { offset: 20_000 }
+  expect shift.advance(Controls {}) is [:dropped(_), ..]
+  expect Receipt(shift.shop) is Receipt { pairs: 5, bonuses: 75, boxes_on_floor: 1, .. }
 }
 
 test "the armload tip counts the pairs that were sold from above, to anyone" {
@@ -272,7 +302,7 @@ test "of two boxes of a party's pair the upper is sold" {
   (bottom, middle, top) = (shift.fetch(boots), shift.fetch(heels), shift.fetch(boots))
   shift.hold(Controls {}, 1)
   expect shift.shop.sales.map(sale => sale.box) == [top, middle]
-  expect shift.shop.stock.boxes[bottom].place == :shelf
+  expect shift.shop.stock.boxes[bottom].place == :shelf and Receipt(shift.shop).bonuses == 50
 }
 
 test "a party walks out with nothing while she's shaken, and then its boxes go back" {

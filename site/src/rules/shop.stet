@@ -1,15 +1,23 @@
 // The shop's trade: who is waiting for what, and what has been sold.
 import random
-import ./customer { Customer, patience }
+import ./customer { Customer, bonus_per_pair, patience }
 import ./room { FloorX, Point }
 import ./shoes { Pair }
 import ./stock { BoxId, ShoeBox, Stock, is_one_move, is_right_choice }
 
 pub const counter_spots = 4
 
-pub data Sale { customer: Customer, key box: BoxId, pair: Pair, tip: Int, was_flying: Bool }
+// `bonus` is this pair's share of its party's bonus.
+pub data Sale {
+  customer: Customer,
+  key box: BoxId,
+  pair: Pair,
+  tip: Int,
+  bonus: Int,
+  was_flying: Bool,
+}
 
-pub fn Sale.paid(self) -> Int { @pair.style.price + @tip }
+pub fn Sale.paid(self) -> Int { @pair.style.price + @tip + @bonus }
 
 // What became of a box that she put on the counter.
 pub type Handover = sold(Sale) | reshelved(BoxId)
@@ -23,6 +31,8 @@ pub type Shop {
   admitted: Int = 0,
   // The boxes whose latest grab was from a shelf, on the fly.
   snatched: Set<BoxId> = Set(),
+  // The numbers of the customers who have seen a box of their order fall.
+  let_down: Set<Int> = Set(),
 }
   // An order stays in stock for as long as its customer waits.
   claim every customer in @waiting { customer.order.all(pair => @stock.has(pair)) }
@@ -150,8 +160,14 @@ pub fn Shop.drop_top(edit self, x: FloorX) -> BoxId? {
   claim if result is some(id) { is_one_move(old @stock, @stock, id, :floor(x)) }
 
   top = try @stock.armload.last()
+  if @ordered_by(@stock.boxes[top].pair) is some(customer) { @let_down.add(customer.number) }
   @stock.release(top, :floor(x))
   top
+}
+
+// Whether they'll pay a bonus if they're served.
+pub fn Shop.offers_bonus(self, customer: Customer) -> Bool {
+  customer.is_party() and not @let_down.has(customer.number)
 }
 
 pub spec fn is_waiting_or_served(shop: Shop, customer: Customer) -> Bool {
@@ -196,7 +212,9 @@ pub fn Shop.hand_over(edit self, now: Int) -> List<Handover> {
 
 fn Shop.sell(edit self, box: BoxId, customer: Customer, now: Int, pairs_before: Int) -> Sale {
   (pair, was_flying) = (@stock.boxes[box].pair, @was_snatched(box))
-  sale = Sale { customer, box, pair, tip: customer.tip(now, was_flying, pairs_before), was_flying }
+  tip = customer.tip(now, was_flying, pairs_before)
+  bonus = if @offers_bonus(customer) { bonus_per_pair } else { 0 }
+  sale = Sale { customer, box, pair, tip, bonus, was_flying }
   @stock.release(box, :sold)
   @sales.push(sale)
   sale

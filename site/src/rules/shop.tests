@@ -40,7 +40,15 @@ test "a second box of the same pair goes back on its shelf" {
   var shop = Shop(1)
   customer = shop.let_in()
   (lower, upper) = (shop.fetch(customer.order[0]), shop.fetch(customer.order[0]))
-  sale = Sale { customer, box: upper, pair: customer.order[0], tip: 10, was_flying: false }
+  sale = Sale {
+    customer,
+    box: upper,
+    pair: customer.order[0],
+    tip: 10,
+    bonus: 0,
+    was_flying: false,
+  }
+
   expect shop.hand_over(0) == [:sold(sale), :reshelved(lower)]
   expect shop.hand_over(0).is_empty()
   expect shop.stock.boxes[lower].place == :shelf and shop.sales == [sale]
