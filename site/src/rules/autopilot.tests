@@ -1,8 +1,20 @@
+import random
 import ./receipt { Receipt }
+import ./shift { shift_with }
+import ./shoes { Pair, Style }
 
 test "she keeps trade moving, and snatches some boxes on the fly" {
   var shift = Shift(each(1..=6))
   while not shift.is_over() { _ = shift.advance(steer(shift)) }
   expect Receipt(shift.shop).pairs >= 25
   expect shift.shop.sales.count(sale => sale.was_flying) >= 10
+}
+
+test "she serves a party, and keeps its bonus" {
+  (size, number) = (each(2..=4), each(0..20))
+  var rng = random.new(number)
+  order = rng.sample(Style.all, size).map(style => Pair { style, half_sizes: rng.between(10, 24) })
+  var shift = shift_with([order])
+  while shift.shop.waiting.first()?.number == 0 { _ = shift.advance(steer(shift)) }
+  expect Receipt(shift.shop).bonuses == 25 * size
 }

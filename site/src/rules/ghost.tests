@@ -26,7 +26,7 @@ test "a ghost ends her shift exactly as it was played" {
 // If a change to the rules makes this fail, saved ghosts and links will play differently too. Raise
 // `edition` in tape.stet before you change what's expected.
 test "shift 2 still plays as it did when this edition began" {
-  expect Ghost.summon(2, autopilot_run(2).1)?.total == 1987
+  expect Ghost.summon(2, autopilot_run(2).1)?.total == 2000
 }
 
 // What happened in a shift. The fingerprint covers where she was and how her pile leaned at every

@@ -208,7 +208,7 @@ const slippers = Pair { style: :slippers, half_sizes: 10 }
 const fetch_the_rest = "A party buys all its pairs at once. Fetch the rest."
 
 // She's at the counter with empty arms, and customers with just these orders are waiting.
-fn shift_with(orders: [List<Pair>]) -> Shift { Shift { shop: shop_with(orders) } }
+pub fn shift_with(orders: [List<Pair>]) -> Shift { Shift { shop: shop_with(orders) } }
 
 // Puts a box from the wall on her pile, without the ride.
 fn Shift.fetch(edit self, pair: Pair, is_flying: Bool = false) -> BoxId {
