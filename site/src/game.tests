@@ -59,21 +59,27 @@ fn expect_drawn(tab: BrowserTab, plain: Shift) {
   expect tab.count(css(".shelved .carton")) == stock.boxes.count(box => box.place == :shelf)
 }
 
-test "a busy shift's receipt has all 38 sales" {
+test "a busy shift's receipt has all 40 sales" {
   set_time_limit(600s)
   tab = perform(busy)
 
   // A table would usually show just its first 25 rows.
-  expect tab.count(css(".receipt tbody tr")) == 38
-  expect tab.texts(css(".receipt dl div")) == ["38 pairs $1,472", "Tips $809", "Total $2,281"]
+  expect tab.count(css(".receipt tbody tr")) == 40
+  expect tab.texts(css(".receipt dl div"))
+    == ["40 pairs $1,656", "Tips $918", "Party bonuses $50", "Total $2,624"]
 }
 
-test "a greedy shift's receipt has all 10 sales, and its link has every key that was pressed" {
+test "a greedy shift's receipt has all 15 sales, and its link has every key that was pressed" {
   set_time_limit(600s)
   tab = perform(greedy)
-  expect tab.count(css(".receipt tbody tr")) == 10
-  expect tab.texts(css(".receipt dl div"))
-    == ["10 pairs $432", "Tips $231", "2 boxes on the floor −$20", "Total $643"]
+  expect tab.count(css(".receipt tbody tr")) == 15
+  expect tab.texts(css(".receipt dl div")) == [
+    "15 pairs $620",
+    "Tips $269",
+    "Party bonuses $50",
+    "8 boxes on the floor −$80",
+    "Total $859",
+  ]
   wait(1s)
   tab.click("Challenge a friend")
   expect (tab.copied() else panic("nothing was copied")).ends_with(greedy.link())
@@ -83,10 +89,10 @@ test "a reckless shift's fines count in its receipt, in the race and in what's s
   set_time_limit(600s)
   tab = perform(reckless)
   expect tab.texts(css(".receipt dl div"))
-    == ["18 pairs $624", "Tips $255", "15 boxes on the floor −$150", "Total $729"]
+    == ["18 pairs $640", "Tips $281", "17 boxes on the floor −$170", "Total $751"]
   expect tab.texts(css(".verdict")) == ["You tied with your friend's ghost."]
   expect tab.stored(:local, "best-runs")
-    == `[{"seed":20270108,"total":729,"tape":"` + reckless.text() + `"}]`
+    == `[{"seed":20270108,"total":751,"tape":"` + reckless.text() + `"}]`
 }
 
 test "for a second after she crashes at the counter, she sees stars and is told why there's no sale" {

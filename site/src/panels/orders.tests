@@ -31,5 +31,5 @@ test "a customer gets restless for the last ten seconds, and then leaves" {
   expect tab.attribute(css(".spot-0 progress"), "value") == "10"
   expect tab.texts(css(".restless small")) == ["Mrs. Alder", "Mr. Okafor", "Miss Quill"]
   wait(10s)
-  expect tab.texts(css(".orders small")) == ["Dr. Varga", "Capt. Rhee"]
+  expect tab.texts(css(".orders small")) == ["Dr. Varga", "Party of 2"]
 }

@@ -1,11 +1,12 @@
 // An auditor watches a shift and keeps her own books, by README.md's rules and with none of the
 // game's helpers or constants. At every tick, her books have to agree with the shop's.
+import ./autopilot
 import ./controls { Controls }
 import ./customer { Customer }
 import ./ladder { Ladder }
 import ./receipt { Receipt }
 import ./recordings { busy, careful, greedy, reckless }
-import ./shift { Happening, Seed, Shift }
+import ./shift { Happening, Seed, Shift, closing_tick }
 import ./shoes { Pair }
 import ./shop { Sale, Shop }
 import ./stock { BoxId, Place }
@@ -20,6 +21,9 @@ data Books {
   sums: Receipt = Receipt { pairs: 0, shoes: 0, tips: 0, boxes_on_floor: 0 },
   walkouts: Int = 0,
   steady_from: Int = 0,
+  parties: Int = 0,
+  // The pair of each box that has fallen, and when it did.
+  falls: List<(Pair, Int)> = [],
 }
 
 const one_second = 120
@@ -35,14 +39,11 @@ fn audit(seed: Seed, ticks: [Controls]) {
   for now, asked in ticks {
     was_fast = shift.ladder.speed.abs() >= 1000
     news = shift.advance(asked)
-    books.enter(news, now, was_fast, shift.shop)
+    books.enter_ride(news, now, was_fast, shift.shop)
+    handovers = if books.can_hand_over(shift.ladder, now) { books.hand_over(now) } else { [] }
+    expect news.filter(happening => happening is :sold(_) | :reshelved(_)) == handovers
+    books.enter_door(news, now + 1)
     books.compare(shift.shop)
-    if books.can_hand_over(shift.ladder, now) {
-      expect books.pile.is_empty()
-    } else {
-      expect not news.any(happening => happening is :sold(_) | :reshelved(_))
-    }
-
     expect books.waiting.all(customer => now + 1 < customer.arrived_at + forty_seconds)
   }
 }
@@ -53,10 +54,10 @@ fn Books.can_hand_over(self, ladder: Ladder, now: Int) -> Bool {
 }
 
 // She looks at the shop only to see where a dropped box has landed.
-fn Books.enter(edit self, news: [Happening], now: Int, was_fast: Bool, shop: Shop) {
-  for index, happening in news {
+fn Books.enter_ride(edit self, news: [Happening], now: Int, was_fast: Bool, shop: Shop) {
+  for happening in news {
     match happening {
-      :kicked | :missed => {}
+      :kicked | :missed | :sold(_) | :reshelved(_) | :arrived(_) | :walked_out(_) => {}
       :bumped(speed) => if speed >= 1000 { @steady_from = now + one_second }
       :grabbed(id) => {
         expect @places[id] is :shelf | :floor(_)
@@ -68,47 +69,85 @@ fn Books.enter(edit self, news: [Happening], now: Int, was_fast: Bool, shop: Sho
         expect @pile.pop()?.id == id
         @places[id] = shop.stock.boxes[id].place
         @sums.boxes_on_floor += 1
-      }
-      :reshelved(id) => {
-        expect @pile.pop()?.id == id
-        expect @waiting.all(customer => not customer.order.has(@pairs[id]))
-        @places[id] = :shelf
-      }
-      :sold(sale) => @enter_sale(sale, now, news[..index].count(earlier => earlier is :sold(_)))
-      :arrived(newcomer) => {
-        expect newcomer.arrived_at == now + 1 and 0 <= newcomer.spot < 4
-        expect @waiting.all(other => other.spot != newcomer.spot)
-        for pair in newcomer.order {
-          expect @waiting.all(other => not other.order.has(pair))
-          expect any id in 0..180 { @pairs[id] == pair and @places[id] != :sold }
-        }
-
-        @waiting.push(newcomer)
-      }
-      :walked_out(leaver) => {
-        expect now + 1 == leaver.arrived_at + forty_seconds
-        @see_out(leaver)
-        @walkouts += 1
+        @falls.push((@pairs[id], now))
       }
     }
   }
 }
 
-fn Books.enter_sale(edit self, sale: Sale, now: Int, sold_before: Int) {
-  top = @pile.pop() else panic("she sold from empty arms")
-  expect sale.box == top.id and sale.pair == @pairs[top.id] and sale.customer.order.has(sale.pair)
+// What has to happen at the counter, from the top of the pile down.
+fn Books.hand_over(edit self, now: Int) -> List<Happening> {
+  held = @pile.map(carried => @pairs[carried.id])
+  buyers = @waiting.filter(customer => customer.order.all(pair => held.has(pair)))
+  var due = List<Happening>(), above = List<Pair>(), kept = List<Carried>()
+  while @pile.pop() is some(top) {
+    pair = @pairs[top.id]
+    if above.has(pair) or @waiting.all(customer => not customer.order.has(pair)) {
+      @places[top.id] = :shelf
+      due.push(:reshelved(top.id))
+    } else if buyers.first_where(customer => customer.order.has(pair)) is some(buyer) {
+      due.push(:sold(@enter_sale(top, buyer, now, due.count(earlier => earlier is :sold(_)))))
+    } else {
+      kept.insert(0, top)
+    }
 
+    above.push(pair)
+  }
+
+  @pile = kept
+  for buyer in buyers { @see_out(buyer) }
+  due
+}
+
+fn Books.enter_sale(
+  edit self,
+  top: Carried,
+  customer: Customer,
+  now: Int,
+  sold_before: Int,
+) -> Sale {
   // The tip for speed loses a dollar every four seconds.
-  for_speed = 10 - (now - sale.customer.arrived_at) / 480
+  for_speed = 10 - (now - customer.arrived_at) / 480
   tip = for_speed + 15 * Int(top.is_snatched) + 5 * sold_before
-  expect (sale.tip, sale.was_flying) == (tip, top.is_snatched)
-  @see_out(sale.customer)
+  has_fallen =
+    @falls.any(((pair, tick)) => customer.order.has(pair) and tick >= customer.arrived_at)
+  bonus = if customer.order.size == 1 or has_fallen { 0 } else { 25 }
   @places[top.id] = :sold
   @sums.pairs += 1
   @sums.tips += tip
+  @sums.bonuses += bonus
 
   // Each bay of thirty boxes is $8 dearer than the one before.
   @sums.shoes += 20 + top.id / 30 * 8
+  Sale { customer, box: top.id, pair: @pairs[top.id], tip, bonus, was_flying: top.is_snatched }
+}
+
+fn Books.enter_door(edit self, news: [Happening], tick: Int) {
+  for happening in news {
+    if happening is :walked_out(leaver) {
+      expect tick == leaver.arrived_at + forty_seconds
+      @see_out(leaver)
+      @walkouts += 1
+    }
+  }
+
+  // No shift is long enough to sell so much that an order can't be filled.
+  newcomers =
+    news.filter_map(happening => if happening is :arrived(who) { some(who) } else { none })
+  expect newcomers.size == Int(tick % 240 == 0 and tick < 14_400 and @waiting.size < 4)
+  newcomer = newcomers.first() else return
+  is_party_due = @parties < 3 and tick >= (20 + 30 * @parties) * one_second
+  expect newcomer.order.size == (if is_party_due { 2 + @parties } else { 1 })
+  expect newcomer.arrived_at == tick and 0 <= newcomer.spot < 4
+  expect @waiting.all(other => other.spot != newcomer.spot)
+  for pair in newcomer.order {
+    expect newcomer.order.count(other => other.style == pair.style) == 1
+    expect @waiting.all(other => not other.order.has(pair))
+    expect any id in 0..180 { @pairs[id] == pair and @places[id] != :sold }
+  }
+
+  @parties += Int(is_party_due)
+  @waiting.push(newcomer)
 }
 
 fn Books.see_out(edit self, leaver: Customer) {
@@ -130,4 +169,17 @@ test "the books of each recorded shift are in order" {
 // With another shift's orders, she fetches mostly the wrong boxes, and sells some by luck.
 test "so are the books of any shift that's played by the reckless tape" (seed: Seed) {
   audit(seed, reckless.ticks())
+}
+
+// Between her fits of recklessness she works well, so that parties are served from untidy piles.
+test "so are those of a shift in which the autopilot and the reckless tape take turns" (
+  seed: Seed,
+) {
+  var shift = Shift(seed), ticks = reckless.ticks()
+  for tick in 0..closing_tick {
+    if tick % 1500 >= 400 { ticks[tick] = autopilot.steer(shift) }
+    _ = shift.advance(ticks[tick])
+  }
+
+  audit(seed, ticks)
 }

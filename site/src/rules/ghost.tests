@@ -1,5 +1,5 @@
 import ./autopilot
-import ./recordings { Recording, busy, careful, greedy, reckless }
+import ./recordings { Recording, busy, careful, formerly_careful, greedy, reckless }
 import ./shift { Happening }
 
 // A whole shift of the autopilot's, and the text of its tape.
@@ -26,8 +26,10 @@ test "a ghost ends her shift exactly as it was played" {
 // If a change to the rules makes this fail, saved ghosts and links will play differently too. Raise
 // `edition` in tape.stet before you change what's expected.
 test "shift 2 still plays as it did when this edition began" {
-  expect Ghost.summon(2, autopilot_run(2).1)?.total == 2000
+  expect Ghost.summon(2, autopilot_run(2).1)?.total == 2249
 }
+
+type Outcome = paid_bonus | lost_bonus | walked_out
 
 // What happened in a shift. The fingerprint covers where she was and how her pile leaned at every
 // tick, and when each box moved and each customer came and went.
@@ -37,13 +39,21 @@ data Story {
   spills: Int,
   bumps: Int,
   walkouts: Int,
+  // What became of each party that left, in the order that they did.
+  parties: List<Outcome>,
+  // The handovers that left her with some of a party's boxes.
+  part_handovers: Int,
   fingerprint: Int,
 }
 
-fn story_of(recording: Recording) -> Story {
+fn story_of(recording: Recording, last_tick: Int = closing_tick) -> Story {
   var played = Shift(recording.seed), tallest_pile = 0, spills = 0, bumps = 0, fingerprint = 0
-  for asked in recording.ticks() {
+  var parties = List<Outcome>(), part_handovers = 0
+  for asked in recording.ticks()[..last_tick] {
     news = played.advance(asked)
+    parties.append(news.filter_map(outcome_of))
+    has_handed_over = news.any(happening => happening is :sold(_) | :reshelved(_))
+    if has_handed_over and not played.shop.stock.armload.is_empty() { part_handovers += 1 }
     tallest_pile = max(tallest_pile, played.shop.stock.armload.size)
     spills += news.count(happening => happening is :dropped(_))
     bumps += news.count(happening => happening is :bumped(_))
@@ -55,7 +65,28 @@ fn story_of(recording: Recording) -> Story {
   }
 
   walkouts = played.shop.walkouts
-  Story { receipt: Receipt(played.shop), tallest_pile, spills, bumps, walkouts, fingerprint }
+  Story {
+    receipt: Receipt(played.shop),
+    tallest_pile,
+    spills,
+    bumps,
+    walkouts,
+    parties,
+    part_handovers,
+    fingerprint,
+  }
+}
+
+fn outcome_of(happening: Happening) -> Outcome? {
+  match happening {
+    :sold(sale) if sale.customer.order.get(1) == sale.pair => if sale.bonus > 0 {
+      :paid_bonus
+    } else {
+      :lost_bonus
+    }
+    :walked_out(leaver) if leaver.is_party() => :walked_out
+    else => none
+  }
 }
 
 fn figures_of(happening: Happening, after: Shift) -> List<Int> {
@@ -72,49 +103,61 @@ fn figures_of(happening: Happening, after: Shift) -> List<Int> {
 // The same goes for these, whose tapes are fixed, so that no autopilot can make up for the change.
 test "a careful shift's tape plays as it always has in this edition" {
   expect story_of(careful) == Story {
-    receipt: Receipt { pairs: 32, shoes: 1232, tips: 627, boxes_on_floor: 0 },
-    tallest_pile: 3,
+    receipt: Receipt { pairs: 36, shoes: 1376, tips: 648, bonuses: 225, boxes_on_floor: 0 },
+    tallest_pile: 4,
     spills: 0,
-    bumps: 5,
+    bumps: 2,
     walkouts: 0,
-    fingerprint: 234561790,
+    parties: [:paid_bonus, :paid_bonus, :paid_bonus],
+    part_handovers: 2,
+    fingerprint: 725309914,
   }
 }
 
 test "a greedy shift's tape plays as it always has in this edition" {
   expect story_of(greedy) == Story {
-    receipt: Receipt { pairs: 10, shoes: 432, tips: 231, boxes_on_floor: 2 },
+    receipt: Receipt { pairs: 15, shoes: 620, tips: 269, bonuses: 50, boxes_on_floor: 8 },
     tallest_pile: 6,
-    spills: 8,
-    bumps: 3,
-    walkouts: 6,
-    fingerprint: 431162329,
+    spills: 9,
+    bumps: 5,
+    walkouts: 7,
+    parties: [:paid_bonus, :walked_out, :walked_out],
+    part_handovers: 5,
+    fingerprint: 829500868,
   }
 }
 
 test "a reckless shift's tape plays as it always has in this edition" {
   expect story_of(reckless) == Story {
-    receipt: Receipt { pairs: 18, shoes: 624, tips: 255, boxes_on_floor: 15 },
+    receipt: Receipt { pairs: 18, shoes: 640, tips: 281, bonuses: 0, boxes_on_floor: 17 },
     tallest_pile: 17,
-    spills: 24,
+    spills: 27,
     bumps: 59,
-    walkouts: 3,
-    fingerprint: 517843569,
+    walkouts: 4,
+    parties: [:walked_out, :walked_out],
+    part_handovers: 3,
+    fingerprint: 326445968,
   }
 }
 
 test "a busy shift's tape plays as it always has in this edition" {
   expect story_of(busy) == Story {
-    receipt: Receipt { pairs: 38, shoes: 1472, tips: 809, boxes_on_floor: 0 },
-    tallest_pile: 4,
-    spills: 38,
+    receipt: Receipt { pairs: 40, shoes: 1656, tips: 918, bonuses: 50, boxes_on_floor: 0 },
+    tallest_pile: 6,
+    spills: 21,
     bumps: 4,
     walkouts: 0,
-    fingerprint: 704248604,
+    parties: [:paid_bonus, :lost_bonus, :lost_bonus],
+    part_handovers: 1,
+    fingerprint: 761608407,
   }
 }
 
+test "until the first party is due, a shift plays as it did in the first edition" {
+  expect story_of(formerly_careful, last_tick: 2399).fingerprint == 57441387
+}
+
 test "a tape of part of a shift makes no ghost" {
-  expect Ghost.summon(2, "1.e96q1i14303")?.total == 30
-  expect Ghost.summon(2, "1.e96q1i1430") is none
+  expect Ghost.summon(2, "2.e96q1i14303")?.total == 30
+  expect Ghost.summon(2, "2.e96q1i1430") is none
 }

@@ -28,7 +28,7 @@ pub fn Receipt.total(self) -> Int {
   @takings() - @fines()
 }
 
-// The autopilot takes about $1,900.
+// The autopilot takes about $2,200.
 pub table rank(total: Int) -> Str {
   ..=199      => "Saturday help"
   200..=499   => "Stockroom junior"

@@ -7,8 +7,8 @@ import ./tape { Tape }
 
 pub data Recording { seed: Seed, keys: Text }
 
-// They're runs of the first edition.
-pub fn Recording.text(self) -> Text { "1.{@keys}" }
+// They're runs of the second edition.
+pub fn Recording.text(self) -> Text { "2.{@keys}" }
 
 // The keys, in a tape's letters, and then none until closing.
 pub fn idle_after(seed: Seed, keys: Str) -> Recording {
@@ -27,39 +27,41 @@ pub fn Recording.ticks(self) -> List<Controls> {
   @tape().stretches.flat_map(stretch => List.filled(stretch.ticks, stretch.controls))
 }
 
-// She fetches two or three boxes at a time, and drops none.
+// She fetches a few boxes at a time, drops none, and earns every party's bonus.
 pub const careful = Recording {
   seed: 2,
   keys: [
-    "c31e216a140q1i73m35i5b61e72a135q1j36c1i11e253q1i44m83c61e168a195q1a67i61m23b1e48a4q1j24b31",
-    "a68b1a201i2a1i3j16b1j21i15c61e144a158q1m72i23b61e216a142q1j108i4e133q1i8m59c61e120a172q1m60",
-    "i24b31e168a73q1j84b31a13b17a30i2a1i10j8b1i7j22i16c61e72a72q1e72a171q1j72b121a251i1j15b1j21",
-    "i16e181q1m91c61e216a167q1i73m35i17b61e72a296q1j36b21j6b1j13i15c1e48a49q1e57m53i5e133q1j67b61",
-    "i2j23i15c31e120a37q1i25m35c31e72a119q1j36b121a40b1a253i3b1i14j22i16c61e120a178q1i13m47i23b61",
-    "e96a131q1j48b1a20i3j1b1j18b1j17i16c31i1e98q1m50c1i1e253q1j127b91a40b1a177i6j8b1i7j22i16c31",
-    "e216a21q1i37m71c1e144a13q1j72b91a40b1a143i8j1b1i13j22i16c1e181q1m91i2b1e174m87i2c1i7e221q1",
-    "i52m59c61e47q1e72a35q1j60b121a40b1a105i8a1i2j16b1j20i16c61e192a74q1a17i56q1j39b121a181b1a36",
-    "i4a1i9j9b1i5j22i2e65m6e28q1m37c61i3e220q1e19a340q1j120b91a184",
+    "c31e216a140q1i73m35i5b61e72a135q1j137c1i4e253q1i44m83c61e168a194q1i43q1j40b121a248b1i15j15b1",
+    "j21i16c61e144a158q1m72i23b61i6e216a283q1j108i5c1e85q1e34a60q1m60c61e216a22q1j108b121a90b1",
+    "a177i2a1i2a1i1a1i1j1b1i13j23i15c61e120a140q1m60i25b31e168a82q1j84b31a4b26a32i1a1i11j7b1i7j22",
+    "i16c61e72a72q1e72a171q1j72b121a250i1b1i14j22i16c1i7e181q1m91c61i6e216a268q1i73m35i6b61e72a13",
+    "q1e192a23q1i85m47i12e30m12e76q1j37c31e72a8q1i4q1j31b114j6b1i4j22i16c1e144a14q1i13m59c1e120",
+    "a73q1j60b91a31i8j10b1i5j22i16c61e48a385q1m24i19b31i1e85q1j43b31a189b1a4i6a1i8j10b1i5j22i16c1",
+    "e96a24q1m48c1i5e97m49i9b1i6e109q1j55b61a6i2j5b1j18i15c61i4e157q1e10a319q1i61m23i9b61e48a122",
+    "q1m24i5e144a172q1m72i8c61e216a88q1j108b121a214b1i15j2b2j1b1j1b1j1b1j1b2j1b1i7j21a7i16c61e257",
+    "q1i34q1j94b121a188b1a37i7a1i6j13b1i1j22i16c1e181q1m91i2b1e211q1j106c61e60q1e59a13",
   ].join(""),
 }
 
-// She fetches every order at once, until she crashes at the counter and leaves without selling.
-// From then on she has mostly the wrong boxes.
+// She serves the party of two, and then loses her way. From then on she has mostly the wrong boxes,
+// and the other parties walk out.
 pub const greedy = Recording {
   seed: 99_999_999,
   keys: [
-    "c66e114q1e30a78q1a84i6q1i18m60i24b12q4i18c6a6q1i18b36e120a114q1j60b36a36b6a60i12j18b6a18q1",
-    "j132c66e222q1e18a72i6q1j90m36i18b66e72a360q1m36c36e120a54q1e48a42q1j72m12c6i12e222m114b6i12",
-    "e246q1i30m96c36e186q1j96b66a36b6a246i6j246b6i6e258q1i60m72c66e144a138q1m72i24b66e66q1e102a66",
-    "i6q1m90i24c36i6e258q1i108m24i6b18e48q1m24i12c6i6e234q1i96m24c66e48a174q1j24b126a48b6a216i6",
-    "j24b6j192c66e240a240q1i30m90b66e192a6q1a204i6q1m90i18c66e264a72q1i66m66i18b66e144a138q1a72q1",
-    "m72i24c36e162q1e78a108i6q1i102m24c6e48a42q1m24c6i6e180m90i12b6i6e186q1j96b66a36b6a192i6j228",
-    "c66e96a192q1a120q1m48i18b6e114q1j54m6b36i6e264a30q1j132b66a84i6j90c66e168a120q1i66m18i24b66",
-    "e48a186q1m24i18b6i12e234q1i24m96c6i6e162q1i24m59",
+    "c31e120a95q1a140q1e9q1j65b91a111i3j13b1i2j22i16c61e205q1e34a28q1i42q1j77b121a190b1a29i1a1i12",
+    "j7b1i8j22i16e85q1j13m30c31e120a62q1e48a74q1j84b29i5c31i9e195i56q1m41i5b1i7e245q1j123b61a40b1",
+    "a121i9j2b1i12j22i16c31e186q1m94c31e192a37q1j49i44q1j2b61a123b1a153i7j9b1i6j22i6e253q1i44m83",
+    "c31i1e152m76i16b1i7e157q1m79c1i3e253q1i17e8a66i6q1m90i24c36i6e258q1i108m24i6b18e48q1m24i12c6",
+    "i6e234q1i96m24c66e48a174q1j24b126a48b6a216i6j24b6j192c66e240a240q1i30m90b66e192a6q1a204i6q1",
+    "m90i18c66e264a72q1i66m66i18b66e144a138q1a72q1m72i24c36e162q1e78a108i6q1i102m24c6e48a42q1m24",
+    "c6i6e180m90i12b6i6e186q1j96b66a36b6a192i6j228c66e96a192q1a120q1m48i18b6e114q1j54m6b36i6e264",
+    "a30q1j132b66a84i6j90c66e168a120q1i66m18i24b66e48a186q1m24i18b6i12e234q1i24m96c6i6e162q1i24",
+    "m59",
   ].join(""),
 }
 
 // She piles up boxes that nobody wants, grabs as she slides, and keeps crashing at the counter.
+// Some of those boxes are parties', so she's left holding them.
 pub const reckless = Recording {
   seed: 20_270_108,
   keys: [
@@ -77,18 +79,37 @@ pub const reckless = Recording {
   ].join(""),
 }
 
-// She fetches four boxes at a time, and picks up what she spills. She crashes into both bumpers,
-// and waits at the counter until she's steady enough to sell.
+// She fetches four boxes at a time or more, and picks up what she spills, which costs her two
+// bonuses. She crashes into both bumpers, and waits at the counter until she's steady enough to
+// sell.
 pub const busy = Recording {
-  seed: 37,
+  seed: 112,
   keys: [
-    "c66e240a126q1i18m30q1m72i18b66e216a258q1i90m18c66e48a72q1j24b12i24b6e96a36q1j48b30e174m90i6",
-    "c6i6e138q1e42q1j12m84c36e234q1e30a12q1j132b96a156b6i18j156c36i12e216a6q1i42m66c6e144a18q1m72",
-    "c60e192a234q1m96i6b6i6e246q1j126b66a36b6a198i6j252c60e144a174q1m72c6e24q1e216a36q1i90m30i6",
-    "b66e72a156q1j36b6a24i6j24b6j186c6e234q1i24m96c36i12e186q1m96c6i6e258q1i96m36c42e72a78q1j36",
-    "b126a156i6j66c6i6e114q1j60b36j18i12c66e96a276q1m48i24b66e24q1e186q1e54a102q1j480c66e72a90q1",
-    "j12e96a150q1a24i42m30i18b6e72q1j36b66e48a186q1j180c36i6e240a18q1i102m18i6b66e48a30q1m24i36c6",
-    "e96a18q1m48c66e168a120q1i6m78b66e162q1a60i30m54i36c36e108q1i24m36i18b12q3i18c6a6q1i18b66e72",
-    "a36q1j54q34j204c6e210q1j24i12m72c36e138q1e18q1j84b96a18",
+    "c1e133q1m67c1e157q1i56m23c61e48a21q1e48a18q1j48b39i23q1b61a40b1a255i3j91c31e144a11q1j53m19",
+    "i17b1e36q1j19b31a13b17a32i12j42c61e144a35m12e24a151q1m72i20e229q1i68m47b61e96a77q1e48a37q1",
+    "j72b1a7b23i14j22i16c31i13e253q1i32m9i63m23c1e25q1m13c1e192a165q1i49m47c1i8e60m30i7e85q1j43",
+    "b61a40b1a157i7j118c31e207q1j1e79a55q1j105e184q1j55i37m23b61e48a140q1j170c31e207q1j1i68m35i13",
+    "b61e72a41q1m36i8c12i22q1c61e96a1q1a248q1m48i22b1i22q1b7i7e133q1m67c1i3e253q1j127b36i8q1b46",
+    "a150b1a76i11j8b1a22q1i5j26i28q1i3q1i2q1j260c61e168a11e17q1i4a176q1j41i8m35i18b61e72a76q1a127",
+    "q1j36b1a26b4i15j239c61e120a50q1j8m52i29b31i4e97q1a9i1a16m48i15e217q1i62m47b1e89q1m45b1e120",
+    "a16q1m60i13c31e240a80q1i61m59i7b1e147m74i4c1i7e157q1i20m59c61e120a38q1j60b3i24q1i6q1i2q1i2q2",
+    "b61a15i5q1i5q1i3q1i4q1i3q1b1i13q1i4q1b41a99b1a120i9j19b1a21q1j16i16c61e120a210q1e14i26a95q1",
+    "m36i16e245q1i76m47b61e96a250q1j48b13j188c42e96a83q1j18m30i16b31e144a16q1j2",
+  ].join(""),
+}
+
+// These were the keys of `careful` in the first edition, which had no parties.
+pub const formerly_careful = Recording {
+  seed: 2,
+  keys: [
+    "c31e216a140q1i73m35i5b61e72a135q1j36c1i11e253q1i44m83c61e168a195q1a67i61m23b1e48a4q1j24b31",
+    "a68b1a201i2a1i3j16b1j21i15c61e144a158q1m72i23b61e216a142q1j108i4e133q1i8m59c61e120a172q1m60",
+    "i24b31e168a73q1j84b31a13b17a30i2a1i10j8b1i7j22i16c61e72a72q1e72a171q1j72b121a251i1j15b1j21",
+    "i16e181q1m91c61e216a167q1i73m35i17b61e72a296q1j36b21j6b1j13i15c1e48a49q1e57m53i5e133q1j67b61",
+    "i2j23i15c31e120a37q1i25m35c31e72a119q1j36b121a40b1a253i3b1i14j22i16c61e120a178q1i13m47i23b61",
+    "e96a131q1j48b1a20i3j1b1j18b1j17i16c31i1e98q1m50c1i1e253q1j127b91a40b1a177i6j8b1i7j22i16c31",
+    "e216a21q1i37m71c1e144a13q1j72b91a40b1a143i8j1b1i13j22i16c1e181q1m91i2b1e174m87i2c1i7e221q1",
+    "i52m59c61e47q1e72a35q1j60b121a40b1a105i8a1i2j16b1j20i16c61e192a74q1a17i56q1j39b121a181b1a36",
+    "i4a1i9j9b1i5j22i2e65m6e28q1m37c61i3e220q1e19a340q1j120b91a184",
   ].join(""),
 }

@@ -19,6 +19,7 @@ pub const rows = 10
 pub const columns = 18
 pub const columns_per_bay = 3
 pub const slot_count = rows * columns
+pub const slots_per_bay = rows * columns_per_bay
 pub const slot_width = 60 * pixel
 pub const bay_width = columns_per_bay * slot_width
 pub const wall_left = 330 * pixel

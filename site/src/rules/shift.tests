@@ -1,7 +1,7 @@
 import ./coach { advise }
 import ./ladder { nearing }
 import ./receipt { Receipt }
-import ./recordings { idle_after }
+import ./recordings { formerly_careful, idle_after }
 import ./shoes { Pair }
 import ./shop { shop_with }
 
@@ -338,4 +338,51 @@ test "more urgent advice comes before the advice to fetch the rest" {
   shift.ladder = nearing(room.left_bumper, 1000)
   shift.hold(Controls {}, 1)
   expect advise(shift, false) == :shaken
+}
+
+// Plays some ticks, and returns whoever came in.
+fn Shift.arrivals(edit self, ticks: [Controls]) -> List<Customer> {
+  var came = List<Customer>()
+  for asked in ticks {
+    for happening in @advance(asked) {
+      if happening is :arrived(newcomer) { came.push(newcomer) }
+    }
+  }
+
+  came
+}
+
+test "in an idle shift, each party comes as soon as it's due and there's a spot" {
+  var shift = Shift(77)
+  came = shift.arrivals(idle_after(77, "i1").ticks())
+  expect came.map(customer => (customer.arrived_at, customer.order.size)) == [
+    (240, 1), (4800, 2), (5040, 1), (5280, 1), (5520, 1), (9600, 3), (9840, 4), (10_080, 1),
+    (10_320, 1),
+  ]
+  expect shift.shop.walkouts == 9
+  expect Receipt(shift.shop) == Receipt { pairs: 0, shoes: 0, tips: 0, boxes_on_floor: 0 }
+}
+
+test "a party takes a customer's place, and orders the same however the shift has gone" {
+  var shift = Shift(2), idle = Shift(2)
+  ticks = formerly_careful.ticks()
+  party = shift.arrivals(ticks[..2400]).last() else panic("nobody came")
+  expect party.arrived_at == 2400 and party.order.size == 2
+  expect Receipt(shift.shop).pairs == 5 and Receipt(shift.shop).takings() == 292
+  expect idle.arrivals(List.filled(4800, Controls {})).last()?.order == party.order
+  expect shift.arrivals(ticks[2400..])[0].order.map(pair => pair.label()) == ["Slippers 7½"]
+}
+
+test "a fall on the tick that a party comes doesn't cost its bonus, but one on the next tick does" {
+  (tick, is_offered) = each((2400, true), (2401, false))
+  var rehearsal = shop_with([])
+  pair = (rehearsal.admit(2400) else panic("nobody came")).order[0]
+  var shift = shift_with([])
+  shift.tick = 2399
+  shift.hold(Controls {}, tick - 2400)
+  _ = shift.fetch(pair)
+  shift.sway = Sway { offset: 60_000 }
+  expect shift.advance(Controls {}) is [:dropped(_), ..]
+  party = shift.shop.waiting[0]
+  expect party.order.has(pair) and shift.shop.offers_bonus(party) == is_offered
 }

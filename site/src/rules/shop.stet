@@ -1,11 +1,21 @@
 // The shop's trade: who is waiting for what, and what has been sold.
 import random
+import ./controls { ticks_per_second }
 import ./customer { Customer, bonus_per_pair, patience }
 import ./room { FloorX, Point }
-import ./shoes { Pair }
+import ./shoes { Pair, Style }
 import ./stock { BoxId, ShoeBox, Stock, is_one_move, is_right_choice }
 
 pub const counter_spots = 4
+
+// The parties, in the order that they come, and how many seconds into the shift each is due.
+data Booking { size: Int, second: Int }
+
+const bookings: List<Booking> = [
+  Booking { size: 2, second: 20 },
+  Booking { size: 3, second: 50 },
+  Booking { size: 4, second: 80 },
+]
 
 // `bonus` is this pair's share of its party's bonus.
 pub data Sale {
@@ -29,6 +39,8 @@ pub type Shop {
   pub readonly sales: List<Sale> = [],
   pub readonly walkouts: Int = 0,
   admitted: Int = 0,
+  // How many of those were parties.
+  parties: Int = 0,
   // The boxes whose latest grab was from a shelf, on the fly.
   snatched: Set<BoxId> = Set(),
   // The numbers of the customers who have seen a box of their order fall.
@@ -79,9 +91,9 @@ fn Shop.can_be_ordered(self, box: ShoeBox) -> Bool {
   box.place != :sold and not @is_ordered(box.pair)
 }
 
-// The seed and the customer's number point at a box. If that can't be ordered, the next one that
-// can is chosen, so two runs of a shift get mostly the same orders however differently they're
-// played.
+// The seed and the number of single customers so far point at a box. If that can't be ordered, the
+// next one that can is chosen, so two runs of a shift get mostly the same orders however
+// differently they're played.
 fn Shop.choose_order(self) -> Pair? {
   claim if result is some(pair) {
     @stock.has(pair) and @waiting.all(other => not other.order.has(pair))
@@ -89,13 +101,47 @@ fn Shop.choose_order(self) -> Pair? {
 
   claim (result is none) == @stock.boxes.all(box => not @can_be_ordered(box))
 
-  var rng = random.stream(@seed, @admitted + 1)
+  var rng = random.stream(@seed, @admitted - @parties + 1)
   start = rng.below(room.slot_count)
   if @stock.boxes[start..].first_where(box => @can_be_ordered(box)) is some(box) { return box.pair }
   @stock.boxes.first_where(box => @can_be_ordered(box))?.pair
 }
 
-// Lets the next customer in, if there's room at the counter and something left to order.
+// The seed and the party's size put the styles in an order, and point at a box in each one's bay.
+// The party takes a pair from each of the first bays that have one to offer.
+fn Shop.choose_party_order(self, size: Int) -> List<Pair>? {
+  // The streams above 0 are the single customers'.
+  var rng = random.stream(@seed, -size), styles: List<Style> = Style.all, order = List<Pair>()
+  rng.shuffle(edit styles)
+  for style in styles {
+    start = Int(style) * room.slots_per_bay + rng.below(room.slots_per_bay)
+    if @choose_in_style(style, start) is some(pair) { order.push(pair) }
+    if order.size == size { return order }
+  }
+
+  none
+}
+
+fn Shop.choose_in_style(self, style: Style, start: Int) -> Pair? {
+  onward =
+    @stock.boxes[start..].first_where(box => box.pair.style == style and @can_be_ordered(box))
+  if onward is some(box) { return box.pair }
+  @stock.boxes.first_where(box => box.pair.style == style and @can_be_ordered(box))?.pair
+}
+
+// The size of the next party, if it's due.
+fn Shop.party_due(self, now: Int) -> Int? {
+  next = try bookings.get(@parties)
+  if now >= next.second * ticks_per_second { next.size } else { none }
+}
+
+fn Shop.next_order(self, now: Int) -> List<Pair>? {
+  if @party_due(now) is some(size) and @choose_party_order(size) is some(order) { return order }
+  [try @choose_order()]
+}
+
+// Lets the next customer in, if there's room at the counter and something left to order. That's a
+// party, if one is due and its order can be filled.
 pub fn Shop.admit(edit self, now: Int) -> Customer? {
   claim if result is some(customer) {
     customer.order.all(pair => @stock.has(pair)) and @waiting == old @waiting + [customer]
@@ -114,8 +160,9 @@ pub fn Shop.admit(edit self, now: Int) -> Customer? {
   }
 
   spot = try @free_spot()
-  customer = Customer { number: @admitted, spot, order: [try @choose_order()], arrived_at: now }
+  customer = Customer { number: @admitted, spot, order: try @next_order(now), arrived_at: now }
   @admitted += 1
+  if customer.is_party() { @parties += 1 }
   @waiting.push(customer)
   customer
 }

@@ -75,3 +75,59 @@ test "a customer walks out after forty seconds" {
   expect shop.lose_impatient(4900) == first
   expect shop.waiting == [second] and shop.walkouts == 1
 }
+
+// Sells every box that's picked, to nobody in particular.
+fn Shop.sell_out(edit self, is_picked: fn(Pair) -> Bool) {
+  for id in 0..room.slot_count {
+    if not is_picked(@stock.boxes[id].pair) { continue }
+    _ = @stock.grab(room.slot_center(id))
+    @stock.release(id, :sold)
+  }
+}
+
+test "parties come in order and once each, and use up none of the single customers' orders" (
+  seed: u32,
+) {
+  var plain = Shop(seed), shop = Shop(seed), sizes = List<Int>()
+  for now in [2399, 2400, 5999, 9600, 9600, 9600, 14_000] {
+    order = shop.let_in(now: now).order
+    sizes.push(order.size)
+    if order.size == 1 { expect order == plain.let_in().order }
+    _ = shop.lose_impatient(99_999)
+    _ = plain.lose_impatient(99_999)
+  }
+
+  expect sizes == [1, 2, 1, 3, 4, 1, 1]
+}
+
+test "only a pair that can't be ordered gives way, and to another style only if it has to" (
+  seed: u32,
+) {
+  (size, is_bay_bare) = (each(2..=4), each(false, true))
+  wished = Shop(seed).choose_party_order(size) else panic("a full wall can't fill it")
+  gone = wished[each(0..size)]
+  var shop = Shop(seed)
+  if is_bay_bare {
+    shop.sell_out(pair => pair.style == gone.style)
+  } else if each(false, true) {
+    shop.sell_out(pair => pair == gone)
+  } else {
+    shop.waiting.push(Customer { number: 0, spot: 0, order: [gone], arrived_at: 0 })
+  }
+
+  order = shop.choose_party_order(size) else panic("it wasn't filled")
+  expect wished.filter(pair => not order.has(pair)) == [gone]
+  expect order.any(pair => pair.style == gone.style) == not is_bay_bare
+  expect Set.of(order.map(pair => pair.style)).size == size
+}
+
+test "if stock can't fill a party's order, a single customer comes and the party stays due" {
+  var shop = Shop(1)
+  last_heels = Pair { style: :heels, half_sizes: 12 }
+  shop.sell_out(pair => pair.style != :boots and pair != last_heels)
+  shop.waiting.push(Customer { number: 0, spot: 0, order: [last_heels], arrived_at: -2300 })
+  expect shop.let_in(now: 2400).order.size == 1
+  expect shop.lose_impatient(2500)?.order == [last_heels]
+  party = shop.let_in(now: 2640)
+  expect party.order.size == 2 and party.order.has(last_heels)
+}
