@@ -11,6 +11,7 @@
   --night: #0f2421;
   --red: #c8452f;
   --ghost: #b9f1ff;
+  --party: #ffc81e;
 }
 
 body { background: var(--night); }

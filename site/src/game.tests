@@ -110,3 +110,14 @@ test "for a second after she crashes at the counter, she sees stars and is told 
   expect tab.count(css(".moving > .ladder .star")) == stars
     and tab.count(css(".specter .star")) == stars
 }
+
+test "a party pays in one sum, and leaves together with a box each" {
+  set_time_limit(120s)
+  tab = perform(busy, last_tick: 3005)
+
+  // That's $28 and $36, tips of $24 and $29, and a bonus of $50. Two others are served with them.
+  expect tab.texts(css(".shout")).filter(words => words.starts_with("+"))
+    == ["+$167", "+$79", "+$98"]
+  expect tab.count(css(".leaving")) == 3
+    and tab.texts(css(".leaving text")) == ["10½", "7", "10", "8"]
+}

@@ -17,6 +17,17 @@ pub fn clock_in() -> BrowserTab {
   tab
 }
 
+// In shift 77 she does nothing, until parties of three and four and two single customers are
+// waiting.
+pub fn crowded_counter() -> BrowserTab {
+  tab = open_muted("/?shift=77")
+  tab.click("Clock in")
+  tab.set_frame_rate(4)
+  tab.press("down")
+  wait(83s)
+  tab
+}
+
 pub fn hold(tab: BrowserTab, key: Str, time: Duration) {
   tab.key_down(key)
   wait(time)

@@ -30,6 +30,9 @@ fn tones_for(happening: Happening) -> List<Tone> {
     ]
     :sold(_) => [bell(1568.0, 0.0), bell(2093.0, 0.09)]
     :reshelved(_) => [Tone { from: 300.0, to: 600.0, length: 0.3 }]
+    :arrived(newcomer) if newcomer.is_party() => [
+      bell(523.0, 0.0), bell(659.0, 0.1), bell(784.0, 0.2), bell(1047.0, 0.3),
+    ]
     :arrived(_) => [bell(784.0, 0.0), bell(659.0, 0.16)]
     :walked_out(_) => [Tone { from: 220.0, to: 140.0, length: 0.6 }]
   }

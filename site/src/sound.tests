@@ -36,3 +36,22 @@ test "whatever happens in a tick is heard, and no tone is doubled" (happenings: 
     for tone in tones_for(happening) { expect heard.count(other => other == tone) == 1 }
   }
 }
+
+test "a party comes in to a sound of its own" {
+  var played = Shift(careful.seed)
+  var for_parties = List<List<Tone>>()
+  var for_others = List<List<Tone>>()
+  for asked in careful.ticks() {
+    for happening in played.advance(asked) {
+      is_party = happening is :arrived(newcomer) and newcomer.order.size > 1
+      if is_party {
+        for_parties.push(tones_for(happening))
+      } else {
+        for_others.push(tones_for(happening))
+      }
+    }
+  }
+
+  expect for_parties.size == 3
+  expect for_parties.all(tones => not tones.is_empty() and not for_others.has(tones))
+}

@@ -1,5 +1,5 @@
 import test_tabs { css, wait }
-import ../helpers { clock_in, hold }
+import ../helpers { clock_in, crowded_counter, hold }
 
 with test_tabs
 
@@ -25,4 +25,16 @@ test "the map has a dot for each wanted box, and a line for her hand" {
   expect tab.count(css(".wall-map circle")) == 6
   expect tab.count(css(".wall-map circle[cx='900']")) == 2
   expect tab.attribute(css(".wall-map path"), "d") == "M426 0v112M408 91.2h36"
+}
+
+test "parties stand in groups, and their boxes are marked apart on the wall and the map" {
+  set_time_limit(120s)
+  tab = crowded_counter()
+  expect tab.count(css(".arriving")) == 4 and tab.count(css(".arriving .coat")) == 9
+  expect tab.count(css(".wanted")) == 18 and tab.count(css(".wanted.for-party")) == 14
+
+  // Each box shows as many heads as there are in its party.
+  expect tab.count(css(".for-party .head")) == 6 * 3 + 8 * 4
+  tab.resize(390, 800)
+  expect tab.count(css(".wall-map polygon")) == 14 and tab.count(css(".wall-map circle")) == 4
 }

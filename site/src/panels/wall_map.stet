@@ -1,4 +1,5 @@
-// A squashed map of the wall, with a dot for each wanted box and a line for her hand.
+// A squashed map of the wall, with a dot for each wanted box and a line for her hand. A party's
+// boxes have diamonds.
 import ../rules/room { Point }
 import ../rules/shoes { Style }
 import ../rules/shop { Shop }
@@ -23,8 +24,13 @@ pub view WallMap(shop: Shop, hand: Point) {
 
 view WantedDots(shop: Shop) {
   for id in 0..room.slot_count {
-    if shop.wanted_by(id) is not none and shop.stock.center(id) is some(center) {
-      <circle cx={pixels(center.x)} cy={map_y(center.y)} r="12"/>
+    if shop.wanted_by(id) is some(customer) and shop.stock.center(id) is some(center) {
+      (x, y) = (pixels(center.x), map_y(center.y))
+      if customer.is_party() {
+        <polygon points="0,-18 18,0 0,18 -18,0" transform="translate({x} {y})"/>
+      } else {
+        <circle cx={x} cy={y} r="12"/>
+      }
     }
   }
 }

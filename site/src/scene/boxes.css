@@ -1,6 +1,7 @@
 /* Darker colors are much cheaper to paint than 180 see-through groups. */
 .shelved .box:not(.wanted) { --dimmed: 30%; }
 .glow { fill: white; stroke: white; stroke-width: 2; filter: drop-shadow(0 0 9px #fff3b0); }
+.for-party .glow { stroke: var(--party); stroke-width: 7; filter: drop-shadow(0 0 9px var(--party)); }
 
 .reach { fill: none; stroke: white; stroke-width: 3; stroke-linecap: round; stroke-linejoin: round; }
 .reach.is-wanted { stroke: #6dff8f; stroke-width: 7; }

@@ -5,7 +5,7 @@ import ../rules/shop { Shop }
 import ../rules/stock { BoxId }
 import ./carton { Carton }
 import ./drawing { move_to, pixels }
-import ./face { Face }
+import ./face { Heads }
 
 const counter_top = Point { x: 230 * room.pixel, y: 80 * room.pixel }
 
@@ -53,17 +53,20 @@ view Placed(at: Point, from: Point, children: view(), ...g) {
   </g>
 }
 
-// A box that's wanted is lit up, and has its customer's face on it.
+// A box that's wanted is lit up, and has its customer's face on it, or all of a party's.
 view StockBox(shop: Shop, id: BoxId) {
   live customer = shop.wanted_by(id)
+  live is_for_party = @customer is some(wanting) and wanting.is_party()
 
-  <g class="box" class.wanted={@customer is not none}>
+  <g class="box" class.wanted={@customer is not none} class.for-party={@is_for_party}>
     if @customer is not none {
       <rect class="glow" x="-29" y="-21" width="58" height="42" rx="4"/>
     }
     <Carton pair={shop.stock.boxes[id].pair}/>
     if @customer is some(customer) {
-      <g transform="translate(-20 -14) scale(0.62)"><Face number={customer.number}/></g>
+      <g transform="translate(-20 -14) scale({if @is_for_party { 0.48 } else { 0.62 }})">
+        <Heads customer={customer}/>
+      </g>
     }
   </g>
 }

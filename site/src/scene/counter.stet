@@ -1,15 +1,17 @@
 // The counter, and the customers behind it.
 import ../rules/customer { Customer }
 import ./carton { Carton }
-import ./face { Face, Mood, coat_color }
-import ./flourishes { News }
+import ./face { Face, Mood, coat_color, looks }
+import ./flourishes { News, stands_for_order }
 
 pub fn spot_x(spot: Int) -> Int { 194 - 54 * spot }
 
 pub view Counter(waiting: List<Customer>, recent: List<News>, now: Int) {
   for news in recent {
     match news.happening {
-      :sold(sale) => <g class="leaving"><Shopper customer={sale.customer} mood={:pleased}/></g>
+      :sold(sale) if stands_for_order(sale) => <g class="leaving">
+        <Shopper customer={sale.customer} mood={:pleased}/>
+      </g>
       :walked_out(leaver) => <g class="leaving"><Shopper customer={leaver} mood={:cross}/></g>
       else => continue
     }
@@ -27,15 +29,36 @@ pub view Counter(waiting: List<Customer>, recent: List<News>, now: Int) {
   <path class="bell" d="M222 627a10 11 0 0 1 8-11v-3h4v3a10 11 0 0 1 8 11z"/>
 }
 
+// Where each member of a party stands, from the back, so that they all fit in one spot.
+table huddle(size: Int) -> List<(Int, Int)> {
+  2    => [(-13, 8), (13, 13)]
+  3    => [(0, -14), (-14, 16), (14, 19)]
+  else => [(-11, -15), (15, -11), (-15, 17), (12, 20)]
+}
+
 view Shopper(customer: Customer, mood: Mood) {
   <g transform="translate({spot_x(customer.spot)} {570 + customer.number % 3 * 5})">
     <g class.fidgeting={mood == :cross}>
-      <path class="coat" d="M-23 70V36c0-26 46-26 46 0v34z" fill={coat_color(customer.number)}/>
-      <path class="collar" d="M-9 17L0 36l9-19z"/>
-      <Face number={customer.number} mood={mood}/>
-      if mood == :pleased {
-        <g transform="translate(0 36) scale(0.8)"><Carton pair={customer.order[0]}/></g>
+      if customer.is_party() {
+        for member, (x, y) in huddle(customer.order.size) key member {
+          <g transform="translate({x} {y}) scale(0.72)">
+            <Figure customer={customer} member={member} mood={mood}/>
+          </g>
+        }
+      } else {
+        <Figure customer={customer} member={0} mood={mood}/>
       }
     </g>
   </g>
+}
+
+view Figure(customer: Customer, member: Int, mood: Mood) {
+  number = looks(customer, member)
+
+  <path class="coat" d="M-23 70V36c0-26 46-26 46 0v34z" fill={coat_color(number)}/>
+  <path class="collar" d="M-9 17L0 36l9-19z"/>
+  <Face number={number} mood={mood} is_in_party={customer.is_party()}/>
+  if mood == :pleased {
+    <g transform="translate(0 36) scale(0.8)"><Carton pair={customer.order[member]}/></g>
+  }
 }

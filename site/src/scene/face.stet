@@ -1,4 +1,5 @@
 // A customer's looks, which come from their number.
+import ../rules/customer { Customer }
 
 pub type Mood = calm | cross | pleased
 
@@ -25,12 +26,29 @@ table mouth(mood: Mood) -> Literal {
 
 pub fn coat_color(number: Int) -> Literal { coats[number % coats.size] }
 
+// The number that a member of a party gets their looks from. Someone who's alone is member 0.
+pub fn looks(customer: Customer, member: Int) -> Int { customer.number + 3 * member }
+
 // The head is 34 across, round its origin.
-pub view Face(number: Int, mood: Mood = :calm) {
+pub view Face(number: Int, mood: Mood = :calm, is_in_party: Bool = false) {
   <g stroke="#2b1c14" stroke-width="1.5" stroke-linecap="round" stroke-linejoin="round">
     <circle r="17" fill={skins[number % skins.size]}/>
     <path d="M-6 0v2M6 0v2" stroke-width="3"/>
     <path d={mouth(mood)} fill="none"/>
-    <path d={Hat.all[number % Hat.all.size].shape} fill={coat_color(number)}/>
+    if is_in_party {
+      <path d="M-13-11L0-37l13 26q-13 5-26 0zM0-42a4 4 0 1 0 .1 0z" fill="var(--party)"/>
+      <path d="M-9-19l14-8 3 6-19 6z" fill={coat_color(number)} stroke="none"/>
+    } else {
+      <path d={Hat.all[number % Hat.all.size].shape} fill={coat_color(number)}/>
+    }
   </g>
+}
+
+// The heads of a party, or the one head of someone who's alone, in a row that starts at the origin.
+pub view Heads(customer: Customer, mood: Mood = :calm) {
+  for member in 0..customer.order.size {
+    <g class="head" transform="translate({28 * member} 0)">
+      <Face number={looks(customer, member)} mood={mood} is_in_party={customer.is_party()}/>
+    </g>
+  }
 }

@@ -1,13 +1,21 @@
 // Words that float up for a moment after something happens.
+import ../rules/customer { Customer }
 import ../rules/ladder { crash_speed }
 import ../rules/room { Point, pixel }
 import ../rules/shift { Happening }
-import ../rules/shop { Shop }
+import ../rules/shop { Sale, Shop }
 import ./counter { spot_x }
 import ./drawing { move_to }
 
 // Something that has just happened, and where her hand was then.
 pub data News { key id: Int, happening: Happening, tick: Int, hand: Point }
+
+// A party's pairs are all sold on one tick, and it pays and leaves just once.
+pub fn stands_for_order(sale: Sale) -> Bool { sale.pair == sale.customer.order[0] }
+
+fn paid_by(buyer: Customer, shop: Shop) -> Int {
+  shop.sales.filter(sale => sale.customer == buyer).sum(sale => sale.paid())
+}
 
 pub view Flourishes(recent: List<News>, shop: Shop) {
   for news in recent {
@@ -16,7 +24,10 @@ pub view Flourishes(recent: List<News>, shop: Shop) {
       y: min(news.hand.y + 64 * pixel, 645 * pixel),
     }
     match news.happening {
-      :sold(sale) => <Shout at={on_counter(sale.customer.spot)} words="+${sale.paid()}"/>
+      :sold(sale) if stands_for_order(sale) => <Shout
+        at={on_counter(sale.customer.spot)}
+        words="+${paid_by(sale.customer, shop)}"
+      />
       :walked_out(leaver) => <Shout at={on_counter(leaver.spot)} words="Hmph!" is_bad={true}/>
       :grabbed(id) if shop.was_snatched(id) and shop.is_ordered(shop.stock.boxes[id].pair) => <Shout
         at={above_hand}
