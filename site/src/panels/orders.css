@@ -1,7 +1,7 @@
 /* The bubbles hang over the counter, and scale with the scene. Each keeps its place as others go. */
 .orders {
   position: absolute;
-  inset: 11% auto 30% 0.7%;
+  inset: 20% auto 27% 0.7%;
   z-index: 1;
   display: grid;
   grid-template: "d" 1fr "c" 1fr "b" 1fr "a" 1fr / minmax(0, 1fr);

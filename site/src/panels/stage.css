@@ -3,7 +3,7 @@
 .frame {
   container-type: inline-size;
   position: relative;
-  width: min(100cqw, 100cqh * 1440 / 740);
+  width: min(100cqw, 100cqh * 1440 / 810);
 }
 
 @media (orientation: landscape) {
@@ -13,7 +13,7 @@
 @media (orientation: portrait) {
   .frame { display: grid; grid-template: auto 1fr auto / 100%; width: 100cqw; height: 100cqh; }
   .window { container-type: size; overflow: clip; }
-  .camera { width: calc(100cqh * 1440 / 740); will-change: translate; }
+  .camera { width: calc(100cqh * 1440 / 810); will-change: translate; }
 }
 
 /* This leaves room for the buttons on either side. */

@@ -1,5 +1,5 @@
 import test_tabs { css, wait }
-import ../helpers { clock_in, crowded_counter, hold }
+import ../helpers { climb, clock_in, crowded_counter, grab, hold }
 
 with test_tabs
 
@@ -37,4 +37,26 @@ test "parties stand in groups, and their boxes are marked apart on the wall and 
   expect tab.count(css(".for-party .head")) == 6 * 3 + 8 * 4
   tab.resize(390, 800)
   expect tab.count(css(".wall-map polygon")) == 14 and tab.count(css(".wall-map circle")) == 4
+}
+
+test "on the top rung, a pile of five shows whole" {
+  set_time_limit(120s)
+  tab = clock_in()
+  tab.set_frame_rate(10)
+  for rungs in [2, 2, 2, 2, 3] {
+    climb(tab, rungs)
+    grab(tab)
+  }
+
+  for (width, height) in [(1280, 800), (1920, 700), (390, 800), (800, 390)] {
+    tab.resize(width, height)
+    boxes = tab.bounding_boxes(css(".armload > g"))
+    expect boxes.size == 5
+
+    // The gap is for the top box, whose corner rises by a third of its height when it tips.
+    expect boxes[4].y - boxes[4].height / 3.0 >= tab.bounding_box(css(".window")).y
+    for cover in tab.bounding_boxes(css("main > header, .orders li")) {
+      expect boxes.all(box => not box.overlaps(cover))
+    }
+  }
 }

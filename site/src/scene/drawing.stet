@@ -3,6 +3,9 @@ import ../rules/room { Point }
 
 pub const width = 1440
 pub const height = 740
+
+// The picture starts this far above 0, so that a leaning pile of five shows whole on the top rung.
+pub const headroom = 70
 pub const floor_line = 690.0
 
 pub fn pixels(length: Int) -> F64 { F64(length) / F64(room.pixel) }
