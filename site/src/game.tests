@@ -1,6 +1,6 @@
 import test_tabs { BrowserTab, css, wait }
 import ./helpers { armload, ladder_x, open_muted, position }
-import ./rules/recordings { Recording, busy, greedy, idle_after, reckless }
+import ./rules/recordings { Recording, busy, careful, greedy, idle_after, reckless }
 import ./rules/shift { closing_tick }
 import ./rules/tape { Stretch }
 
@@ -57,6 +57,9 @@ fn expect_drawn(tab: BrowserTab, plain: Shift) {
   fallen = stock.boxes.filter(box => box.place is :floor(_))
   expect tab.texts(css(".fallen text")) == fallen.map(box => box.pair.size_label())
   expect tab.count(css(".shelved .carton")) == stock.boxes.count(box => box.place == :shelf)
+  parties = plain.shop.waiting.filter(customer => customer.is_party())
+  carried = parties.flat_map(party => party.order).filter(pair => stock.is_carried(pair))
+  expect tab.texts(css(".pair.carried strong")) == carried.map(pair => pair.label())
 }
 
 test "a busy shift's receipt has all 40 sales" {
@@ -120,4 +123,19 @@ test "a party pays in one sum, and leaves together with a box each" {
     == ["+$167", "+$79", "+$98"]
   expect tab.count(css(".leaving")) == 3
     and tab.texts(css(".leaving text")) == ["10½", "7", "10", "8"]
+}
+
+test "a party's card marks what she holds, and shows at once that its bonus is lost" {
+  set_time_limit(300s)
+  (tick, marked, bonus) =
+    each<(Int, List<Text>, Text)>((6346, ["Slippers 6"], "$75 bonus"), (6347, [], "Bonus lost"))
+  tab = perform(busy, last_tick: tick)
+  expect tab.texts(css(".pair strong")) == ["Boots 11", "Slippers 6", "Heels 9½"]
+  expect tab.texts(css(".pair.carried strong")) == marked and tab.texts(css(".bonus")) == [bonus]
+}
+
+test "with part of a party's order and nothing to sell, she's told to fetch the rest" {
+  set_time_limit(120s)
+  tab = perform(careful, last_tick: 7850)
+  expect tab.texts(css(".advice")) == ["A party buys all its pairs at once. Fetch the rest."]
 }

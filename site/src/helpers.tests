@@ -17,10 +17,10 @@ pub fn clock_in() -> BrowserTab {
   tab
 }
 
-// In shift 77 she does nothing, until parties of three and four and two single customers are
-// waiting.
+// In shift 165 she does nothing, until parties of three and four and two single customers are
+// waiting. Some of their pairs have the longest names that there are.
 pub fn crowded_counter() -> BrowserTab {
-  tab = open_muted("/?shift=77")
+  tab = open_muted("/?shift=165")
   tab.click("Clock in")
   tab.set_frame_rate(4)
   tab.press("down")

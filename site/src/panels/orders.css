@@ -59,7 +59,40 @@ strong { grid-area: order; font: 700 1.25em / 1.1 var(--font-heading); }
   font-size: 0.85em;
 }
 
-.swatch.carried { background: #1c7a45; color: white; }
+/* A party's bubble takes the whole width, and has the faces inside it. */
+.party .bubble {
+  grid-template: "heads name bonus" 1.15em "order order order" "bar bar bar" / auto 1fr auto;
+  gap: 0.12em 0.3em;
+  padding: 0.25em 0.35em 0.3em;
+  box-shadow: inset 0 0 0 0.14em var(--party), 0 0.15em 0.4em #0006;
+}
+
+.party .bubble::before { display: none; }
+.heads { grid-area: heads; height: 1.35em; margin-top: -0.2em; }
+.bonus { grid-area: bonus; color: #17663a; font-size: 0.8em; font-weight: 700; }
+.lost { color: #a82c18; }
+.pairs { grid-area: order; display: grid; grid-template-columns: 1fr 1fr; gap: 0.12em; }
+
+.pair {
+  position: relative;
+  padding: 0.15em 0.25em;
+  border-radius: 0.3em;
+  background: var(--style);
+}
+
+.pair strong { display: block; font-size: var(--pair-size, 0.88em); }
+
+.tick {
+  position: absolute;
+  inset: -0.2em -0.15em auto auto;
+  display: grid;
+  border-radius: 50%;
+  background: white;
+  color: #1c7a45;
+  font-size: 0.7em;
+}
+
+.carried { background: #1c7a45; color: white; }
 
 progress { --bar: #2f8a6b; grid-area: bar; width: 100%; height: 0.3em; background: #e2d5b8; }
 progress::-webkit-progress-value { background: var(--bar); }
@@ -73,17 +106,33 @@ progress::-moz-progress-bar { background: var(--bar); }
 
 @keyframes call-out { from { scale: 0.4; opacity: 0; } }
 
-/* The counter is often out of sight here, so the bubbles sit above the scene. */
+@media (orientation: portrait), (max-height: 30rem) {
+  .orders { --pair-size: 1.05em; }
+  .bubble { grid-template: "order swatch" "bar bar" / 1fr auto; padding: 0.35em 0.4em; }
+  li:not(.party) small { display: none; }
+  small { font-size: 0.85em; }
+  .bonus { font-size: 0.95em; }
+  .pair { padding-block: 0.02em; }
+}
+
+/* The counter is often out of sight here, so the bubbles sit above the scene. Each row has room for
+   a party, so that the scene doesn't jump when one comes. */
 @media (orientation: portrait) {
   .orders {
     position: static;
-    grid-template: "a b" 3.1em "c d" 3.1em / minmax(0, 1fr) minmax(0, 1fr);
-    column-gap: 0.3em;
+    grid-template: "a b" 5.1em "c d" 5.1em / minmax(0, 1fr) minmax(0, 1fr);
+    column-gap: 0.5em;
     width: auto;
-    padding: 0 0.5em 0.25em 0.2em;
+    padding: 0 0.5em 0.25em 0.3em;
     font-size: min(2.9cqw, 1rem);
   }
+}
 
-  .bubble { grid-template: "order swatch" "bar bar" / 1fr auto; padding: 0.35em 0.4em; }
-  small { display: none; }
+/* On a phone that's on its side the scene is small, so they spread over the margin above the kicks. */
+@media (max-height: 30rem) and (orientation: landscape) {
+  .orders {
+    inset: calc(50% - 50cqh) auto 27% -7rem;
+    width: calc(7rem + 16.5cqw);
+    font-size: min(3.45cqh, 0.44rem + 1cqw);
+  }
 }

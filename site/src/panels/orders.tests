@@ -1,5 +1,5 @@
 import test_tabs { css, wait }
-import ../helpers { climb, clock_in, grab, hold }
+import ../helpers { climb, clock_in, crowded_counter, grab, hold }
 
 with test_tabs
 
@@ -32,4 +32,37 @@ test "a customer gets restless for the last ten seconds, and then leaves" {
   expect tab.texts(css(".restless small")) == ["Mrs. Alder", "Mr. Okafor", "Miss Quill"]
   wait(10s)
   expect tab.texts(css(".orders small")) == ["Dr. Varga", "Party of 2"]
+}
+
+test "with two parties and two single customers, all nine pairs can be read on any screen" {
+  set_time_limit(240s)
+  tab = crowded_counter()
+  expect tab.texts(css(".orders strong")) == [
+    "Heels 5½!", "Boots 10!", "Loafers 6", "Sneakers 11½", "Boots 9½", "Loafers 11", "Slippers 11½",
+    "Sandals 6", "Sneakers 10½",
+  ]
+  expect tab.texts(css(".party small, .bonus"))
+    == ["Party of 3", "$75 bonus", "Party of 4", "$100 bonus"]
+
+  // The party of three came three seconds ago.
+  expect tab.attribute(css(".party.spot-0 progress"), "value") == "37"
+
+  // A line of text is 1.1 times as tall as its font, so the first three have fonts of over 11
+  // pixels.
+  for (width, height, least_line) in [
+    (1280, 800, 15.0), (390, 800, 12.5), (800, 390, 12.5), (320, 568, 10.0), (568, 320, 10.0),
+  ] {
+    tab.resize(width, height)
+    cards = tab.bounding_boxes(css(".bubble"))
+    wall = tab.bounding_box(css(if width > height { ".shelved" } else { ".window" }))
+    buttons = tab.bounding_boxes(css("button"))
+    for card in cards {
+      expect card.x >= 0.0 and card.x + card.width <= F64(width)
+      expect cards.count(other => other.overlaps(card)) == 1 and not card.overlaps(wall)
+      expect buttons.all(button => not button.overlaps(card))
+    }
+
+    expect tab.bounding_boxes(css(".orders strong")).all(line => line.height >= least_line)
+    expect not tab.overflows_horizontally(css(".orders, .bubble, .pair"))
+  }
 }

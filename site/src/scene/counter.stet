@@ -52,12 +52,11 @@ view Shopper(customer: Customer, mood: Mood) {
   </g>
 }
 
+// A party wears matching coats, so that it doesn't merge with the one beside it.
 view Figure(customer: Customer, member: Int, mood: Mood) {
-  number = looks(customer, member)
-
-  <path class="coat" d="M-23 70V36c0-26 46-26 46 0v34z" fill={coat_color(number)}/>
+  <path class="coat" d="M-23 70V36c0-26 46-26 46 0v34z" fill={coat_color(customer.number)}/>
   <path class="collar" d="M-9 17L0 36l9-19z"/>
-  <Face number={number} mood={mood} is_in_party={customer.is_party()}/>
+  <Face number={looks(customer, member)} mood={mood} is_in_party={customer.is_party()}/>
   if mood == :pleased {
     <g transform="translate(0 36) scale(0.8)"><Carton pair={customer.order[member]}/></g>
   }
