@@ -27,7 +27,7 @@ h1 { margin: 0; color: var(--brass); font: italic 700 1.4rem / 1.1 var(--font-he
 .tools { display: flex; justify-content: end; }
 
 @media (orientation: portrait) {
-  .welcoming { grid-template-rows: auto minmax(23rem, 1fr) auto; }
+  .welcoming { grid-template-rows: auto minmax(25rem, 1fr) auto; }
 }
 
 @media (max-width: 46rem), (max-height: 30rem) {

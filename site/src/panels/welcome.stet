@@ -3,6 +3,7 @@ import widgets/shortcuts { KeyCaps }
 import ../address
 import ../game
 import ../rivals
+import ../rules/customer { bonus_per_pair }
 import ../rules/shift { Seed }
 
 pub view Welcome() {
@@ -34,6 +35,13 @@ view Lessons() {
       <li class.now={@ladder.stance is :sliding | :braking}>
         <h3>"Slide, brake" <KeyCaps keys="down"/></h3>
         "Stop on the rug to sell. Brake in taps, or a tall pile spills. A crash delays the sale."
+      </li>
+      <li
+        class="parties"
+        class.now={game.current.shop.waiting.any(customer => customer.is_party())}
+      >
+        <h3>"Parties"</h3>
+        "A party buys all its pairs at once, from boxes lit in gold. Drop none of them, and it pays a bonus of ${bonus_per_pair} a pair."
       </li>
     </ol>
   </div>

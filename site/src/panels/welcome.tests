@@ -1,4 +1,4 @@
-import test_tabs { css, open_blank_tab, wait }
+import test_tabs { becomes_true, css, open_blank_tab, wait }
 import ../helpers { ladder_x, open_muted, wait_for_closing }
 
 with test_tabs
@@ -25,6 +25,19 @@ test "at closing time the demonstration starts again, and leaves no ghost" {
 test "the braking lesson warns of crashes" {
   expect open_muted("/")
     .has_text(css(".welcome li", showing: "Slide, brake"), "A crash delays the sale.")
+}
+
+test "the lesson on parties lights up when one comes, and the demonstration serves it" {
+  set_time_limit(120s)
+  tab = open_muted("/?shift=2")
+  tab.set_frame_rate(4)
+  expect tab.has_text(css(".parties"), "A party buys all its pairs at once")
+  expect tab.has_text(css(".parties"), "a bonus of $25 a pair")
+    and tab.count(css(".parties.now")) == 0
+  expect becomes_true(30s, () => tab.count(css(".parties.now")) == 1)
+
+  // That's before it would have walked out.
+  expect becomes_true(30s, () => tab.count(css(".parties.now")) == 0)
 }
 
 test "an address with no proper shift gets today's" {
