@@ -82,16 +82,9 @@ strong { grid-area: order; font: 700 1.25em / 1.1 var(--font-heading); }
 
 .pair strong { display: block; font-size: var(--pair-size, 0.88em); }
 
-.tick {
-  position: absolute;
-  inset: -0.2em -0.15em auto auto;
-  display: grid;
-  border-radius: 50%;
-  background: white;
-  color: #1c7a45;
-  font-size: 0.7em;
-}
-
+.carried strong { letter-spacing: -0.03em; }
+.tick { position: absolute; inset: 0 0.1em 0 auto; display: grid; align-items: center; font-size: 0.65em; }
+.tick :global(svg) { stroke-width: 4; }
 .carried { background: #1c7a45; color: white; }
 
 progress { --bar: #2f8a6b; grid-area: bar; width: 100%; height: 0.3em; background: #e2d5b8; }
