@@ -27,6 +27,11 @@ pub fn advise(shift: Shift, is_kicking: Bool) -> Advice {
       and shift.ladder.x <= room.rug_end
       and shift.shop.stock.armload.size > 0)
 
+  // She's never called to the counter with nothing to sell, or kept from it by a party's order.
+  spec would_sell = any customer in shift.shop.waiting { shift.shop.can_serve(customer) }
+  claim if result is :brake | :deliver { would_sell }
+  claim if result == :fetch_the_rest { not would_sell }
+
   is_aloft = not shift.ladder.is_on_bottom_rung()
   has_boxes = not shift.shop.stock.armload.is_empty()
   if shift.ladder.is_shaken() and shift.is_on_rug() and has_boxes { return :shaken }

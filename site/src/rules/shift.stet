@@ -1,11 +1,12 @@
 // One shift, from opening to closing. Its seed and the controls at each tick decide all of it.
 import ./controls { Controls, ticks_per_second }
 import ./customer { Customer, patience }
+import ./handover { holds_only_part_orders, keeps_wanted_pairs, pays_offered_bonuses }
 import ./ladder {
   Ladder, climb_speed, friction, has_coasted, has_used_feet, slide_speed, will_crash,
 }
 import ./room { Point }
-import ./shop { Sale, Shop, is_waiting_or_served }
+import ./shop { Sale, Shop, has_bought_all, has_bought_nothing, is_waiting_or_served }
 import ./stock { BoxId, Stock, is_one_move, is_right_choice }
 import ./sway { Sway, tipping_lean }
 
@@ -96,13 +97,11 @@ spec fn is_at_counter(ladder: Ladder) -> Bool {
 
 spec fn can_hand_over(ladder: Ladder) -> Bool { is_at_counter(ladder) and ladder.shaken_for == 0 }
 
-spec fn holds_only_part_orders(stock: Stock, shop: Shop) -> Bool {
-  every id in stock.armload {
-    any customer in shop.waiting {
-      customer.order.has(stock.boxes[id].pair)
-        and not customer.order.all(pair => stock.is_carried(pair))
-    }
-  }
+// Their bonus was on offer, and the box that's falling from this pile, if any is, isn't one of
+// theirs.
+spec fn keeps_bonus(shop: Shop, customer: Customer, pile: [BoxId], sway: Sway) -> Bool {
+  is_theirs = pile.last() is some(top) and customer.order.has(shop.stock.boxes[top].pair)
+  shop.offers_bonus(customer) and not (is_theirs and sway.topples(pile.size))
 }
 
 // Plays one tick.
@@ -170,8 +169,46 @@ pub fn Shift.advance(edit self, controls: Controls) -> List<Happening> {
 
   // Unless she's shaken, she hands over her pile at the counter, but for what she's keeping for a
   // party. She sells at no other time.
-  claim if is_open and can_hand_over(@ladder) { holds_only_part_orders(@shop.stock, old @shop) }
+  claim if is_open and can_hand_over(@ladder) {
+    holds_only_part_orders(old @shop.waiting, @shop.stock)
+  }
+
   claim if not can_hand_over(@ladder) { @shop.sales == old @shop.sales }
+
+  // What's left of her pile is in the order that it was.
+  claim if is_open {
+    @shop.stock.armload == pile.filter(id => @shop.stock.boxes[id].place == :arms)
+  }
+
+  // A party buys all of its pairs in one handover, or none of them.
+  claim every customer in old @shop.waiting {
+    has_bought_all(@shop.sales, customer) or has_bought_nothing(@shop.sales, customer)
+  }
+
+  // She never sends back her only box of a pair that someone is waiting for.
+  claim if is_open { keeps_wanted_pairs(old @shop.waiting, pile, @shop.stock) }
+
+  // A party comes with its bonus on offer, and loses that just when a box of one of its pairs
+  // falls.
+  claim if is_open {
+    every customer in @shop.waiting {
+      @shop.offers_bonus(customer)
+        == if (old @shop.waiting).has(customer) {
+          keeps_bonus(old @shop, customer, pile, @sway)
+        } else {
+          customer.order.size > 1
+        }
+    }
+  }
+
+  // If it's still on offer when they're served, they pay $25 with each pair. Nobody else pays any.
+  spec earlier = (old @shop.sales).size
+  claim earlier <= @shop.sales.size and @shop.sales[..earlier] == old @shop.sales
+  claim every i in earlier..@shop.sales.size {
+    buyer = @shop.sales[i].customer
+    (old @shop.waiting).has(buyer)
+      and @shop.sales[i].bonus == (if keeps_bonus(old @shop, buyer, pile, @sway) { 25 } else { 0 })
+  }
 
   // Within a second of a crash, no box gets to a buyer, or back to its shelf.
   claim if has_crashed or old @ladder.shaken_for > 1 {
@@ -241,8 +278,12 @@ fn Shift.ride(edit self, controls: Controls, edit news: List<Happening>) {
 // A box that falls carries on for a moment at the ladder's speed, on the side that the pile leaned.
 fn Shift.spill(edit self, edit news: List<Happening>) {
   claim only_the_shop_changed(old self, self) and is_added_to(old news, news)
-  claim @shop.waiting == old @shop.waiting
+  claim @shop.waiting == old @shop.waiting and @shop.sales == old @shop.sales
   spec pile = old @shop.stock.armload
+  claim every customer in @shop.waiting {
+    @shop.offers_bonus(customer) == keeps_bonus(old @shop, customer, pile, @sway)
+  }
+
   claim if @sway.topples(pile.size) {
     pile.last() is some(top)
       and @shop.stock.armload + [top] == pile
@@ -268,18 +309,34 @@ fn Shift.serve(edit self, edit news: List<Happening>) {
   claim only_the_shop_changed(old self, self) and is_added_to(old news, news)
   claim only_handovers_between(old @shop.stock, @shop.stock)
   claim every customer in old @shop.waiting { is_waiting_or_served(@shop, customer) }
+  claim every customer in @shop.waiting {
+    (old @shop.waiting).has(customer)
+      and @shop.offers_bonus(customer) == (old @shop).offers_bonus(customer)
+  }
+
+  claim pays_offered_bonuses(old @shop, @shop.sales)
+  claim keeps_wanted_pairs(old @shop.waiting, old @shop.stock.armload, @shop.stock)
+  claim @shop.stock.armload
+    == (old @shop.stock.armload).filter(id => @shop.stock.boxes[id].place == :arms)
   claim if can_hand_over(@ladder) {
-    holds_only_part_orders(@shop.stock, old @shop)
+    holds_only_part_orders(old @shop.waiting, @shop.stock)
   } else {
     identical(self, old self)
   }
 
   if not @is_on_rug() or not @ladder.is_on_bottom_rung() or @is_flying() { return }
   if @ladder.is_shaken() { return }
-  for handover in @shop.hand_over(@tick) {
+  handovers = @shop.hand_over(@tick)
+  proof handover.wanted_pairs_are_kept(old @shop, @shop)
+  proof handover.only_part_orders_are_kept(old @shop, @shop)
+  prove every customer in old @shop.waiting { is_waiting_or_served(@shop, customer) } by {
+    handover.orders_are_bought_whole(old @shop, @shop, customer)
+  }
+
+  for handed in handovers {
     invariant is_added_to(old news, news)
 
-    news.push(match handover {
+    news.push(match handed {
       :sold(sale) => :sold(sale)
       :reshelved(id) => :reshelved(id)
     })
@@ -297,6 +354,13 @@ fn Shift.mind_the_door(edit self, edit news: List<Happening>) {
   claim identical(@shop.stock, old @shop.stock) and @shop.sales == old @shop.sales
   claim only_the_impatient_left(old @shop, @shop, @tick)
   claim every customer in @shop.waiting { @tick < customer.arrived_at + patience }
+  claim every customer in @shop.waiting {
+    if (old @shop.waiting).has(customer) {
+      @shop.offers_bonus(customer) == (old @shop).offers_bonus(customer)
+    } else {
+      customer.arrived_at == @tick and @shop.offers_bonus(customer) == (customer.order.size > 1)
+    }
+  }
 
   while @shop.lose_impatient(@tick) is some(leaver) { news.push(:walked_out(leaver)) }
   if @tick % arrival_gap != 0 or @is_over() { return }

@@ -4,7 +4,7 @@ import ./controls { ticks_per_second }
 import ./customer { Customer, bonus_per_pair, patience }
 import ./room { FloorX, Point }
 import ./shoes { Pair, Style }
-import ./stock { BoxId, ShoeBox, Stock, is_one_move, is_right_choice }
+import ./stock { BoxId, Place, ShoeBox, Stock, is_one_move, is_right_choice }
 
 pub const counter_spots = 4
 
@@ -60,9 +60,40 @@ pub type Shop {
   claim every sale in @sales {
     @stock.boxes[sale.box].pair == sale.pair and sale.customer.order.has(sale.pair)
   }
+  // Every order is for something, and a party's pairs are all of different styles.
+  claim every customer in @waiting { customer.order.size > 0 and are_unalike(customer.order) }
+  // Nobody who's waiting has bought anything, so an order is never filled over two handovers.
+  claim every customer in @waiting { has_bought_nothing(@sales, customer) }
+  // Nobody buys a pair twice, or pays its bonus twice.
+  claim every later in 0..@sales.size {
+    every earlier in 0..later {
+      @sales[earlier].customer != @sales[later].customer
+        or @sales[earlier].pair != @sales[later].pair
+    }
+  }
+  // A newcomer's number has never been used.
+  claim every customer in @waiting { customer.number < @admitted }
+  claim every sale in @sales { sale.customer.number < @admitted }
+  claim every number in @let_down { number < @admitted }
 
 spec fn are_apart(one: Customer, other: Customer) -> Bool {
-  every pair in one.order { not other.order.has(pair) }
+  one.number != other.number and every pair in one.order { not other.order.has(pair) }
+}
+
+spec fn are_unalike(pairs: [Pair]) -> Bool {
+  every later in 0..pairs.size {
+    every earlier in 0..later { pairs[earlier].style != pairs[later].style }
+  }
+}
+
+pub spec fn has_bought_nothing(sales: [Sale], customer: Customer) -> Bool {
+  every sale in sales { sale.customer != customer }
+}
+
+pub spec fn has_bought_all(sales: [Sale], customer: Customer) -> Bool {
+  every pair in customer.order {
+    any sale in sales { sale.customer == customer and sale.pair == pair }
+  }
 }
 
 pub fn Shop.new(seed: Int) -> Shop { Shop { seed, stock: Stock(seed) } }
@@ -110,10 +141,26 @@ fn Shop.choose_order(self) -> Pair? {
 // The seed and the party's size put the styles in an order, and point at a box in each one's bay.
 // The party takes a pair from each of the first bays that have one to offer.
 fn Shop.choose_party_order(self, size: Int) -> List<Pair>? {
+  claim if result is some(pairs) {
+    pairs.size == size
+      and are_unalike(pairs)
+      and every pair in pairs { @stock.has(pair) and not @is_ordered(pair) }
+  }
+
   // The streams above 0 are the single customers'.
   var rng = random.stream(@seed, -size), styles: List<Style> = Style.all, order = List<Pair>()
+  prove every style: Style { styles.count(other => other == style) == 1 } by { cases style }
   rng.shuffle(edit styles)
-  for style in styles {
+  prove every style: Style { styles.count(other => other == style) == 1 }
+  for at, style in styles {
+    invariant every pair in order {
+      @stock.has(pair) and not @is_ordered(pair) and styles[..at].has(pair.style)
+    }
+
+    invariant are_unalike(order)
+
+    prove styles.count(other => other == style) <= 1
+    prove not styles[..at].has(style)
     start = Int(style) * room.slots_per_bay + rng.below(room.slots_per_bay)
     if @choose_in_style(style, start) is some(pair) { order.push(pair) }
     if order.size == size { return order }
@@ -123,6 +170,10 @@ fn Shop.choose_party_order(self, size: Int) -> List<Pair>? {
 }
 
 fn Shop.choose_in_style(self, style: Style, start: Int) -> Pair? {
+  claim if result is some(pair) {
+    pair.style == style and @stock.has(pair) and not @is_ordered(pair)
+  }
+
   onward =
     @stock.boxes[start..].first_where(box => box.pair.style == style and @can_be_ordered(box))
   if onward is some(box) { return box.pair }
@@ -148,6 +199,17 @@ pub fn Shop.admit(edit self, now: Int) -> Customer? {
   }
 
   claim identical(@stock, old @stock)
+
+  // Parties come in order, once each and never early, and each starts with its bonus on offer.
+  claim if result is some(party) and party.order.size > 1 {
+    party.order.size == 2 + old @parties
+      and party.order.size <= 4
+      and now >= (20 + 30 * old @parties) * ticks_per_second
+      and @parties == old @parties + 1
+      and @offers_bonus(party)
+  } else {
+    @parties == old @parties
+  }
 
   // Nobody is kept out while there's a spot for them and a pair that they could order.
   claim if result is none {
@@ -205,11 +267,16 @@ pub fn Shop.was_snatched(self, id: BoxId) -> Bool { @snatched.has(id) }
 pub fn Shop.drop_top(edit self, x: FloorX) -> BoxId? {
   claim result == (old @stock.armload).last()
   claim if result is some(id) { is_one_move(old @stock, @stock, id, :floor(x)) }
+  claim if result is some(id) { @stock.armload + [id] == old @stock.armload }
+  claim every customer in @waiting {
+    @offers_bonus(customer)
+      == (old @offers_bonus(customer)
+        and not (result is some(id) and customer.order.has(@stock.boxes[id].pair)))
+  }
 
   top = try @stock.armload.last()
   if @ordered_by(@stock.boxes[top].pair) is some(customer) { @let_down.add(customer.number) }
-  @stock.release(top, :floor(x))
-  top
+  @stock.release(@stock.armload.size - 1, :floor(x))
 }
 
 // Whether they'll pay a bonus if they're served.
@@ -218,7 +285,7 @@ pub fn Shop.offers_bonus(self, customer: Customer) -> Bool {
 }
 
 pub spec fn is_waiting_or_served(shop: Shop, customer: Customer) -> Bool {
-  shop.waiting.has(customer) or shop.sales.any(sale => sale.customer == customer)
+  shop.waiting.has(customer) or has_bought_all(shop.sales, customer)
 }
 
 // What would become of a box of her pile, if she were at the counter.
@@ -231,25 +298,80 @@ pub fn Shop.fate(self, id: BoxId) -> Fate {
   if @can_serve(customer) { :sold_to(customer) } else { :kept }
 }
 
+spec fn place_for(fate: Fate) -> Place {
+  match fate {
+    :sold_to(_) => :sold
+    :kept => :arms
+    :sent_back => :shelf
+  }
+}
+
+// These boxes have met their fates, and every other is where it was.
+spec fn have_met_fates(before: Shop, after: Stock, handed: [BoxId]) -> Bool {
+  every id in 0..room.slot_count {
+    after.boxes[id].pair == before.stock.boxes[id].pair
+      and after.boxes[id].place
+        == (if handed.has(id) { place_for(before.fate(id)) } else { before.stock.boxes[id].place })
+  }
+}
+
+// The earlier sales stand, and each new one is as its box was fated.
+spec fn are_fated_sales(before: Shop, sales: [Sale]) -> Bool {
+  before.sales.size <= sales.size
+    and sales[..before.sales.size] == before.sales
+    and every i in before.sales.size..sales.size {
+      before.fate(sales[i].box) == :sold_to(sales[i].customer)
+        and sales[i].bonus == (if before.offers_bonus(sales[i].customer) { 25 } else { 0 })
+    }
+}
+
+// Every box of her pile has met its fate, and the buyers have gone. handover.stet shows what
+// follows.
+pub spec fn is_handover(before: Shop, after: Shop) -> Bool {
+  have_met_fates(before, after.stock, before.stock.armload)
+    and are_fated_sales(before, after.sales)
+    and after.stock.armload == before.stock.armload.filter(id => before.fate(id) == :kept)
+    and after.waiting == before.waiting.filter(customer => not before.can_serve(customer))
+    and identical(after.let_down, before.let_down)
+}
+
 // Hands over her pile from the top down, but for the boxes of a party whose order isn't complete.
 pub fn Shop.hand_over(edit self, now: Int) -> List<Handover> {
-  // Nobody goes but the buyers, and no buyer is forgotten.
-  claim every customer in old @waiting { is_waiting_or_served(self, customer) }
+  claim is_handover(old self, self)
+
+  spec pile = @stock.armload
 
   // Every fate is settled first, since a party's order is no longer whole once a box of it is sold.
-  fates = @stock.armload.map(id => (id, @fate(id)))
+  fates = @stock.armload.map(id => @fate(id))
   @waiting = @waiting.filter(customer => not @can_serve(customer))
   var handovers = List<Handover>(), pairs_sold = 0
-  for (id, fate) in fates.reversed() {
+  for level, fate in reverse fates {
+    invariant @waiting == (old @waiting).filter(customer => not (old self).can_serve(customer))
+    invariant identical(@let_down, old @let_down) and @admitted == old @admitted
+    invariant @stock.armload
+      == pile[..level] + pile[level..].filter(id => (old self).fate(id) == :kept)
+    invariant have_met_fates(old self, @stock, pile[level..])
+    invariant are_fated_sales(old self, @sales)
+
+    prove @stock.armload[level] == pile[level]
+    prove fate == (old self).fate(pile[level])
+    prove not pile[level + 1..].has(pile[level])
     match fate {
       :sold_to(customer) => {
-        handovers.push(:sold(@sell(id, customer, now, pairs_sold)))
+        // Only the uppermost box of a pair is ever sold, and this one hasn't been.
+        prove @stock.boxes[pile[level]].place == :arms
+        prove @sales.count(sale => sale.box == pile[level]) == 0
+        prove every sale in @sales { sale.box != pile[level] }
+        prove every i in 0..@sales.size {
+          @sales[i].customer != customer or @sales[i].pair != @stock.boxes[pile[level]].pair
+        } by {
+          cases i < (old @sales).size
+        }
+
+        handovers.push(:sold(@sell(level, customer, now, pairs_sold)))
         pairs_sold += 1
       }
-      :sent_back => {
-        @stock.release(id, :shelf)
-        handovers.push(:reshelved(id))
-      }
+      :sent_back => handovers.push(:reshelved(@stock.release(level, :shelf)))
       :kept => {}
     }
   }
@@ -257,12 +379,30 @@ pub fn Shop.hand_over(edit self, now: Int) -> List<Handover> {
   handovers
 }
 
-fn Shop.sell(edit self, box: BoxId, customer: Customer, now: Int, pairs_before: Int) -> Sale {
+fn Shop.sell(edit self, level: Int, customer: Customer, now: Int, pairs_before: Int) -> Sale {
+  proved require 0 <= level < @stock.armload.size
+  proved require can_buy(self, customer, @stock.boxes[@stock.armload[level]].pair)
+  claim @sales == old @sales + [result]
+    and result.customer == customer
+    and result.box == (old @stock.armload)[level]
+  claim result.bonus == (if @offers_bonus(customer) { 25 } else { 0 })
+  claim is_one_move(old @stock, @stock, result.box, :sold)
+  claim @stock.armload == (old @stock.armload)[..level] + (old @stock.armload)[level + 1..]
+
+  box = @stock.armload[level]
   (pair, was_flying) = (@stock.boxes[box].pair, @was_snatched(box))
   tip = customer.tip(now, was_flying, pairs_before)
   bonus = if @offers_bonus(customer) { bonus_per_pair } else { 0 }
   sale = Sale { customer, box, pair, tip, bonus, was_flying }
-  @stock.release(box, :sold)
+  _ = @stock.release(level, :sold)
   @sales.push(sale)
   sale
+}
+
+// They ordered this pair, have left the queue, and haven't been given it yet.
+spec fn can_buy(shop: Shop, customer: Customer, pair: Pair) -> Bool {
+  customer.order.has(pair)
+    and customer.number < shop.admitted
+    and (every other in shop.waiting { not other.order.has(pair) })
+    and every sale in shop.sales { sale.customer != customer or sale.pair != pair }
 }

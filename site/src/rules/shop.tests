@@ -81,7 +81,7 @@ fn Shop.sell_out(edit self, is_picked: fn(Pair) -> Bool) {
   for id in 0..room.slot_count {
     if not is_picked(@stock.boxes[id].pair) { continue }
     _ = @stock.grab(room.slot_center(id))
-    @stock.release(id, :sold)
+    _ = @stock.release(0, :sold)
   }
 }
 

@@ -167,12 +167,15 @@ pub fn Stock.grab(edit self, hand: Point) -> BoxId? {
   id
 }
 
-// Moves a box of her armload to the floor, to a buyer or back to its shelf. Those above it settle.
-pub fn Stock.release(edit self, id: BoxId, place: Place) {
-  proved require @boxes[id].place == :arms and place != :arms
-  claim @armload == (old @armload).filter(held => held != id)
-  claim is_one_move(old self, self, id, place)
+// Moves a box of her armload to the floor, to a buyer or back to its shelf. Its `level` counts from
+// the bottom, and those above it settle.
+pub fn Stock.release(edit self, level: Int, place: Place) -> BoxId {
+  proved require 0 <= level < @armload.size and place != :arms
+  claim result == (old @armload)[level] and (old @boxes)[result].place == :arms
+  claim @armload == (old @armload)[..level] + (old @armload)[level + 1..]
+  claim is_one_move(old self, self, result, place)
 
-  @armload.retain(held => held != id)
+  id = @armload.remove(level)
   @boxes[id].place = place
+  id
 }

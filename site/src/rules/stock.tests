@@ -33,8 +33,7 @@ test "her reach is exactly 70 pixels" {
 test "a box on the floor can be picked up again" {
   var stock = Stock(1)
   _ = stock.grab(room.slot_center(42))
-  stock.release(42, :floor(900_000))
-  expect stock.armload.is_empty()
+  expect stock.release(0, :floor(900_000)) == 42
   expect stock.grab(at(800, 72)) is none
   expect stock.grab(at(880, 72)) == 42
 }
@@ -46,7 +45,7 @@ test "a pair is in stock until both of its boxes are sold" {
     if stock.boxes[id].pair != pair { continue }
     _ = stock.grab(room.slot_center(id))
     expect stock.has(pair)
-    stock.release(id, :sold)
+    _ = stock.release(0, :sold)
     expect stock.nearest(room.slot_center(id)) != id
   }
 
