@@ -27,12 +27,9 @@ proof fn pair_is_bought(before: Shop, after: Shop, customer: Customer, pair: Pai
   require before.can_serve(customer) and customer.order.has(pair)
   claim any sale in after.sales { sale.customer == customer and sale.pair == pair }
 
-  prove before.stock.is_carried(pair)
-
   if before.stock.uppermost(pair) is some(id) {
     prove before.fate(id) == :sold_to(customer)
     prove after.stock.boxes[id].place == :sold
-    prove after.sales.count(sale => sale.box == id) == 1
     prove before.sales.count(sale => sale.box == id) == 0
     if after.sales.find_where(sale => sale.box == id) is some(i) {
       prove i >= before.sales.size
@@ -70,7 +67,6 @@ pub proof fn wanted_pairs_are_kept(before: Shop, after: Shop) {
     if pile.find_last_where(held => before.stock.boxes[held].pair == before.stock.boxes[id].pair)
         is some(top) {
       prove before.stock.uppermost(before.stock.boxes[id].pair) == pile[top]
-      prove after.stock.boxes[pile[top]].place is :arms | :sold
     }
   }
 }

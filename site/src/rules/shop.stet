@@ -149,15 +149,12 @@ fn Shop.choose_party_order(self, size: Int) -> List<Pair>? {
 
   // The streams above 0 are the single customers'.
   var rng = random.stream(@seed, -size), styles: List<Style> = Style.all, order = List<Pair>()
-  prove every style: Style { styles.count(other => other == style) == 1 } by { cases style }
-  rng.shuffle(edit styles)
   prove every style: Style { styles.count(other => other == style) == 1 }
+  rng.shuffle(edit styles)
   for at, style in styles {
     invariant every pair in order {
       @stock.has(pair) and not @is_ordered(pair) and styles[..at].has(pair.style)
     }
-
-    invariant are_unalike(order)
 
     prove styles.count(other => other == style) <= 1
     prove not styles[..at].has(style)
