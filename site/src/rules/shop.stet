@@ -340,6 +340,19 @@ pub fn Shop.hand_over(edit self, now: Int) -> List<Handover> {
 
   // Every fate is settled first, since a party's order is no longer whole once a box of it is sold.
   fates = @stock.armload.map(id => @fate(id))
+
+  // She may stand here for many ticks with nothing to hand over, so those have to be cheap.
+  if fates.all(fate => fate == :kept) {
+    prove every id in pile { @fate(id) == :kept }
+    prove every customer in @waiting { not @can_serve(customer) } by {
+      if @can_serve(customer) and @stock.uppermost(customer.order[0]) is some(id) {
+        prove @fate(id) == :sold_to(customer)
+      }
+    }
+
+    return []
+  }
+
   @waiting = @waiting.filter(customer => not @can_serve(customer))
   var handovers = List<Handover>(), pairs_sold = 0
   for level, fate in reverse fates {

@@ -62,7 +62,11 @@ pub fn Stock.has(self, pair: Pair) -> Bool {
   @boxes.any(box => box.pair == pair and box.place != :sold)
 }
 
-pub fn Stock.is_carried(self, pair: Pair) -> Bool { @armload.any(id => @boxes[id].pair == pair) }
+pub fn Stock.is_carried(self, pair: Pair) -> Bool {
+  claim result == any id in 0..room.slot_count { @boxes[id] == ShoeBox { pair, place: :arms } }
+
+  @armload.any(id => @boxes[id].pair == pair)
+}
 
 // The highest box of this pair in her pile.
 pub fn Stock.uppermost(self, pair: Pair) -> BoxId? {
