@@ -3,11 +3,12 @@ import ./receipt { Receipt }
 import ./shift { shift_with }
 import ./shoes { Pair, Style }
 
-test "she keeps trade moving, and snatches some boxes on the fly" {
+test "she keeps trade moving, snatches some boxes on the fly, and earns every bonus" {
   var shift = Shift(each(1..=6))
   while not shift.is_over() { _ = shift.advance(steer(shift)) }
   expect Receipt(shift.shop).pairs >= 25
   expect shift.shop.sales.count(sale => sale.was_flying) >= 10
+  expect Receipt(shift.shop).bonuses == 25 * (2 + 3 + 4)
 }
 
 test "she serves a party, and keeps its bonus" {
