@@ -1,6 +1,6 @@
 import test_tabs { BrowserTab, css, wait }
 import ./helpers { armload, ladder_x, open_muted, position }
-import ./rules/recordings { Recording, busy, careful, greedy, idle_after, reckless }
+import ./rules/recordings { Recording, busy, greedy, idle_after, reckless }
 import ./rules/shift { closing_tick }
 import ./rules/tape { Stretch }
 
@@ -62,26 +62,26 @@ fn expect_drawn(tab: BrowserTab, plain: Shift) {
   expect tab.texts(css(".pair.carried strong")) == carried.map(pair => pair.label())
 }
 
-test "a busy shift's receipt has all 40 sales" {
+test "a busy shift's receipt has all 39 sales" {
   set_time_limit(600s)
   tab = perform(busy)
 
   // A table would usually show just its first 25 rows.
-  expect tab.count(css(".receipt tbody tr")) == 40
+  expect tab.count(css(".receipt tbody tr")) == 39
   expect tab.texts(css(".receipt dl div"))
-    == ["40 pairs $1,656", "Tips $918", "Party bonuses $50", "Total $2,624"]
+    == ["39 pairs $1,556", "Tips $861", "Party bonuses $125", "Total $2,542"]
 }
 
-test "a greedy shift's receipt has all 15 sales, and its link has every key that was pressed" {
+test "a greedy shift's receipt has all 13 sales, and its link has every key that was pressed" {
   set_time_limit(600s)
   tab = perform(greedy)
-  expect tab.count(css(".receipt tbody tr")) == 15
+  expect tab.count(css(".receipt tbody tr")) == 13
   expect tab.texts(css(".receipt dl div")) == [
-    "15 pairs $620",
+    "13 pairs $532",
     "Tips $269",
     "Party bonuses $50",
     "8 boxes on the floor −$80",
-    "Total $859",
+    "Total $771",
   ]
   wait(1s)
   tab.click("Challenge a friend")
@@ -116,26 +116,28 @@ test "for a second after she crashes at the counter, she sees stars and is told 
 
 test "a party pays in one sum, and leaves together with a box each" {
   set_time_limit(120s)
-  tab = perform(busy, last_tick: 3005)
+  tab = perform(busy, last_tick: 2794)
 
-  // That's $28 and $36, tips of $24 and $29, and a bonus of $50. Two others are served with them.
+  // That's $44 and $52, tips of $10 and $30, and a bonus of $50. Two others are served with them.
   expect tab.texts(css(".shout")).filter(words => words.starts_with("+"))
-    == ["+$167", "+$79", "+$98"]
+    == ["+$186", "+$93", "+$83"]
   expect tab.count(css(".leaving")) == 3
-    and tab.texts(css(".leaving text")) == ["10½", "7", "10", "8"]
+    and tab.texts(css(".leaving text")) == ["7½", "5½", "11", "7"]
 }
 
 test "a party's card marks what she holds, and shows at once that its bonus is lost" {
   set_time_limit(300s)
-  (tick, marked, bonus) =
-    each<(Int, List<Text>, Text)>((6346, ["Slippers 6"], "$75 bonus"), (6347, [], "Bonus lost"))
+  (tick, marked, bonus) = each<(Int, List<Text>, Text)>(
+    (10_005, ["Loafers 5", "Sandals 6", "Heels 6"], "$100 bonus"),
+    (10_006, ["Loafers 5", "Sandals 6"], "Bonus lost"),
+  )
   tab = perform(busy, last_tick: tick)
-  expect tab.texts(css(".pair strong")) == ["Boots 11", "Slippers 6", "Heels 9½"]
+  expect tab.texts(css(".pair strong")) == ["Loafers 5", "Sandals 6", "Slippers 8", "Heels 6"]
   expect tab.texts(css(".pair.carried strong")) == marked and tab.texts(css(".bonus")) == [bonus]
 }
 
 test "with part of a party's order and nothing to sell, she's told to fetch the rest" {
   set_time_limit(120s)
-  tab = perform(careful, last_tick: 7850)
+  tab = perform(busy, last_tick: 6500)
   expect tab.texts(css(".advice")) == ["A party buys all its pairs at once. Fetch the rest."]
 }

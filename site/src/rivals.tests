@@ -68,7 +68,7 @@ test "a friend who opens the copied link races that run" {
 
 // The rules' own tests run as native code, and this runs them as the page's JavaScript.
 test "the fixed tapes' links come to the same totals in a browser" {
-  (recording, total) = each((careful, "2,249"), (greedy, "859"), (reckless, "751"), (busy, "2,624"))
+  (recording, total) = each((careful, "2,135"), (greedy, "771"), (reckless, "751"), (busy, "2,542"))
   tab = open_muted(recording.link())
   expect tab.texts(css(".rival")) == ["You'll race your friend's ghost, who took ${total}. Dismiss"]
 }
@@ -166,7 +166,7 @@ test "typing the number of a shift that has a ghost brings her too" {
 test "a friend's ghost comes before the player's own, who's back once she's dismissed" {
   tab = open_muted(careful.link())
   tab.store(:local, "best-runs", saved_runs([2]))
-  expect tab.texts(css(".rival")) == ["You'll race your friend's ghost, who took $2,249. Dismiss"]
+  expect tab.texts(css(".rival")) == ["You'll race your friend's ghost, who took $2,135. Dismiss"]
   tab.click("Dismiss")
   expect tab.texts(css(".rival")) == ["You'll race your ghost, who took $30."]
 }
@@ -206,7 +206,7 @@ test "a new run has to beat the saved ghost, and not the total that was saved be
   (saved, best) = each(
     (BestRun { seed: 2, total: 900, tape: "2.e96q1i14303" }, "65"),
     (BestRun { seed: 2, total: 900, tape: "2.e96q1i14" }, "65"),
-    (BestRun { seed: 2, total: 30, tape: careful.text() }, "2,249"),
+    (BestRun { seed: 2, total: 30, tape: careful.text() }, "2,135"),
   )
   tab = clock_in()
   tab.store(:local, "best-runs", "[{json.encode(saved)}]")

@@ -26,7 +26,7 @@ test "a ghost ends her shift exactly as it was played" {
 // If a change to the rules makes this fail, saved ghosts and links will play differently too. Raise
 // `edition` in tape.stet before you change what's expected.
 test "shift 2 still plays as it did when this edition began" {
-  expect Ghost.summon(2, autopilot_run(2).1)?.total == 2249
+  expect Ghost.summon(2, autopilot_run(2).1)?.total == 2135
 }
 
 type Outcome = paid_bonus | lost_bonus | walked_out
@@ -103,27 +103,27 @@ fn figures_of(happening: Happening, after: Shift) -> List<Int> {
 // The same goes for these, whose tapes are fixed, so that no autopilot can make up for the change.
 test "a careful shift's tape plays as it always has in this edition" {
   expect story_of(careful) == Story {
-    receipt: Receipt { pairs: 36, shoes: 1376, tips: 648, bonuses: 225, boxes_on_floor: 0 },
+    receipt: Receipt { pairs: 34, shoes: 1328, tips: 582, bonuses: 225, boxes_on_floor: 0 },
     tallest_pile: 4,
     spills: 0,
-    bumps: 2,
+    bumps: 1,
     walkouts: 0,
     parties: [:paid_bonus, :paid_bonus, :paid_bonus],
     part_handovers: 2,
-    fingerprint: 725309914,
+    fingerprint: 514955087,
   }
 }
 
 test "a greedy shift's tape plays as it always has in this edition" {
   expect story_of(greedy) == Story {
-    receipt: Receipt { pairs: 15, shoes: 620, tips: 269, bonuses: 50, boxes_on_floor: 8 },
+    receipt: Receipt { pairs: 13, shoes: 532, tips: 269, bonuses: 50, boxes_on_floor: 8 },
     tallest_pile: 6,
     spills: 9,
-    bumps: 5,
+    bumps: 3,
     walkouts: 7,
     parties: [:paid_bonus, :walked_out, :walked_out],
-    part_handovers: 5,
-    fingerprint: 829500868,
+    part_handovers: 4,
+    fingerprint: 543375749,
   }
 }
 
@@ -136,20 +136,20 @@ test "a reckless shift's tape plays as it always has in this edition" {
     walkouts: 4,
     parties: [:walked_out, :walked_out],
     part_handovers: 3,
-    fingerprint: 326445968,
+    fingerprint: 105509927,
   }
 }
 
 test "a busy shift's tape plays as it always has in this edition" {
   expect story_of(busy) == Story {
-    receipt: Receipt { pairs: 40, shoes: 1656, tips: 918, bonuses: 50, boxes_on_floor: 0 },
-    tallest_pile: 6,
-    spills: 21,
+    receipt: Receipt { pairs: 39, shoes: 1556, tips: 861, bonuses: 125, boxes_on_floor: 0 },
+    tallest_pile: 7,
+    spills: 36,
     bumps: 4,
     walkouts: 0,
-    parties: [:paid_bonus, :lost_bonus, :lost_bonus],
-    part_handovers: 1,
-    fingerprint: 761608407,
+    parties: [:paid_bonus, :paid_bonus, :lost_bonus],
+    part_handovers: 0,
+    fingerprint: 500953398,
   }
 }
 

@@ -35,11 +35,11 @@ pub const careful = Recording {
     "j21i16c61e144a158q1m72i23b61i6e216a283q1j108i5c1e85q1e34a60q1m60c61e216a22q1j108b121a90b1",
     "a177i2a1i2a1i1a1i1j1b1i13j23i15c61e120a140q1m60i25b31e168a82q1j84b31a4b26a32i1a1i11j7b1i7j22",
     "i16c61e72a72q1e72a171q1j72b121a250i1b1i14j22i16c1i7e181q1m91c61i6e216a268q1i73m35i6b61e72a13",
-    "q1e192a23q1i85m47i12e30m12e76q1j37c31e72a8q1i4q1j31b114j6b1i4j22i16c1e144a14q1i13m59c1e120",
-    "a73q1j60b91a31i8j10b1i5j22i16c61e48a385q1m24i19b31i1e85q1j43b31a189b1a4i6a1i8j10b1i5j22i16c1",
-    "e96a24q1m48c1i5e97m49i9b1i6e109q1j55b61a6i2j5b1j18i15c61i4e157q1e10a319q1i61m23i9b61e48a122",
-    "q1m24i5e144a172q1m72i8c61e216a88q1j108b121a214b1i15j2b2j1b1j1b1j1b1j1b2j1b1i7j21a7i16c61e257",
-    "q1i34q1j94b121a188b1a37i7a1i6j13b1i1j22i16c1e181q1m91i2b1e211q1j106c61e60q1e59a13",
+    "q1e192a23q1i1m131i20c1i1e253q1j127c1e25q1e23q1j25b89j13i15c1e123q1i3m59c1e120a12q1j60b91a61",
+    "i2j17b1j19i16c61e48a380q1m24i19b31e106m53i20c1e109q1j55b91a176b1a17i3a1i11j7b1i7j22i16c1e96",
+    "a28q1m48c1i5e99m50i9b1i6e109q1j55b61a6i2j12b1j11i15c61i4e157q1e10a320q1i61m23i9b61e48a122q1",
+    "m24i5e144a172q1m72i8c61e216a88q1j108b121a214b1i15j2b2j1b1j1b1j1b1j1b2j1b1i7j21a7i16c61e257q1",
+    "i34q1j94b121a188b1a37i7a1i6j13b1i1j22i16c1e181q1m91i2b1e201",
   ].join(""),
 }
 
@@ -48,15 +48,14 @@ pub const careful = Recording {
 pub const greedy = Recording {
   seed: 99_999_999,
   keys: [
-    "c31e120a95q1a140q1e9q1j65b91a111i3j13b1i2j22i16c61e205q1e34a28q1i42q1j77b121a190b1a29i1a1i12",
-    "j7b1i8j22i16e85q1j13m30c31e120a62q1e48a74q1j84b29i5c31i9e195i56q1m41i5b1i7e245q1j123b61a40b1",
-    "a121i9j2b1i12j22i16c31e186q1m94c31e192a37q1j49i44q1j2b61a123b1a153i7j9b1i6j22i6e253q1i44m83",
-    "c31i1e152m76i16b1i7e157q1m79c1i3e253q1i17e8a66i6q1m90i24c36i6e258q1i108m24i6b18e48q1m24i12c6",
-    "i6e234q1i96m24c66e48a174q1j24b126a48b6a216i6j24b6j192c66e240a240q1i30m90b66e192a6q1a204i6q1",
-    "m90i18c66e264a72q1i66m66i18b66e144a138q1a72q1m72i24c36e162q1e78a108i6q1i102m24c6e48a42q1m24",
-    "c6i6e180m90i12b6i6e186q1j96b66a36b6a192i6j228c66e96a192q1a120q1m48i18b6e114q1j54m6b36i6e264",
-    "a30q1j132b66a84i6j90c66e168a120q1i66m18i24b66e48a186q1m24i18b6i12e234q1i24m96c6i6e162q1i24",
-    "m59",
+    "c31e120a95q1a140q1e9q1m65c1e144a53q1j72b91a144b1a47i12j4b1i11j15a11i6q1j122c61e214q1e25a41q1",
+    "j120b17i6b68e96a70m2e5m41i30c1i2e84m42i7b1i7e109q1i8m47b31e96a55q1j150c31e192a7q1m9a122q1m84",
+    "c1e32m16i3e225m113i1b1i7e246q1i5m119c1i3e229q1j115b61a40b1a152i7j5b1i10j17i21m83c31i1e152m76",
+    "i16b1i7e157q1m79c1i3e253q1i17e8a66i6q1m90i24c36i6e258q1i108m24i6b18e48q1m24i12c6i6e234q1i96",
+    "m24c66e48a174q1j24b126a48b6a216i6j24b6j192c66e240a240q1i30m90b66e192a6q1a204i6q1m90i18c66",
+    "e264a72q1i66m66i18b66e144a138q1a72q1m72i24c36e162q1e78a108i6q1i102m24c6e48a42q1m24c6i6e180",
+    "m90i12b6i6e186q1j96b66a36b6a192i6j228c66e96a192q1a120q1m48i18b6e114q1j54m6b36i6e264a30q1j132",
+    "b66a84i6j90c66e168a120q1i66m18i24b66e48a186q1m24i18b6i12e234q1i24m96c6i6e162q1i24m59",
   ].join(""),
 }
 
@@ -79,22 +78,23 @@ pub const reckless = Recording {
   ].join(""),
 }
 
-// She fetches four boxes at a time or more, and picks up what she spills, which costs her two
-// bonuses. She crashes into both bumpers, and waits at the counter until she's steady enough to
+// She fetches four boxes at a time or more, and picks up what she spills, which costs her the
+// last bonus. She crashes into both bumpers, and waits at the counter until she's steady enough to
 // sell.
 pub const busy = Recording {
-  seed: 112,
+  seed: 232,
   keys: [
-    "c1e133q1m67c1e157q1i56m23c61e48a21q1e48a18q1j48b39i23q1b61a40b1a255i3j91c31e144a11q1j53m19",
-    "i17b1e36q1j19b31a13b17a32i12j42c61e144a35m12e24a151q1m72i20e229q1i68m47b61e96a77q1e48a37q1",
-    "j72b1a7b23i14j22i16c31i13e253q1i32m9i63m23c1e25q1m13c1e192a165q1i49m47c1i8e60m30i7e85q1j43",
-    "b61a40b1a157i7j118c31e207q1j1e79a55q1j105e184q1j55i37m23b61e48a140q1j170c31e207q1j1i68m35i13",
-    "b61e72a41q1m36i8c12i22q1c61e96a1q1a248q1m48i22b1i22q1b7i7e133q1m67c1i3e253q1j127b36i8q1b46",
-    "a150b1a76i11j8b1a22q1i5j26i28q1i3q1i2q1j260c61e168a11e17q1i4a176q1j41i8m35i18b61e72a76q1a127",
-    "q1j36b1a26b4i15j239c61e120a50q1j8m52i29b31i4e97q1a9i1a16m48i15e217q1i62m47b1e89q1m45b1e120",
-    "a16q1m60i13c31e240a80q1i61m59i7b1e147m74i4c1i7e157q1i20m59c61e120a38q1j60b3i24q1i6q1i2q1i2q2",
-    "b61a15i5q1i5q1i3q1i4q1i3q1b1i13q1i4q1b41a99b1a120i9j19b1a21q1j16i16c61e120a210q1e14i26a95q1",
-    "m36i16e245q1i76m47b61e96a250q1j48b13j188c42e96a83q1j18m30i16b31e144a16q1j2",
+    "c1e182m91i2e229q1i32m83c61e168a116q1i7a29q1e61q1j103b61a64b1a222i4j159c61e179i12q1e125a49q1",
+    "j52m80i17b31e112i26q1e53a49q1j48b31a49b1a103i10j22i16c31e120a35q1e120a66q1i73m47i6b31e19m10",
+    "i26c9i14b54a19q1e91q1i23m23i19c10i14b53a19q1i26c61e6m3i24e146m69e161q1i20m59c1e48a102q1i1m23",
+    "c31e48a19q1m24i29b8i14q1b68e120a20q1j60b1a34i5j57c61e96a92q1m48i29b31e216a33q1e7q1j104m8i10",
+    "c31i4e241q1j121b91a126i3j84e14q1m8c31e122q1e45a173q1m84i7b1e253q1j127b61a40b1a28i13j19b1a21",
+    "q1j17i16c31i11e179m90c1i10e61q1e95q1m79c61e240a83q1e6q1j50i71q1j2b46i2q1i5q1b8i6q1b21a75b1",
+    "a189i6j116c61e48a26q1j24b80e157q1j79b3i15e46q1m24c31e72a11q1a144q1i1m35i15b9i14c8a46q2i12b14",
+    "i14c3a46q2i12b16i14c1a46q2i12b16i14c1a46q2i12b16i14c1a45q2i12b17i14c1a47q2i12b16i14c1a48q2",
+    "i12b15i14c2a45q2i12b17i14c1a48q2i12b15i14c2a47q2i12b16i14c1a47q2i12b16i14c1a46q2i10b17i11q1",
+    "i5q1b61e72a215q1e48a88q1j145c61e72a107q1m36i18e229q1i8m107b1e205q1i8m95b61e192a3q1j61i32q2",
+    "j138c1i5e195q1j38m60c61e119i18m42i16e241q1i86m35b41i20e205q1i14",
   ].join(""),
 }
 

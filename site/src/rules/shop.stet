@@ -166,15 +166,19 @@ fn Shop.choose_party_order(self, size: Int) -> List<Pair>? {
   none
 }
 
-fn Shop.choose_in_style(self, style: Style, start: Int) -> Pair? {
-  claim if result is some(pair) {
-    pair.style == style and @stock.has(pair) and not @is_ordered(pair)
-  }
+// This goes by the pair and not by the box, so that selling one box of two changes no party's
+// order.
+fn Shop.choose_in_style(self, style: Style, start: BoxId) -> Pair? {
+  claim if result is some(pair) { @can_supply(style, pair) }
+  claim if @can_supply(style, @stock.boxes[start].pair) { result == @stock.boxes[start].pair }
 
-  onward =
-    @stock.boxes[start..].first_where(box => box.pair.style == style and @can_be_ordered(box))
+  onward = @stock.boxes[start..].first_where(box => @can_supply(style, box.pair))
   if onward is some(box) { return box.pair }
-  @stock.boxes.first_where(box => box.pair.style == style and @can_be_ordered(box))?.pair
+  @stock.boxes.first_where(box => @can_supply(style, box.pair))?.pair
+}
+
+fn Shop.can_supply(self, style: Style, pair: Pair) -> Bool {
+  pair.style == style and @stock.has(pair) and not @is_ordered(pair)
 }
 
 // The size of the next party, if it's due.

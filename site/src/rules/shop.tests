@@ -121,6 +121,21 @@ test "only a pair that can't be ordered gives way, and to another style only if 
   expect Set.of(order.map(pair => pair.style)).size == size
 }
 
+test "a party's pair doesn't give way while either of its boxes is unsold" (seed: u32) {
+  size = each(2..=4)
+  var shop = Shop(seed), sold = Set<Pair>()
+  wished = shop.choose_party_order(size)
+  is_from_the_right = each(false, true)
+  for count in 0..room.slot_count {
+    id = if is_from_the_right { room.slot_count - 1 - count } else { count }
+    if not sold.add(shop.stock.boxes[id].pair) { continue }
+    _ = shop.stock.grab(room.slot_center(id))
+    _ = shop.stock.release(0, :sold)
+  }
+
+  expect shop.choose_party_order(size) == wished
+}
+
 test "if stock can't fill a party's order, a single customer comes and the party stays due" {
   var shop = Shop(1)
   last_heels = Pair { style: :heels, half_sizes: 12 }
