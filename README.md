@@ -56,7 +56,7 @@ pause and mute. A break starts by itself when the tab is hidden or its window lo
   for it. If stock can't fill the order, a single customer comes and the party stays due.
 - Its pairs depend on the shift's number and on which party it is, so a player and a ghost get the
   same. Only a pair that can't be ordered gives way: to the next in its bay, or to another style if
-  that bay has none. Single customers have a sequence of orders of their own, which parties don't use up.
+  that bay has none. Single customers have their own sequence of orders, which parties don't use up.
 - A party buys only if her pile has all of its pairs. Until then its boxes stay in her arms, in the
   same order, and she hands over the rest. Once it has walked out, they're unwanted like any others.
 - Of two boxes of one wanted pair, the upper is sold or kept, and the lower goes back.
@@ -66,6 +66,8 @@ pause and mute. A break starts by itself when the tab is hidden or its window lo
   its pairs falls while it waits, though the party still buys. No other fall matters.
 - While she holds part of a party's order and nothing that would sell, the advice is to fetch the
   rest, in place of the advice to ride back or brake.
+- A party's boxes are lit in gold with a row of its faces, and are diamonds on the map. It goes by
+  "Party of 3" on its card and on the receipt, and its bonus is a line apart from the tips.
 
 ## The rules that it keeps
 
@@ -78,6 +80,17 @@ from the code, so those numbers are only tested.
   A pair counts as in stock if one of its boxes is unsold, even in her arms or on the floor. No two
   customers wait for the same pair. Whoever comes is let in, if there's a spot and a pair to order.
   When they come is only tested. (shop.stet)
+- Parties come in order, once each and never early, and a party's pairs are all of different styles.
+  That a party does come when it's due, and that its pairs are the same in any run of the shift, are
+  only tested. (shop.stet)
+- **A party buys all of its pairs in one handover, or none of them.** Nobody who's still waiting has
+  bought anything. (shop.stet, handover.stet, shift.stet)
+- **She never sends back her only box of a pair that someone is waiting for.** If one goes back, a box
+  of that pair from higher in her pile was sold or kept. (handover.stet, shift.stet)
+- **A bonus is paid once, to a party that's served, and just if none of its pairs fell while it
+  waited.** It's on offer from when the party comes until such a box falls. Each sale carries $25 of
+  it if it's still on offer, and nothing otherwise, and nobody is sold a pair twice. Adding the sales
+  up for the till is only tested. (shop.stet, shift.stet)
 - **Each box is on a shelf, in her arms, on the floor or sold, and never in two places.** There are
   always 180 boxes, and each has one place. Her pile lists just the boxes that are in her arms, and
   the sales list just those that are sold, once each. A box moves only by way of her arms, and a sold
@@ -97,17 +110,19 @@ from the code, so those numbers are only tested.
   does. How far a jolt rocks her, how she steadies and where a box lands are only tested.
   (sway.stet, shift.stet)
 - **She hands nothing over within a second of a crash,** which is on its own tick and the next 119.
-  **At any other time, she hands over her whole pile at the counter,** and sells nowhere else. That's
-  on the bottom rung, over the rug and going slowly. (ladder.stet, shift.stet)
-- **A customer goes only with their shoes, or after 40 seconds,** and nobody waits longer than that.
+  **At any other time, she hands over her whole pile at the counter, but for part of a party's order,**
+  and sells nowhere else. That's on the bottom rung, over the rug and going slowly. What she keeps
+  stays in the same order. (ladder.stet, handover.stet, shift.stet)
+- **A customer goes only with all of their shoes, or after 40 seconds,** and nobody waits longer than that.
   (shop.stet, shift.stet)
 - **The clock moves on by one tick until closing,** and after that nothing changes. (shift.stet)
-- A box that's handed over isn't sent back while someone is waiting for that pair. (shop.stet)
-- The advice is "Shaken!" just when she's shaken, on the rug and holding boxes. (coach.stet)
+- The advice is "Shaken!" just when she's shaken, on the rug and holding boxes. It's to ride back
+  or brake only if something would sell, and to fetch the rest only if nothing would. That it does
+  say so then is only tested. (coach.stet)
 - Every slot, and every spot where a box can land, is in reach from some place on the rail and some
   rung. (ladder.stet)
-- A receipt's total is its shoes and tips, less $10 for each box on the floor, and is never negative.
-  Adding up those three figures is only tested. (receipt.stet)
+- A receipt's total is its shoes, tips and bonuses, less $10 for each box on the floor, and is never
+  negative. Adding up those four figures is only tested. (receipt.stet)
 - No ghost is made from a tape that doesn't name this edition of the rules. That a whole tape of
   this edition does make one is only tested. Raising the edition is left to whoever changes the rules.
   (ghost.stet)
@@ -118,13 +133,15 @@ from the code, so those numbers are only tested.
 
 The rest is only tested:
 
-- Prices, tips, handovers, walkouts and the receipt's sums are compared, at every tick of whole
-  shifts, with books that are kept apart from the game's. (audit.tests)
-- A ghost replays her shift exactly. Four fixed tapes, which between them have a pile of 17, spills
-  and crashes, have to play the same throughout an edition, tick for tick. (recordings.tests,
-  ghost.tests)
+- Prices, tips, bonuses, handovers, arrivals, walkouts and the receipt's sums are compared, at every
+  tick of whole shifts, with books that are kept apart from the game's. (audit.tests)
+- A ghost replays her shift exactly. Four fixed tapes, which between them have a pile of 17, spills,
+  crashes, and parties that pay a bonus, lose it and walk out, have to play the same throughout an
+  edition, tick for tick. (recordings.tests, ghost.tests)
 - Three of those tapes are typed into the page, which has to draw the same boxes as the rules have,
   and give the right receipt, link and saved run. (game.tests)
+- With parties of three and four waiting, the cards are measured in Chromium at five sizes of window.
+  So is a pile of five on the top rung, at four. (orders.tests, stage.tests)
 - Links, saving, the controls, the clock's pace and the rest of what's drawn have examples.
 - Scripts drive the built page in Chromium, where its window loses the focus, the browser itself
   refuses to copy a link, and keys come as other layouts send them. What takes the focus is a frame,
