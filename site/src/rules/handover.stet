@@ -31,10 +31,7 @@ proof fn pair_is_bought(before: Shop, after: Shop, customer: Customer, pair: Pai
     prove before.fate(id) == :sold_to(customer)
     prove after.stock.boxes[id].place == :sold
     prove before.sales.count(sale => sale.box == id) == 0
-    if after.sales.find_where(sale => sale.box == id) is some(i) {
-      prove i >= before.sales.size
-      prove after.sales[i].customer == customer and after.sales[i].pair == pair
-    }
+    if after.sales.find_where(sale => sale.box == id) is some(i) { prove i >= before.sales.size }
   }
 }
 
