@@ -110,9 +110,9 @@ from the code, so those numbers are only tested.
   does. How far a jolt rocks her, how she steadies and where a box lands are only tested.
   (sway.stet, shift.stet)
 - **She hands nothing over within a second of a crash,** which is on its own tick and the next 119.
-  **At any other time, she hands over her whole pile at the counter, but for part of a party's order,**
-  and sells nowhere else. That's on the bottom rung, over the rug and going slowly. What she keeps
-  stays in the same order. (ladder.stet, handover.stet, shift.stet)
+  **At any other time, she hands over her whole pile at the counter, but for part of a party's
+  order,** and sells nowhere else. That's on the bottom rung, over the rug and going slowly. What she
+  keeps stays in the same order. (ladder.stet, handover.stet, shift.stet)
 - **A customer goes only with all of their shoes, or after 40 seconds,** and nobody waits longer than that.
   (shop.stet, shift.stet)
 - **The clock moves on by one tick until closing,** and after that nothing changes. (shift.stet)

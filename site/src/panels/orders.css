@@ -83,7 +83,15 @@ strong { grid-area: order; font: 700 1.25em / 1.1 var(--font-heading); }
 .pair strong { display: block; font-size: var(--pair-size, 0.88em); }
 
 .carried strong { letter-spacing: -0.03em; }
-.tick { position: absolute; inset: 0 0.1em 0 auto; display: grid; align-items: center; font-size: 0.65em; }
+
+.tick {
+  position: absolute;
+  inset: 0 0.1em 0 auto;
+  display: grid;
+  align-items: center;
+  font-size: 0.65em;
+}
+
 .tick :global(svg) { stroke-width: 4; }
 .carried { background: #1c7a45; color: white; }
 

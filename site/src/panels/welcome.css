@@ -25,7 +25,14 @@ li {
   transition: background 0.2s, border-color 0.2s;
 }
 
-.parties { grid-column: 1 / -1; display: flex; align-items: baseline; gap: 0.7rem; padding-block: 0.3rem; }
+.parties {
+  grid-column: 1 / -1;
+  display: flex;
+  align-items: baseline;
+  gap: 0.7rem;
+  padding-block: 0.3rem;
+}
+
 .parties h3 { margin: 0; }
 li.now { border-color: var(--brass); background: #1f4a44; }
 

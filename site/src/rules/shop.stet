@@ -75,6 +75,8 @@ pub type Shop {
   claim every customer in @waiting { customer.number < @admitted }
   claim every sale in @sales { sale.customer.number < @admitted }
   claim every number in @let_down { number < @admitted }
+  // No party is skipped or comes again, since only letting one in moves their count.
+  claim every method except [admit] { @parties == old @parties }
 
 spec fn are_apart(one: Customer, other: Customer) -> Bool {
   one.number != other.number and every pair in one.order { not other.order.has(pair) }
