@@ -45,24 +45,31 @@ pause and mute. A break starts by itself when the tab is hidden or its window lo
 - A ghost does exactly what her player did, or there's no ghost. So a saved run and a link say which
   edition of the rules they were played under, and one from another edition, or from before editions,
   makes none. The welcome says so of such a link, if it's otherwise whole, and you race your own ghost
-  if you have one. Such a saved run keeps no new run out. Parties began the second edition.
+  if you have one. Such a saved run keeps no new run out. Parties began the second edition, and twins
+  the third.
 
 ### Parties
 
 - A party of two is due at 20 seconds, one of three at 50, and one of four at 80. From then, it comes
   at the first moment that a customer would, in that customer's place. They come in order, and once
   each. A party takes one spot, waits 40 seconds, and counts as one walkout.
-- It orders a pair for each member, all of different styles. Each is in stock, and nobody else waits
-  for it. If stock can't fill the order, a single customer comes and the party stays due.
+- It orders a pair for each member, all of different styles, except that the first two of the party of
+  four are twins, who look alike and want a box each of one pair. Each pair is in stock, and nobody
+  else waits for it. If stock can't fill the order, a single customer comes and the party stays due.
 - Its pairs depend on the shift's number and on which party it is, so a player and a ghost get the
   same. Only a pair that can't be ordered gives way: to the next in its bay, or to another style if
   that bay has none. Single customers have their own sequence of orders, which parties don't use up.
-- A party buys only if her pile has all of its pairs. Until then its boxes stay in her arms, in the
+- The twins can order a pair only if both of its boxes are unsold, since they could never be served
+  otherwise. So theirs gives way once either box is sold, and anyone else's only once both are.
+- A party buys only if her pile has a box for each member. Until then its boxes stay in her arms, in the
   same order, and she hands over the rest. Once it has walked out, they're unwanted like any others.
-- Of two boxes of one wanted pair, the upper is sold or kept, and the lower goes back.
-- Each pair is a sale with the usual price and tips. The armload tip counts the pairs that were sold
+- Of two boxes of one wanted pair, the upper is sold or kept, and the lower goes back. If it's the
+  twins' pair, both are sold or kept.
+- The card shows the twins' pair twice, and marks one for each box of it that's in her arms. While she
+  holds just one, the other is still wanted.
+- Each box is a sale with the usual price and tips. The armload tip counts the boxes that were sold
   from above it in that handover, to anyone.
-- A party that's served also pays a bonus of $25 a pair. All of that is lost if either box of any of
+- A party that's served also pays a bonus of $25 a member. All of that is lost if either box of any of
   its pairs falls while it waits, though the party still buys. No other fall matters.
 - While she holds part of a party's order and nothing that would sell, the advice is to fetch the
   rest, in place of the advice to ride back or brake.
