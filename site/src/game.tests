@@ -58,8 +58,14 @@ fn expect_drawn(tab: BrowserTab, plain: Shift) {
   expect tab.texts(css(".fallen text")) == fallen.map(box => box.pair.size_label())
   expect tab.count(css(".shelved .carton")) == stock.boxes.count(box => box.place == :shelf)
   parties = plain.shop.waiting.filter(customer => customer.is_party())
-  carried = parties.flat_map(party => party.order).filter(pair => stock.is_carried(pair))
-  expect tab.texts(css(".pair.carried strong")) == carried.map(pair => pair.label())
+
+  // Each box in her arms marks one line of a card at most.
+  var unused = stock.armload.map(id => stock.boxes[id].pair), marked = List<Text>()
+  for pair in parties.flat_map(party => party.order) {
+    if unused.find(pair) is some(at) { marked.push(unused.remove(at).label()) }
+  }
+
+  expect tab.texts(css(".pair.carried strong")) == marked
 }
 
 test "a busy shift's receipt has all 39 sales" {

@@ -57,7 +57,7 @@ view PartyOrder(party: Customer, mood: Mood, shop: Shop) {
   }
   <div class="pairs">
     for member, pair in party.order key member {
-      is_carried = shop.stock.is_carried(pair)
+      is_carried = shop.has_box_for(party, member)
       <span class="pair style-{pair.style.name}" class.carried={is_carried}>
         <strong>{pair.label()}</strong>
         if is_carried { <span class="tick"><Tick/></span> }

@@ -52,7 +52,7 @@ fn would_spill(shift: Shift, asked: Controls) -> Bool {
 fn next_box(shift: Shift) -> Point? {
   stock = shift.shop.stock
   customer = try shift.shop.waiting.first_where(waiting => not shift.shop.can_serve(waiting))
-  pair = try customer.order.first_where(ordered => not stock.is_carried(ordered))
+  pair = try customer.order.first_where(ordered => not shift.shop.has_enough(customer, ordered))
   stock.center(try stock.boxes.find_where(box => box.pair == pair and box.place != :sold))
 }
 

@@ -16,10 +16,12 @@ const names: List<Text> = [
 ]
 
 // Customers are numbered in the order that they come in. `spot` is where they stand. A party is one
-// customer, whose order has a pair for each of its members.
+// customer, whose order has a pair for each of its members. Twins have the same one.
 pub data Customer { key number: Int, spot: Int, order: List<Pair>, arrived_at: Int }
 
 pub fn Customer.is_party(self) -> Bool { @order.size > 1 }
+
+pub fn Customer.boxes_wanted(self, pair: Pair) -> Int { @order.count(ordered => ordered == pair) }
 
 pub fn Customer.name(self) -> Text {
   if @is_party() { "Party of {@order.size}" } else { names[@number % names.size] }

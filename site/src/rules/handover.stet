@@ -12,68 +12,36 @@ pub proof fn orders_are_bought_whole(before: Shop, after: Shop, customer: Custom
   } else {
     after.waiting.has(customer)
   }
-
-  if before.can_serve(customer) {
-    prove every pair in customer.order {
-      any sale in after.sales { sale.customer == customer and sale.pair == pair }
-    } by {
-      pair_is_bought(before, after, customer, pair)
-    }
-  }
 }
 
-proof fn pair_is_bought(before: Shop, after: Shop, customer: Customer, pair: Pair) {
-  require is_handover(before, after) and before.waiting.has(customer)
-  require before.can_serve(customer) and customer.order.has(pair)
-  claim any sale in after.sales { sale.customer == customer and sale.pair == pair }
-
-  if before.stock.uppermost(pair) is some(id) {
-    prove before.fate(id) == :sold_to(customer)
-    prove after.stock.boxes[id].place == :sold
-    prove before.sales.count(sale => sale.box == id) == 0
-    if after.sales.find_where(sale => sale.box == id) is some(i) { prove i >= before.sales.size }
-  }
-}
-
-// If a box of this pile went back though someone wanted its pair, one above it was sold or kept.
+// A box of this pile went back only if, for each person who wanted its pair, one above it was sold
+// or kept.
 pub spec fn keeps_wanted_pairs(waiting: [Customer], pile: [BoxId], after: Stock) -> Bool {
   every level, id in pile {
     pair = after.boxes[id].pair
-    if after.boxes[id].place == :shelf and (any customer in waiting { customer.order.has(pair) }) {
-      any above in level + 1..pile.size {
-        after.boxes[pile[above]].pair == pair and after.boxes[pile[above]].place is :arms | :sold
+    if after.boxes[id].place == :shelf {
+      every customer in waiting {
+        sold_or_kept(pile[level + 1..], pair, after) >= customer.boxes_wanted(pair)
       }
     }
   }
+}
+
+spec fn sold_or_kept(ids: [BoxId], pair: Pair, stock: Stock) -> Int {
+  ids.count(id => stock.boxes[id].pair == pair and stock.boxes[id].place is :arms | :sold)
 }
 
 pub proof fn wanted_pairs_are_kept(before: Shop, after: Shop) {
   require is_handover(before, after)
   claim keeps_wanted_pairs(before.waiting, before.stock.armload, after.stock)
-
-  pile = before.stock.armload
-  prove every level, id in pile {
-    pair = after.stock.boxes[id].pair
-    if after.stock.boxes[id].place == :shelf and before.is_ordered(pair) {
-      any above in level + 1..pile.size {
-        after.stock.boxes[pile[above]].pair == pair
-          and after.stock.boxes[pile[above]].place is :arms | :sold
-      }
-    }
-  } by {
-    if pile.find_last_where(held => before.stock.boxes[held].pair == before.stock.boxes[id].pair)
-        is some(top) {
-      prove before.stock.uppermost(before.stock.boxes[id].pair) == pile[top]
-    }
-  }
 }
 
-// Each box in her arms is for someone who wants another pair that she doesn't have.
+// Each box in her arms is for someone who wants another box that she doesn't have.
 pub spec fn holds_only_part_orders(waiting: [Customer], stock: Stock) -> Bool {
   every id in stock.armload {
     any customer in waiting {
       customer.order.has(stock.boxes[id].pair)
-        and not customer.order.all(pair => stock.is_carried(pair))
+        and not customer.order.all(pair => stock.boxes_carried(pair) >= customer.boxes_wanted(pair))
     }
   }
 }
@@ -84,9 +52,7 @@ pub proof fn only_part_orders_are_kept(before: Shop, after: Shop) {
   claim after.stock.armload
     == before.stock.armload.filter(id => after.stock.boxes[id].place == :arms)
 
-  prove every pair: Pair {
-    if after.stock.is_carried(pair) { before.stock.is_carried(pair) }
-  }
+  prove every pair: Pair { after.stock.boxes_carried(pair) <= before.stock.boxes_carried(pair) }
 
   prove every id in after.stock.armload { before.fate(id) == :kept }
   prove every id in before.stock.armload {

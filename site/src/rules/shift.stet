@@ -180,12 +180,12 @@ pub fn Shift.advance(edit self, controls: Controls) -> List<Happening> {
     @shop.stock.armload == pile.filter(id => @shop.stock.boxes[id].place == :arms)
   }
 
-  // A party buys all of its pairs in one handover, or none of them.
+  // A party buys a box for each of its members in one handover, or buys nothing.
   claim every customer in old @shop.waiting {
     has_bought_all(@shop.sales, customer) or has_bought_nothing(@shop.sales, customer)
   }
 
-  // She never sends back her only box of a pair that someone is waiting for.
+  // She never sends back a box that someone is waiting for, and so neither of the twins'.
   claim if is_open { keeps_wanted_pairs(old @shop.waiting, pile, @shop.stock) }
 
   // A party comes with its bonus on offer, and loses that just when a box of one of its pairs

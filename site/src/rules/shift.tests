@@ -386,3 +386,97 @@ test "a fall on the tick that a party comes doesn't cost its bonus, but one on t
   party = shift.shop.waiting[0]
   expect party.order.has(pair) and shift.shop.offers_bonus(party) == is_offered
 }
+
+// The rest are about the twins, with the party of four that comes in shift 77.
+
+const twin_boots = Pair { style: :boots, half_sizes: 23 }
+const their_slippers = Pair { style: :slippers, half_sizes: 15 }
+const their_order: List<Pair> = [twin_boots, twin_boots, their_slippers, loafers]
+
+fn with_twins() -> Shift { shift_with([their_order]) }
+
+fn Shift.twins_party(self) -> Customer {
+  @shop.waiting.first_where(customer => customer.order == their_order) else panic("they've gone")
+}
+
+fn Shift.marks(self) -> List<Bool> {
+  List.filled_by(4, member => @shop.has_box_for(@twins_party(), member))
+}
+
+fn Shift.wanted_boots(self) -> Int {
+  var wanted = 0
+  for id, box in @shop.stock.boxes {
+    if box.pair == twin_boots and @shop.wanted_by(id) == @twins_party() { wanted += 1 }
+  }
+
+  wanted
+}
+
+test "each of the twins' boxes is wanted until it's in her arms, and again if it falls" {
+  var shift = with_twins()
+  expect shift.marks() == [false, false, false, false] and shift.wanted_boots() == 2
+  _ = shift.fetch(twin_boots)
+  expect shift.marks() == [true, false, false, false] and shift.wanted_boots() == 1
+  upper = shift.fetch(twin_boots)
+  expect shift.marks() == [true, true, false, false] and shift.wanted_boots() == 0
+  expect shift.shop.offers_bonus(shift.twins_party())
+  expect shift.shop.drop_top(426_000) == upper and shift.shop.wanted_by(upper) is not none
+  expect shift.marks() == [true, false, false, false] and shift.wanted_boots() == 1
+  expect not shift.shop.offers_bonus(shift.twins_party())
+}
+
+test "with a box for just one twin, the party buys nothing and she's told to fetch the rest" {
+  var shift = with_twins()
+  for pair in [twin_boots, their_slippers, loafers] { _ = shift.fetch(pair) }
+  expect shift.advance(Controls {}).is_empty() and shift.shop.sales.is_empty()
+  expect shift.pile() == [twin_boots, their_slippers, loafers]
+  expect advise(shift, false).words == fetch_the_rest
+}
+
+test "each of the twins' boxes is a sale, with its own price and tips" {
+  var shift = with_twins()
+  for pair in [twin_boots, their_slippers, twin_boots, loafers] {
+    _ = shift.fetch(pair, is_flying: pair == twin_boots)
+  }
+
+  shift.tick = shift.twins_party().arrived_at + 21 * 120
+  expect shift.advance(Controls {}) is [:sold(_), :sold(_), :sold(_), :sold(_)]
+  expect shift.prices_and_tips() == [(36, 5), (60, 25), (20, 15), (60, 35)]
+  expect Receipt(shift.shop).bonuses == 100 and Receipt(shift.shop).takings() == 356
+  expect shift.pile().is_empty() and shift.shop.waiting.all(other => other.order != their_order)
+}
+
+test "she keeps both of the twins' boxes, but the lower of any other pair goes back" {
+  var shift = with_twins()
+  lower_slippers = shift.fetch(their_slippers)
+  for pair in [twin_boots, their_slippers, twin_boots] { _ = shift.fetch(pair) }
+  expect shift.advance(Controls {}) == [:reshelved(lower_slippers)]
+  expect shift.pile() == [twin_boots, their_slippers, twin_boots]
+  shift.hold(Controls {}, 4798)
+  expect shift.pile() == [twin_boots, their_slippers, twin_boots] and shift.shop.sales.is_empty()
+}
+
+test "whatever her pile, the twins' party buys four boxes or none, and no box of theirs goes back" (
+  picks: List<u8>,
+) {
+  var shift = with_twins()
+  for pick in picks {
+    pair = [twin_boots, their_slippers, loafers, heels][pick % 4]
+    if shift.pile().count(held => held == pair) < 2 { _ = shift.fetch(pair) }
+  }
+
+  pile = shift.pile()
+  boots_held = pile.count(held => held == twin_boots)
+  is_whole = boots_held == 2 and pile.has(their_slippers) and pile.has(loafers)
+  shift.hold(Controls {}, 1)
+  expect shift.shop.sales.size == (if is_whole { 4 } else { 0 })
+  expect shift.shop.stock.boxes.count(box => box.pair == twin_boots and box.place != :shelf)
+    == boots_held
+}
+
+test "once the twins have walked out, both of their boxes go back" {
+  var shift = shift_with([[boots, boots, heels, loafers]])
+  (lower, upper) = (shift.fetch(boots), shift.fetch(boots))
+  shift.hold(Controls {}, 4800)
+  expect shift.advance(Controls {}) == [:reshelved(upper), :reshelved(lower)]
+}

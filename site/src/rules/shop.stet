@@ -64,12 +64,9 @@ pub type Shop {
   claim every customer in @waiting { customer.order.size > 0 and are_unalike(customer.order) }
   // Nobody who's waiting has bought anything, so an order is never filled over two handovers.
   claim every customer in @waiting { has_bought_nothing(@sales, customer) }
-  // Nobody buys a pair twice, or pays its bonus twice.
-  claim every later in 0..@sales.size {
-    every earlier in 0..later {
-      @sales[earlier].customer != @sales[later].customer
-        or @sales[earlier].pair != @sales[later].pair
-    }
+  // Nobody buys more boxes of a pair than they ordered, or pays a bonus on more.
+  claim every sale in @sales {
+    boxes_bought(@sales, sale.customer, sale.pair) <= sale.customer.boxes_wanted(sale.pair)
   }
   // A newcomer's number has never been used.
   claim every customer in @waiting { customer.number < @admitted }
@@ -92,19 +89,25 @@ pub spec fn has_bought_nothing(sales: [Sale], customer: Customer) -> Bool {
   every sale in sales { sale.customer != customer }
 }
 
+pub spec fn boxes_bought(sales: [Sale], customer: Customer, pair: Pair) -> Int {
+  sales.count(sale => sale.customer == customer and sale.pair == pair)
+}
+
+// They've bought one box for each member, so twins have two of their pair.
 pub spec fn has_bought_all(sales: [Sale], customer: Customer) -> Bool {
   every pair in customer.order {
-    any sale in sales { sale.customer == customer and sale.pair == pair }
+    boxes_bought(sales, customer, pair) == customer.boxes_wanted(pair)
   }
 }
 
 pub fn Shop.new(seed: Int) -> Shop { Shop { seed, stock: Stock(seed) } }
 
-// The customer that she should fetch this box for, if she isn't carrying their pair already.
+// The customer that she should fetch this box for, unless she has as many of its pair as they want.
 pub fn Shop.wanted_by(self, id: BoxId) -> Customer? {
   box = @stock.boxes[id]
-  if box.place == :sold or @stock.is_carried(box.pair) { return none }
-  @ordered_by(box.pair)
+  if box.place is :arms | :sold { return none }
+  customer = try @ordered_by(box.pair)
+  if @has_enough(customer, box.pair) { none } else { customer }
 }
 
 fn Shop.ordered_by(self, pair: Pair) -> Customer? {
@@ -115,9 +118,20 @@ pub fn Shop.is_ordered(self, pair: Pair) -> Bool {
   @waiting.any(customer => customer.order.has(pair))
 }
 
+// Whether her pile has a box of this pair for each member who wants it.
+pub fn Shop.has_enough(self, customer: Customer, pair: Pair) -> Bool {
+  @stock.boxes_carried(pair) >= customer.boxes_wanted(pair)
+}
+
+// Whether her pile has a box for this member. The first box of the twins' pair is the first twin's.
+pub fn Shop.has_box_for(self, customer: Customer, member: Int) -> Bool {
+  pair = customer.order[member]
+  @stock.boxes_carried(pair) > customer.order[..member].count(earlier => earlier == pair)
+}
+
 // Whether her pile has all that this customer ordered.
 pub fn Shop.can_serve(self, customer: Customer) -> Bool {
-  customer.order.all(pair => @stock.is_carried(pair))
+  customer.order.all(pair => @has_enough(customer, pair))
 }
 
 fn Shop.can_be_ordered(self, box: ShoeBox) -> Bool {
@@ -296,8 +310,12 @@ pub type Fate = sold_to(Customer) | kept | sent_back
 
 pub fn Shop.fate(self, id: BoxId) -> Fate {
   pair = @stock.boxes[id].pair
-  if @stock.uppermost(pair) != id { return :sent_back }
   customer = @ordered_by(pair) else return :sent_back
+  level = @stock.armload.find(id) else return :sent_back
+
+  // An order is filled from the top of the pile, so a box is spare if there are enough above it.
+  above = @stock.count_among(@stock.armload[level + 1..], pair)
+  if above >= customer.boxes_wanted(pair) { return :sent_back }
   if @can_serve(customer) { :sold_to(customer) } else { :kept }
 }
 
@@ -350,12 +368,7 @@ pub fn Shop.hand_over(edit self, now: Int) -> List<Handover> {
   // She may stand here for many ticks with nothing to hand over, so those have to be cheap.
   if fates.all(fate => fate == :kept) {
     prove every id in pile { @fate(id) == :kept }
-    prove every customer in @waiting { not @can_serve(customer) } by {
-      if @can_serve(customer) and @stock.uppermost(customer.order[0]) is some(id) {
-        prove @fate(id) == :sold_to(customer)
-      }
-    }
-
+    prove every customer in @waiting { not @can_serve(customer) }
     return []
   }
 
@@ -374,16 +387,6 @@ pub fn Shop.hand_over(edit self, now: Int) -> List<Handover> {
     prove not pile[level + 1..].has(pile[level])
     match fate {
       :sold_to(customer) => {
-        // Only the uppermost box of a pair is ever sold, and this one hasn't been.
-        prove @stock.boxes[pile[level]].place == :arms
-        prove @sales.count(sale => sale.box == pile[level]) == 0
-        prove every sale in @sales { sale.box != pile[level] }
-        prove every i in 0..@sales.size {
-          @sales[i].customer != customer or @sales[i].pair != @stock.boxes[pile[level]].pair
-        } by {
-          cases i < (old @sales).size
-        }
-
         handovers.push(:sold(@sell(level, customer, now, pairs_sold)))
         pairs_sold += 1
       }
@@ -415,10 +418,10 @@ fn Shop.sell(edit self, level: Int, customer: Customer, now: Int, pairs_before: 
   sale
 }
 
-// They ordered this pair, have left the queue, and haven't been given it yet.
+// They ordered this pair, have left the queue, and haven't been given enough of it yet.
 spec fn can_buy(shop: Shop, customer: Customer, pair: Pair) -> Bool {
   customer.order.has(pair)
     and customer.number < shop.admitted
     and (every other in shop.waiting { not other.order.has(pair) })
-    and every sale in shop.sales { sale.customer != customer or sale.pair != pair }
+    and boxes_bought(shop.sales, customer, pair) < customer.boxes_wanted(pair)
 }

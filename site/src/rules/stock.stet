@@ -62,15 +62,16 @@ pub fn Stock.has(self, pair: Pair) -> Bool {
   @boxes.any(box => box.pair == pair and box.place != :sold)
 }
 
-pub fn Stock.is_carried(self, pair: Pair) -> Bool {
-  claim result == any id in 0..room.slot_count { @boxes[id] == ShoeBox { pair, place: :arms } }
-
-  @armload.any(id => @boxes[id].pair == pair)
+// How many of these boxes hold this pair.
+pub fn Stock.count_among(self, ids: [BoxId], pair: Pair) -> Int {
+  ids.count(id => @boxes[id].pair == pair)
 }
 
-// The highest box of this pair in her pile.
-pub fn Stock.uppermost(self, pair: Pair) -> BoxId? {
-  @armload.last_where(id => @boxes[id].pair == pair)
+pub fn Stock.boxes_carried(self, pair: Pair) -> Int {
+  claim (result > 0)
+    == any id in 0..room.slot_count { @boxes[id] == ShoeBox { pair, place: :arms } }
+
+  @count_among(@armload, pair)
 }
 
 // The middle of a box, if it's somewhere that she could take it from.
