@@ -53,7 +53,8 @@ fn next_box(shift: Shift) -> Point? {
   stock = shift.shop.stock
   customer = try shift.shop.waiting.first_where(waiting => not shift.shop.can_serve(waiting))
   pair = try customer.order.first_where(ordered => not shift.shop.has_enough(customer, ordered))
-  stock.center(try stock.boxes.find_where(box => box.pair == pair and box.place != :sold))
+  id = try stock.boxes.find_where(box => box.pair == pair and box.place is :shelf | :floor(_))
+  stock.center(id)
 }
 
 // If she flew past such a box, she'd crash before she could slide down and brake.

@@ -19,3 +19,12 @@ test "she serves a party, and keeps its bonus" {
   while shift.shop.waiting.first()?.number == 0 { _ = shift.advance(steer(shift)) }
   expect Receipt(shift.shop).bonuses == 25 * size
 }
+
+test "she serves a party with twins, and keeps its bonus" {
+  var rng = random.new(each(0..40))
+  pairs = rng.sample(Style.all, 3).map(style => Pair { style, half_sizes: rng.between(10, 24) })
+  var shift = shift_with([[pairs[0]] + pairs])
+  while shift.shop.waiting.first()?.number == 0 { _ = shift.advance(steer(shift)) }
+  expect shift.shop.sales.count(sale => sale.pair == pairs[0]) == 2
+  expect Receipt(shift.shop).bonuses == 100
+}
