@@ -26,8 +26,12 @@ table mouth(mood: Mood) -> Literal {
 
 pub fn coat_color(number: Int) -> Literal { coats[number % coats.size] }
 
-// The number that a member of a party gets their looks from. Someone who's alone is member 0.
-pub fn looks(customer: Customer, member: Int) -> Int { customer.number + 3 * member }
+// The number that a member of a party gets their looks from. Someone who's alone is member 0, and
+// the second twin takes after the first.
+pub fn looks(customer: Customer, member: Int) -> Int {
+  is_second_twin = member == 1 and customer.order[1] == customer.order[0]
+  customer.number + 3 * (if is_second_twin { 0 } else { member })
+}
 
 // The head is 34 across, round its origin.
 pub view Face(number: Int, mood: Mood = :calm, is_in_party: Bool = false) {

@@ -10,8 +10,9 @@ import ./drawing { move_to }
 // Something that has just happened, and where her hand was then.
 pub data News { key id: Int, happening: Happening, tick: Int, hand: Point }
 
-// A party's pairs are all sold on one tick, and it pays and leaves just once.
-pub fn stands_for_order(sale: Sale) -> Bool { sale.pair == sale.customer.order[0] }
+// A party's pairs are all sold on one tick, and it pays and leaves just once. Its first pair may be
+// the twins', which is sold twice, so this goes by its last.
+pub fn stands_for_order(sale: Sale) -> Bool { sale.customer.order.last() == sale.pair }
 
 fn paid_by(buyer: Customer, shop: Shop) -> Int {
   shop.sales.filter(sale => sale.customer == buyer).sum(sale => sale.paid())
