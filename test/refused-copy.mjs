@@ -22,7 +22,7 @@ for (const isRefused of [true, false]) {
     assert.equal(await tab.shows("Send this link"), isRefused);
     if (isRefused) {
       const link = await tab.ask(`document.querySelector(".closing input").value`);
-      assert.match(link, /^http:.+\/\?shift=2#ghost=2\.i\d+a\d+$/);
+      assert.match(link, /^http:.+\/\?shift=2#ghost=3\.i\d+a\d+$/);
     }
   });
 }

@@ -75,7 +75,7 @@ test "a busy shift's receipt has all 39 sales" {
   // A table would usually show just its first 25 rows.
   expect tab.count(css(".receipt tbody tr")) == 39
   expect tab.texts(css(".receipt dl div"))
-    == ["39 pairs $1,556", "Tips $861", "Party bonuses $125", "Total $2,542"]
+    == ["39 pairs $1,540", "Tips $805", "Party bonuses $125", "Total $2,470"]
 }
 
 test "a greedy shift's receipt has all 13 sales, and its link has every key that was pressed" {
@@ -134,11 +134,11 @@ test "a party pays in one sum, and leaves together with a box each" {
 test "a party's card marks what she holds, and shows at once that its bonus is lost" {
   set_time_limit(300s)
   (tick, marked, bonus) = each<(Int, List<Text>, Text)>(
-    (10_005, ["Loafers 5", "Sandals 6", "Heels 6"], "$100 bonus"),
-    (10_006, ["Loafers 5", "Sandals 6"], "Bonus lost"),
+    (10_009, ["Loafers 5", "Sandals 6"], "$100 bonus"),
+    (10_010, ["Loafers 5"], "Bonus lost"),
   )
   tab = perform(busy, last_tick: tick)
-  expect tab.texts(css(".pair strong")) == ["Loafers 5", "Sandals 6", "Slippers 8", "Heels 6"]
+  expect tab.texts(css(".pair strong")) == ["Loafers 5", "Loafers 5", "Sandals 6", "Slippers 8"]
   expect tab.texts(css(".pair.carried strong")) == marked and tab.texts(css(".bonus")) == [bonus]
 }
 

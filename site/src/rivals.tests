@@ -1,12 +1,14 @@
 import json
 import test_tabs { BrowserTab, css, wait }
 import ./helpers { clock_in, open_muted, position, sell_one_pair, sell_two_pairs, wait_for_closing }
-import ./rules/recordings { busy, careful, formerly_careful, greedy, reckless }
+import ./rules/recordings {
+  busy, careful, careful_before_twins, formerly_careful, greedy, reckless,
+}
 
 with test_tabs
 
 // She climbs four rungs, grabs, slides down, and sells for $30.
-const one_sale_link = "/?shift=2#ghost=2.e96q1i14303"
+const one_sale_link = "/?shift=2#ghost=3.e96q1i14303"
 
 fn verdict(tab: BrowserTab) -> List<Text> {
   wait_for_closing(tab)
@@ -68,7 +70,7 @@ test "a friend who opens the copied link races that run" {
 
 // The rules' own tests run as native code, and this runs them as the page's JavaScript.
 test "the fixed tapes' links come to the same totals in a browser" {
-  (recording, total) = each((careful, "2,135"), (greedy, "771"), (reckless, "751"), (busy, "2,542"))
+  (recording, total) = each((careful, "2,351"), (greedy, "771"), (reckless, "751"), (busy, "2,470"))
   tab = open_muted(recording.link())
   expect tab.texts(css(".rival")) == ["You'll race your friend's ghost, who took ${total}. Dismiss"]
 }
@@ -94,7 +96,7 @@ test "a friend's ghost can be dismissed, and a damaged one is explained" {
   tab = open_muted(one_sale_link)
   tab.click("Dismiss")
   expect tab.texts(css(".rival")) == ["Finish this shift, and you can race its ghost."]
-  tab.visit("/?shift=2#ghost=2.e96q1i14")
+  tab.visit("/?shift=2#ghost=3.e96q1i14")
   expect tab.has_text(css(".rival"), "This link's ghost can't be read.")
 }
 
@@ -103,7 +105,8 @@ const no_ghost = "Finish this shift, and you can race its ghost."
 
 test "a link and a saved run from earlier rules make no ghost, and keep no new run out" {
   set_time_limit(180s)
-  old_tape = each("", "1.") + formerly_careful.keys
+  old_tape =
+    each(formerly_careful.keys, "1.{formerly_careful.keys}", "2.{careful_before_twins.keys}")
   tab = open_muted("/?shift=2#ghost={old_tape}")
   tab.store(:local, "best-runs", `[{"seed":2,"total":1839,"tape":"` + old_tape + `"}]`)
   tab.reload()
@@ -132,10 +135,11 @@ test "a link is put down to other rules only if it's otherwise whole" {
     ("/?shift=2#ghost=a14400", other_rules),
     ("/?shift=2#ghost=0.a14400", other_rules),
     ("/?shift=2#ghost=1.a14400", other_rules),
-    ("/?shift=2#ghost=3.a14400", other_rules),
-    ("/?shift=2#ghost=22.a14400", other_rules),
+    ("/?shift=2#ghost=2.a14400", other_rules),
+    ("/?shift=2#ghost=4.a14400", other_rules),
+    ("/?shift=2#ghost=33.a14400", other_rules),
     ("/?shift=2#ghost=a144", unreadable),
-    ("/?shift=2#ghost=2.a144", unreadable),
+    ("/?shift=2#ghost=3.a144", unreadable),
     ("/?shift=2#ghost=1.a144", unreadable),
     ("/?shift=2#ghost=x.a14400", unreadable),
     ("/?shift=2#ghost=.a14400", unreadable),
@@ -147,17 +151,17 @@ test "a link is put down to other rules only if it's otherwise whole" {
 }
 
 test "a full list of runs from other rules has room for a new one, however much they took" {
-  (label, seed) = (each("", "1.", "3."), each(2, 201))
+  (label, seed) = (each("", "1.", "2.", "4."), each(2, 201))
   var runs =
     List.filled_by(200, i => BestRun { seed: i + 1, total: 1839, tape: label + careful.keys })
   expect saved_ghost(runs, seed) is none
-  keep_if_best(edit runs, BestRun { seed, total: 0, tape: "2.a14400" })
+  keep_if_best(edit runs, BestRun { seed, total: 0, tape: "3.a14400" })
   expect saved_ghost(runs, seed)?.total == 0 and runs.size == 200
 }
 
 test "typing the number of a shift that has a ghost brings her too" {
   tab = open_muted("/")
-  tab.store(:local, "best-runs", `[{"seed":2,"total":30,"tape":"2.e96q1i14303"}]`)
+  tab.store(:local, "best-runs", `[{"seed":2,"total":30,"tape":"3.e96q1i14303"}]`)
   tab.type("Shift no.", "2")
   tab.click("Clock in")
   expect tab.count(css(".specter, .ghost-till")) == 2
@@ -166,14 +170,14 @@ test "typing the number of a shift that has a ghost brings her too" {
 test "a friend's ghost comes before the player's own, who's back once she's dismissed" {
   tab = open_muted(careful.link())
   tab.store(:local, "best-runs", saved_runs([2]))
-  expect tab.texts(css(".rival")) == ["You'll race your friend's ghost, who took $2,135. Dismiss"]
+  expect tab.texts(css(".rival")) == ["You'll race your friend's ghost, who took $2,351. Dismiss"]
   tab.click("Dismiss")
   expect tab.texts(css(".rival")) == ["You'll race your ghost, who took $30."]
 }
 
 // What a browser holds after $30 runs of these shifts, oldest first.
 fn saved_runs(seeds: [Int]) -> Text {
-  runs = seeds.map(seed => `{"seed":` + "{seed}" + `,"total":30,"tape":"2.e96q1i14303"}`)
+  runs = seeds.map(seed => `{"seed":` + "{seed}" + `,"total":30,"tape":"3.e96q1i14303"}`)
   "[{runs.join(",")}]"
 }
 
@@ -204,9 +208,9 @@ test "with no room to save, there's still a ghost to race" {
 test "a new run has to beat the saved ghost, and not the total that was saved beside her" {
   set_time_limit(180s)
   (saved, best) = each(
-    (BestRun { seed: 2, total: 900, tape: "2.e96q1i14303" }, "65"),
-    (BestRun { seed: 2, total: 900, tape: "2.e96q1i14" }, "65"),
-    (BestRun { seed: 2, total: 30, tape: careful.text() }, "2,135"),
+    (BestRun { seed: 2, total: 900, tape: "3.e96q1i14303" }, "65"),
+    (BestRun { seed: 2, total: 900, tape: "3.e96q1i14" }, "65"),
+    (BestRun { seed: 2, total: 30, tape: careful.text() }, "2,351"),
   )
   tab = clock_in()
   tab.store(:local, "best-runs", "[{json.encode(saved)}]")
@@ -230,7 +234,7 @@ test "a link that has lost its shift's number has no ghost" {
 
 test "the ghost that's raced is the one in the address at the first move, whatever came before" {
   set_time_limit(300s)
-  idle_link = "/?shift=2#ghost=2.a14400"
+  idle_link = "/?shift=2#ghost=3.a14400"
   tab = open_muted(each("/", "/?shift=2", one_sale_link))
   tab.click("Clock in")
   if each(false, true) { tab.press("p") }
@@ -239,10 +243,10 @@ test "the ghost that's raced is the one in the address at the first move, whatev
     ("/?shift=2", ""),
     (one_sale_link, "$30"),
     (idle_link, "$0"),
-    ("/?shift=2#ghost=2.e96", ""),
+    ("/?shift=2#ghost=3.e96", ""),
     ("/?shift=2#ghost=a14400", ""),
-    ("/#ghost=2.a14400", ""),
-    ("/?shift=2x#ghost=2.a14400", ""),
+    ("/#ghost=3.a14400", ""),
+    ("/?shift=2x#ghost=3.a14400", ""),
   )
   tab.visit(link)
   for way_in in ["Clock in", "Back to work"] {

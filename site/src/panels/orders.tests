@@ -38,8 +38,8 @@ test "with two parties and two single customers, all nine pairs can be read on a
   set_time_limit(240s)
   tab = crowded_counter()
   expect tab.texts(css(".orders strong")) == [
-    "Heels 5½!", "Boots 10!", "Loafers 6", "Sneakers 11½", "Boots 9½", "Loafers 11", "Slippers 11½",
-    "Sandals 6", "Sneakers 10½",
+    "Heels 5½!", "Boots 10!", "Loafers 6", "Sneakers 11½", "Boots 9½", "Loafers 11", "Loafers 11",
+    "Slippers 11½", "Sandals 6",
   ]
   expect tab.texts(css(".party small, .bonus"))
     == ["Party of 3", "$75 bonus", "Party of 4", "$100 bonus"]

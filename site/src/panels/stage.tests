@@ -31,12 +31,12 @@ test "parties stand in groups, and their boxes are marked apart on the wall and 
   set_time_limit(120s)
   tab = crowded_counter()
   expect tab.count(css(".arriving")) == 4 and tab.count(css(".arriving .coat")) == 9
-  expect tab.count(css(".wanted")) == 18 and tab.count(css(".wanted.for-party")) == 14
+  expect tab.count(css(".wanted")) == 16 and tab.count(css(".wanted.for-party")) == 12
 
   // Each box shows as many heads as there are in its party.
-  expect tab.count(css(".for-party .head")) == 6 * 3 + 8 * 4
+  expect tab.count(css(".for-party .head")) == 6 * 3 + 6 * 4
   tab.resize(390, 800)
-  expect tab.count(css(".wall-map polygon")) == 14 and tab.count(css(".wall-map circle")) == 4
+  expect tab.count(css(".wall-map polygon")) == 12 and tab.count(css(".wall-map circle")) == 4
 }
 
 test "on the top rung, a pile of five shows whole" {

@@ -75,14 +75,24 @@ fn Books.enter_ride(edit self, news: [Happening], now: Int, was_fast: Bool, shop
   }
 }
 
+fn twins_pair(customer: Customer) -> Pair? {
+  if customer.order.size == 4 { customer.order[0] } else { none }
+}
+
+fn is_enough(held: [Pair], customer: Customer) -> Bool {
+  if twins_pair(customer) is some(pair) and held.count(other => other == pair) < 2 { return false }
+  customer.order.all(pair => held.has(pair))
+}
+
 // What has to happen at the counter, from the top of the pile down.
 fn Books.hand_over(edit self, now: Int) -> List<Happening> {
   held = @pile.map(carried => @pairs[carried.id])
-  buyers = @waiting.filter(customer => customer.order.all(pair => held.has(pair)))
+  buyers = @waiting.filter(customer => is_enough(held, customer))
   var due = List<Happening>(), above = List<Pair>(), kept = List<Carried>()
   while @pile.pop() is some(top) {
     pair = @pairs[top.id]
-    if above.has(pair) or @waiting.all(customer => not customer.order.has(pair)) {
+    is_spare = above.has(pair) and @waiting.all(customer => twins_pair(customer) != pair)
+    if is_spare or @waiting.all(customer => not customer.order.has(pair)) {
       @places[top.id] = :shelf
       due.push(:reshelved(top.id))
     } else if buyers.first_where(customer => customer.order.has(pair)) is some(buyer) {
@@ -140,8 +150,14 @@ fn Books.enter_door(edit self, news: [Happening], tick: Int) {
   expect newcomer.order.size == (if is_party_due { 2 + @parties } else { 1 })
   expect newcomer.arrived_at == tick and 0 <= newcomer.spot < 4
   expect @waiting.all(other => other.spot != newcomer.spot)
+  if twins_pair(newcomer) is some(pair) {
+    expect newcomer.order[1] == pair
+    expect every id in 0..180 { @pairs[id] != pair or @places[id] != :sold }
+  }
+
   for pair in newcomer.order {
-    expect newcomer.order.count(other => other.style == pair.style) == 1
+    members = if twins_pair(newcomer) == pair { 2 } else { 1 }
+    expect newcomer.order.count(other => other.style == pair.style) == members
     expect @waiting.all(other => not other.order.has(pair))
     expect any id in 0..180 { @pairs[id] == pair and @places[id] != :sold }
   }

@@ -1,5 +1,7 @@
 import ./autopilot
-import ./recordings { Recording, busy, careful, formerly_careful, greedy, reckless }
+import ./recordings {
+  Recording, busy, careful, careful_before_twins, formerly_careful, greedy, reckless,
+}
 import ./shift { Happening }
 
 // A whole shift of the autopilot's, and the text of its tape.
@@ -26,7 +28,7 @@ test "a ghost ends her shift exactly as it was played" {
 // If a change to the rules makes this fail, saved ghosts and links will play differently too. Raise
 // `edition` in tape.stet before you change what's expected.
 test "shift 2 still plays as it did when this edition began" {
-  expect Ghost.summon(2, autopilot_run(2).1)?.total == 2135
+  expect Ghost.summon(2, autopilot_run(2).1)?.total == 2351
 }
 
 type Outcome = paid_bonus | lost_bonus | walked_out
@@ -43,6 +45,7 @@ data Story {
   parties: List<Outcome>,
   // The handovers that left her with some of a party's boxes.
   part_handovers: Int,
+  sold_to_twins: Int,
   fingerprint: Int,
 }
 
@@ -73,17 +76,19 @@ fn story_of(recording: Recording, last_tick: Int = closing_tick) -> Story {
     walkouts,
     parties,
     part_handovers,
+    sold_to_twins: played.shop.sales.count(sale => sale.customer.boxes_wanted(sale.pair) == 2),
     fingerprint,
   }
 }
 
 fn outcome_of(happening: Happening) -> Outcome? {
   match happening {
-    :sold(sale) if sale.customer.order.get(1) == sale.pair => if sale.bonus > 0 {
-      :paid_bonus
-    } else {
-      :lost_bonus
-    }
+    :sold(sale)
+      if sale.customer.is_party() and sale.customer.order.last() == sale.pair => if sale.bonus > 0 {
+        :paid_bonus
+      } else {
+        :lost_bonus
+      }
     :walked_out(leaver) if leaver.is_party() => :walked_out
     else => none
   }
@@ -103,14 +108,15 @@ fn figures_of(happening: Happening, after: Shift) -> List<Int> {
 // The same goes for these, whose tapes are fixed, so that no autopilot can make up for the change.
 test "a careful shift's tape plays as it always has in this edition" {
   expect story_of(careful) == Story {
-    receipt: Receipt { pairs: 34, shoes: 1328, tips: 582, bonuses: 225, boxes_on_floor: 0 },
-    tallest_pile: 4,
+    receipt: Receipt { pairs: 38, shoes: 1456, tips: 670, bonuses: 225, boxes_on_floor: 0 },
+    tallest_pile: 5,
     spills: 0,
     bumps: 1,
     walkouts: 0,
     parties: [:paid_bonus, :paid_bonus, :paid_bonus],
-    part_handovers: 2,
-    fingerprint: 514955087,
+    part_handovers: 1,
+    sold_to_twins: 2,
+    fingerprint: 188685818,
   }
 }
 
@@ -123,7 +129,8 @@ test "a greedy shift's tape plays as it always has in this edition" {
     walkouts: 7,
     parties: [:paid_bonus, :walked_out, :walked_out],
     part_handovers: 4,
-    fingerprint: 543375749,
+    sold_to_twins: 0,
+    fingerprint: 4776257,
   }
 }
 
@@ -136,20 +143,22 @@ test "a reckless shift's tape plays as it always has in this edition" {
     walkouts: 4,
     parties: [:walked_out, :walked_out],
     part_handovers: 3,
-    fingerprint: 105509927,
+    sold_to_twins: 0,
+    fingerprint: 948214875,
   }
 }
 
 test "a busy shift's tape plays as it always has in this edition" {
   expect story_of(busy) == Story {
-    receipt: Receipt { pairs: 39, shoes: 1556, tips: 861, bonuses: 125, boxes_on_floor: 0 },
+    receipt: Receipt { pairs: 39, shoes: 1540, tips: 805, bonuses: 125, boxes_on_floor: 0 },
     tallest_pile: 7,
     spills: 36,
     bumps: 4,
     walkouts: 0,
     parties: [:paid_bonus, :paid_bonus, :lost_bonus],
-    part_handovers: 0,
-    fingerprint: 500953398,
+    part_handovers: 1,
+    sold_to_twins: 2,
+    fingerprint: 968794855,
   }
 }
 
@@ -157,7 +166,11 @@ test "until the first party is due, a shift plays as it did in the first edition
   expect story_of(formerly_careful, last_tick: 2399).fingerprint == 57441387
 }
 
+test "until the party of four comes, a shift plays as it did in the second edition" {
+  expect story_of(careful_before_twins, last_tick: 10_319).fingerprint == 835453366
+}
+
 test "a tape of part of a shift makes no ghost" {
-  expect Ghost.summon(2, "2.e96q1i14303")?.total == 30
-  expect Ghost.summon(2, "2.e96q1i1430") is none
+  expect Ghost.summon(2, "3.e96q1i14303")?.total == 30
+  expect Ghost.summon(2, "3.e96q1i1430") is none
 }

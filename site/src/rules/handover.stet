@@ -52,7 +52,9 @@ pub proof fn only_part_orders_are_kept(before: Shop, after: Shop) {
   claim after.stock.armload
     == before.stock.armload.filter(id => after.stock.boxes[id].place == :arms)
 
-  prove every pair: Pair { after.stock.boxes_carried(pair) <= before.stock.boxes_carried(pair) }
+  prove every pair: Pair {
+    after.stock.boxes_carried(pair) <= before.stock.boxes_carried(pair)
+  }
 
   prove every id in after.stock.armload { before.fate(id) == :kept }
   prove every id in before.stock.armload {

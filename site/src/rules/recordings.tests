@@ -7,8 +7,8 @@ import ./tape { Tape }
 
 pub data Recording { seed: Seed, keys: Text }
 
-// They're runs of the second edition.
-pub fn Recording.text(self) -> Text { "2.{@keys}" }
+// They're runs of the third edition.
+pub fn Recording.text(self) -> Text { "3.{@keys}" }
 
 // The keys, in a tape's letters, and then none until closing.
 pub fn idle_after(seed: Seed, keys: Str) -> Recording {
@@ -27,7 +27,7 @@ pub fn Recording.ticks(self) -> List<Controls> {
   @tape().stretches.flat_map(stretch => List.filled(stretch.ticks, stretch.controls))
 }
 
-// She fetches a few boxes at a time, drops none, and earns every party's bonus.
+// She fetches a few boxes at a time, drops none, and earns every party's bonus, the twins' too.
 pub const careful = Recording {
   seed: 2,
   keys: [
@@ -37,9 +37,9 @@ pub const careful = Recording {
     "i16c61e72a72q1e72a171q1j72b121a250i1b1i14j22i16c1i7e181q1m91c61i6e216a268q1i73m35i6b61e72a13",
     "q1e192a23q1i1m131i20c1i1e253q1j127c1e25q1e23q1j25b89j13i15c1e123q1i3m59c1e120a12q1j60b91a61",
     "i2j17b1j19i16c61e48a380q1m24i19b31e106m53i20c1e109q1j55b91a176b1a17i3a1i11j7b1i7j22i16c1e96",
-    "a28q1m48c1i5e99m50i9b1i6e109q1j55b61a6i2j12b1j11i15c61i4e157q1e10a320q1i61m23i9b61e48a122q1",
-    "m24i5e144a172q1m72i8c61e216a88q1j108b121a214b1i15j2b2j1b1j1b1j1b1j1b2j1b1i7j21a7i16c61e257q1",
-    "i34q1j94b121a188b1a37i7a1i6j13b1i1j22i16c1e181q1m91i2b1e201",
+    "a28q1m48c1i5e99m50i9b1i6e109q1j55b61a6i2j12b1j11i15c61i4e157q1e10a320q1e37q1i80m23i6b61e48",
+    "a134q1m24i4e144a165q1j72i8c61e264a6q1i35q1j96b121a204b1a19i7a1i7j11b1i3j22i16c1e181q1m91i2b1",
+    "e212q1j107c61e120a52q1i37m23i29b61e48a56q1j24b1a43i6a1i2j17b1j20i16c61e18",
   ].join(""),
 }
 
@@ -80,7 +80,7 @@ pub const reckless = Recording {
 
 // She fetches four boxes at a time or more, and picks up what she spills, which costs her the
 // last bonus. She crashes into both bumpers, and waits at the counter until she's steady enough to
-// sell.
+// sell to the twins.
 pub const busy = Recording {
   seed: 232,
   keys: [
@@ -93,8 +93,8 @@ pub const busy = Recording {
     "a189i6j116c61e48a26q1j24b80e157q1j79b3i15e46q1m24c31e72a11q1a144q1i1m35i15b9i14c8a46q2i12b14",
     "i14c3a46q2i12b16i14c1a46q2i12b16i14c1a46q2i12b16i14c1a45q2i12b17i14c1a47q2i12b16i14c1a48q2",
     "i12b15i14c2a45q2i12b17i14c1a48q2i12b15i14c2a47q2i12b16i14c1a47q2i12b16i14c1a46q2i10b17i11q1",
-    "i5q1b61e72a215q1e48a88q1j145c61e72a107q1m36i18e229q1i8m107b1e205q1i8m95b61e192a3q1j61i32q2",
-    "j138c1i5e195q1j38m60c61e119i18m42i16e241q1i86m35b41i20e205q1i14",
+    "i5q1b61e72a215q1e48a88q1j145c61e72a107q1m36i20a21i9a10b45e48a59q1j24b30a1b1a22i18a161i6a62q2",
+    "j50c61e205q1e34a58q1j120b121a220b1i15j22i16e181q1e47q1j115c61e261q1i108m23i22b61e16",
   ].join(""),
 }
 
@@ -111,5 +111,21 @@ pub const formerly_careful = Recording {
     "e216a21q1i37m71c1e144a13q1j72b91a40b1a143i8j1b1i13j22i16c1e181q1m91i2b1e174m87i2c1i7e221q1",
     "i52m59c61e47q1e72a35q1j60b121a40b1a105i8a1i2j16b1j20i16c61e192a74q1a17i56q1j39b121a181b1a36",
     "i4a1i9j9b1i5j22i2e65m6e28q1m37c61i3e220q1e19a340q1j120b91a184",
+  ].join(""),
+}
+
+// These were its keys in the second edition, which had no twins.
+pub const careful_before_twins = Recording {
+  seed: 2,
+  keys: [
+    "c31e216a140q1i73m35i5b61e72a135q1j137c1i4e253q1i44m83c61e168a194q1i43q1j40b121a248b1i15j15b1",
+    "j21i16c61e144a158q1m72i23b61i6e216a283q1j108i5c1e85q1e34a60q1m60c61e216a22q1j108b121a90b1",
+    "a177i2a1i2a1i1a1i1j1b1i13j23i15c61e120a140q1m60i25b31e168a82q1j84b31a4b26a32i1a1i11j7b1i7j22",
+    "i16c61e72a72q1e72a171q1j72b121a250i1b1i14j22i16c1i7e181q1m91c61i6e216a268q1i73m35i6b61e72a13",
+    "q1e192a23q1i1m131i20c1i1e253q1j127c1e25q1e23q1j25b89j13i15c1e123q1i3m59c1e120a12q1j60b91a61",
+    "i2j17b1j19i16c61e48a380q1m24i19b31e106m53i20c1e109q1j55b91a176b1a17i3a1i11j7b1i7j22i16c1e96",
+    "a28q1m48c1i5e99m50i9b1i6e109q1j55b61a6i2j12b1j11i15c61i4e157q1e10a320q1i61m23i9b61e48a122q1",
+    "m24i5e144a172q1m72i8c61e216a88q1j108b121a214b1i15j2b2j1b1j1b1j1b1j1b2j1b1i7j21a7i16c61e257q1",
+    "i34q1j94b121a188b1a37i7a1i6j13b1i1j22i16c1e181q1m91i2b1e201",
   ].join(""),
 }

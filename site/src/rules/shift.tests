@@ -359,6 +359,8 @@ test "in an idle shift, each party comes as soon as it's due and there's a spot"
     (240, 1), (4800, 2), (5040, 1), (5280, 1), (5520, 1), (9600, 3), (9840, 4), (10_080, 1),
     (10_320, 1),
   ]
+  expect came[5..7].map(party => party.order.map(pair => pair.label()).join(", "))
+    == ["Boots 10½, Heels 9½, Sandals 7", "Boots 11½, Boots 11½, Slippers 7½, Loafers 5½"]
   expect shift.shop.walkouts == 9
   expect Receipt(shift.shop) == Receipt { pairs: 0, shoes: 0, tips: 0, boxes_on_floor: 0 }
 }
@@ -393,7 +395,12 @@ const twin_boots = Pair { style: :boots, half_sizes: 23 }
 const their_slippers = Pair { style: :slippers, half_sizes: 15 }
 const their_order: List<Pair> = [twin_boots, twin_boots, their_slippers, loafers]
 
-fn with_twins() -> Shift { shift_with([their_order]) }
+// She has done nothing, and they've just come in.
+fn with_twins() -> Shift {
+  var shift = Shift(77)
+  _ = shift.arrivals(idle_after(77, "i1").ticks()[..9840])
+  shift
+}
 
 fn Shift.twins_party(self) -> Customer {
   @shop.waiting.first_where(customer => customer.order == their_order) else panic("they've gone")
@@ -435,11 +442,11 @@ test "with a box for just one twin, the party buys nothing and she's told to fet
 
 test "each of the twins' boxes is a sale, with its own price and tips" {
   var shift = with_twins()
+  shift.hold(Controls {}, 21 * 120)
   for pair in [twin_boots, their_slippers, twin_boots, loafers] {
     _ = shift.fetch(pair, is_flying: pair == twin_boots)
   }
 
-  shift.tick = shift.twins_party().arrived_at + 21 * 120
   expect shift.advance(Controls {}) is [:sold(_), :sold(_), :sold(_), :sold(_)]
   expect shift.prices_and_tips() == [(36, 5), (60, 25), (20, 15), (60, 35)]
   expect Receipt(shift.shop).bonuses == 100 and Receipt(shift.shop).takings() == 356
@@ -452,14 +459,14 @@ test "she keeps both of the twins' boxes, but the lower of any other pair goes b
   for pair in [twin_boots, their_slippers, twin_boots] { _ = shift.fetch(pair) }
   expect shift.advance(Controls {}) == [:reshelved(lower_slippers)]
   expect shift.pile() == [twin_boots, their_slippers, twin_boots]
-  shift.hold(Controls {}, 4798)
+  while not shift.is_over() { shift.hold(Controls {}, 1) }
   expect shift.pile() == [twin_boots, their_slippers, twin_boots] and shift.shop.sales.is_empty()
 }
 
 test "whatever her pile, the twins' party buys four boxes or none, and no box of theirs goes back" (
   picks: List<u8>,
 ) {
-  var shift = with_twins()
+  var shift = shift_with([their_order])
   for pick in picks {
     pair = [twin_boots, their_slippers, loafers, heels][pick % 4]
     if shift.pile().count(held => held == pair) < 2 { _ = shift.fetch(pair) }

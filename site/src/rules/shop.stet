@@ -17,6 +17,9 @@ const bookings: List<Booking> = [
   Booking { size: 4, second: 80 },
 ]
 
+// The first two members of the party of this size are twins.
+const twins_party_size = 4
+
 // `bonus` is this pair's share of its party's bonus.
 pub data Sale {
   customer: Customer,
@@ -48,6 +51,8 @@ pub type Shop {
 }
   // An order stays in stock for as long as its customer waits.
   claim every customer in @waiting { customer.order.all(pair => @stock.has(pair)) }
+  // It has an unsold box for each member, so twins never wait for a pair that has only one left.
+  claim every customer in @waiting { can_fill(@stock, customer.order) }
   // No two customers wait for the same pair, so one can't buy the last box from under the other.
   claim every later in 0..@waiting.size {
     every earlier in 0..later { are_apart(@waiting[earlier], @waiting[later]) }
@@ -60,8 +65,8 @@ pub type Shop {
   claim every sale in @sales {
     @stock.boxes[sale.box].pair == sale.pair and sale.customer.order.has(sale.pair)
   }
-  // Every order is for something, and a party's pairs are all of different styles.
-  claim every customer in @waiting { customer.order.size > 0 and are_unalike(customer.order) }
+  // Every order is for something, and a party's pairs are of different styles, but for the twins'.
+  claim every customer in @waiting { customer.order.size > 0 and is_well_formed(customer.order) }
   // Nobody who's waiting has bought anything, so an order is never filled over two handovers.
   claim every customer in @waiting { has_bought_nothing(@sales, customer) }
   // Nobody buys more boxes of a pair than they ordered, or pays a bonus on more.
@@ -82,6 +87,21 @@ spec fn are_apart(one: Customer, other: Customer) -> Bool {
 spec fn are_unalike(pairs: [Pair]) -> Bool {
   every later in 0..pairs.size {
     every earlier in 0..later { pairs[earlier].style != pairs[later].style }
+  }
+}
+
+// The first two of a party of four want the same pair, and no other two even want the same style.
+spec fn is_well_formed(order: [Pair]) -> Bool {
+  if order.size == 4 {
+    order[0] == order[1] and are_unalike(order[1..])
+  } else {
+    are_unalike(order)
+  }
+}
+
+spec fn can_fill(stock: Stock, order: [Pair]) -> Bool {
+  every pair in order {
+    stock.boxes_unsold(pair) >= order.count(ordered => ordered == pair)
   }
 }
 
@@ -155,11 +175,13 @@ fn Shop.choose_order(self) -> Pair? {
 }
 
 // The seed and the party's size put the styles in an order, and point at a box in each one's bay.
-// The party takes a pair from each of the first bays that have one to offer.
+// The party takes a pair from each of the first bays that have one to offer. Twins both want the
+// first, so that one needs both of its boxes.
 fn Shop.choose_party_order(self, size: Int) -> List<Pair>? {
   claim if result is some(pairs) {
     pairs.size == size
-      and are_unalike(pairs)
+      and is_well_formed(pairs)
+      and can_fill(@stock, pairs)
       and every pair in pairs { @stock.has(pair) and not @is_ordered(pair) }
   }
 
@@ -175,26 +197,29 @@ fn Shop.choose_party_order(self, size: Int) -> List<Pair>? {
     prove styles.count(other => other == style) <= 1
     prove not styles[..at].has(style)
     start = Int(style) * room.slots_per_bay + rng.below(room.slots_per_bay)
-    if @choose_in_style(style, start) is some(pair) { order.push(pair) }
+    boxes = if size == twins_party_size and order.is_empty() { 2 } else { 1 }
+    if @choose_in_style(style, start, boxes) is some(pair) { order.grow_by(boxes, pair) }
     if order.size == size { return order }
   }
 
   none
 }
 
-// This goes by the pair and not by the box, so that selling one box of two changes no party's
-// order.
-fn Shop.choose_in_style(self, style: Style, start: BoxId) -> Pair? {
-  claim if result is some(pair) { @can_supply(style, pair) }
-  claim if @can_supply(style, @stock.boxes[start].pair) { result == @stock.boxes[start].pair }
+// This goes by the pair and not by the box, so that selling one box of two changes no order but the
+// twins'.
+fn Shop.choose_in_style(self, style: Style, start: BoxId, boxes: Int) -> Pair? {
+  claim if result is some(pair) { @can_supply(style, pair, boxes) }
+  claim if @can_supply(style, @stock.boxes[start].pair, boxes) {
+    result == @stock.boxes[start].pair
+  }
 
-  onward = @stock.boxes[start..].first_where(box => @can_supply(style, box.pair))
+  onward = @stock.boxes[start..].first_where(box => @can_supply(style, box.pair, boxes))
   if onward is some(box) { return box.pair }
-  @stock.boxes.first_where(box => @can_supply(style, box.pair))?.pair
+  @stock.boxes.first_where(box => @can_supply(style, box.pair, boxes))?.pair
 }
 
-fn Shop.can_supply(self, style: Style, pair: Pair) -> Bool {
-  pair.style == style and @stock.has(pair) and not @is_ordered(pair)
+fn Shop.can_supply(self, style: Style, pair: Pair, boxes: Int) -> Bool {
+  pair.style == style and @stock.boxes_unsold(pair) >= boxes and not @is_ordered(pair)
 }
 
 // The size of the next party, if it's due.

@@ -79,10 +79,13 @@ test "a customer walks out after forty seconds" {
 // Sells every box that's picked, to nobody in particular.
 fn Shop.sell_out(edit self, is_picked: fn(Pair) -> Bool) {
   for id in 0..room.slot_count {
-    if not is_picked(@stock.boxes[id].pair) { continue }
-    _ = @stock.grab(room.slot_center(id))
-    _ = @stock.release(0, :sold)
+    if is_picked(@stock.boxes[id].pair) { @sell_box(id) }
   }
+}
+
+fn Shop.sell_box(edit self, id: BoxId) {
+  _ = @stock.grab(room.slot_center(id))
+  _ = @stock.release(0, :sold)
 }
 
 test "parties come in order and once each, and use up none of the single customers' orders" (
@@ -116,21 +119,22 @@ test "only a pair that can't be ordered gives way, and to another style only if 
   }
 
   order = shop.choose_party_order(size) else panic("it wasn't filled")
-  expect wished.filter(pair => not order.has(pair)) == [gone]
+  expect wished.filter(pair => not order.has(pair)) == wished.filter(pair => pair == gone)
   expect order.any(pair => pair.style == gone.style) == not is_bay_bare
-  expect Set.of(order.map(pair => pair.style)).size == size
+  expect Set.of(order.map(pair => pair.style)).size == min(size, 3)
 }
 
-test "a party's pair doesn't give way while either of its boxes is unsold" (seed: u32) {
+test "but for the twins', a party's pair doesn't give way while either of its boxes is unsold" (
+  seed: u32,
+) {
   size = each(2..=4)
   var shop = Shop(seed), sold = Set<Pair>()
   wished = shop.choose_party_order(size)
+  if size == 4 and wished is some(order) { _ = sold.add(order[0]) }
   is_from_the_right = each(false, true)
   for count in 0..room.slot_count {
     id = if is_from_the_right { room.slot_count - 1 - count } else { count }
-    if not sold.add(shop.stock.boxes[id].pair) { continue }
-    _ = shop.stock.grab(room.slot_center(id))
-    _ = shop.stock.release(0, :sold)
+    if sold.add(shop.stock.boxes[id].pair) { shop.sell_box(id) }
   }
 
   expect shop.choose_party_order(size) == wished
@@ -145,4 +149,52 @@ test "if stock can't fill a party's order, a single customer comes and the party
   expect shop.lose_impatient(2500)?.order == [last_heels]
   party = shop.let_in(now: 2640)
   expect party.order.size == 2 and party.order.has(last_heels)
+}
+
+// Leaves just one box of each pair that's picked.
+fn Shop.thin_out(edit self, is_picked: fn(Pair) -> Bool) {
+  var sold = Set<Pair>()
+  for id in 0..room.slot_count {
+    pair = copy @stock.boxes[id].pair
+    if is_picked(pair) and sold.add(pair) { @sell_box(id) }
+  }
+}
+
+fn Shop.order_of_four(self) -> List<Pair> { @choose_party_order(4) else panic("it wasn't filled") }
+
+test "the twins' pair gives way once either of its boxes is sold" (seed: u32) {
+  var shop = Shop(seed)
+  wished = shop.order_of_four()
+  whole = ShoeBox { pair: wished[0], place: :shelf }
+  id = if each(false, true) {
+    shop.stock.boxes.find_where(box => box == whole)
+  } else {
+    shop.stock.boxes.find_last_where(box => box == whole)
+  }
+
+  shop.sell_box(id else panic("it isn't on the wall"))
+  order = shop.order_of_four()
+  expect order[0] == order[1] and order[0] != wished[0] and order[0].style == wished[0].style
+  expect order[2..] == wished[2..]
+}
+
+test "the twins' pair doesn't give way for a box that's in her arms or on the floor" (seed: u32) {
+  var shop = Shop(seed)
+  wished = shop.order_of_four()
+  for _ in 0..2 { _ = shop.fetch(wished[0]) }
+  _ = shop.drop_top(700_000)
+  expect shop.order_of_four() == wished
+}
+
+test "if the first bay has no pair with both boxes, the twins take the next bay's" (seed: u32) {
+  var shop = Shop(seed)
+  wished = shop.order_of_four()
+  shop.thin_out(pair => pair.style == wished[0].style)
+  expect shop.order_of_four()[..3] == [wished[2], wished[2], wished[3]]
+}
+
+test "if no pair has both boxes, a single customer comes and the party of four stays due" {
+  var shop = Shop { ..Shop(1), parties: 2, admitted: 2 }
+  shop.thin_out(_ => true)
+  expect shop.let_in(now: 9600).order.size == 1 and shop.party_due(9840) == 4
 }

@@ -62,6 +62,10 @@ pub fn Stock.has(self, pair: Pair) -> Bool {
   @boxes.any(box => box.pair == pair and box.place != :sold)
 }
 
+pub fn Stock.boxes_unsold(self, pair: Pair) -> Int {
+  @boxes.count(box => box.pair == pair and box.place != :sold)
+}
+
 // How many of these boxes hold this pair.
 pub fn Stock.count_among(self, ids: [BoxId], pair: Pair) -> Int {
   ids.count(id => @boxes[id].pair == pair)

@@ -3,7 +3,7 @@ import ./controls { Controls }
 
 // The edition of the rules. Raise it with any change that makes a tape play differently, since the
 // replay would no longer be its player's run.
-pub const edition = 2
+pub const edition = 3
 
 // The same controls, for some ticks in a row.
 pub data Stretch { controls: Controls, ticks: Int }
@@ -22,7 +22,7 @@ pub fn Tape.record(edit self, asked: Controls) {
   }
 }
 
-// A tape is written as its edition, a dot and its keys, as in "2.c72e130q1". There, each stretch is
+// A tape is written as its edition, a dot and its keys, as in "3.c72e130q1". There, each stretch is
 // a letter for its controls, and then its ticks. Saved ghosts and links depend on this form.
 const letters = "abcdefghijklmnopqrstuvwxyzABCDEF"
 
