@@ -147,3 +147,58 @@ test "with part of a party's order and nothing to sell, she's told to fetch the 
   tab = perform(busy, last_tick: 6500)
   expect tab.texts(css(".advice")) == ["A party buys all its pairs at once. Fetch the rest."]
 }
+
+// In shift 77 she waits for the party of four, which comes on tick 9840, and then presses these.
+fn after_the_twins_come(keys: Str) -> Recording { idle_after(77, "i1a9839{keys}") }
+
+test "the twins' card marks a line for each of their boxes that she holds, and any other is wanted" {
+  set_time_limit(300s)
+  (tick, marked, on_wall, on_floor, bonus) = each<(Int, Int, Int, List<Text>, Text)>(
+    (9840, 0, 2, [], "$100 bonus"),
+    (10_749, 1, 1, [], "$100 bonus"),
+    (10_750, 2, 0, [], "$100 bonus"),
+    (11_377, 1, 0, ["11½"], "Bonus lost"),
+  )
+
+  // She takes one box of their boots and then the other, and crashes.
+  run = after_the_twins_come("c61i3e264a179q1i142b1i5e253q1i127b121c372b7")
+  tab = perform(run, last_tick: tick)
+  expect tab.texts(css(".spot-1 .pair strong"))
+    == ["Boots 11½", "Boots 11½", "Slippers 7½", "Loafers 5½"]
+  expect tab.texts(css(".pair.carried strong")) == List.filled(marked, "Boots 11½")
+  expect tab.texts(css(".spot-1 .bonus")) == [bonus]
+  expect tab.count(css(".shelved .for-party .style-boots text", text: "11½")) == on_wall
+  expect tab.texts(css(".fallen .for-party text")) == on_floor
+  expect tab.count(css(".wanted .style-sneakers text", text: "5")) == 0
+
+  // While she holds just one, the other is in brackets, even where it has fallen.
+  expect tab.count(css(".reach.is-wanted")) == Int(marked == 1)
+  expect (tab.texts(css(".advice")) == ["That's the one. Snatch it!"]) == (marked == 1)
+
+  // The two parties' other five pairs have ten boxes.
+  tab.resize(390, 800)
+  expect tab.count(css(".wall-map polygon")) == 10 + on_wall + on_floor.size
+}
+
+test "the twins' party pays in one sum and leaves with a box each, and each has a line on the receipt" {
+  set_time_limit(300s)
+
+  // She fetches boots on the fly, slippers, boots on the fly and loafers, in 21 seconds.
+  run = after_the_twins_come(
+    "c91e253q1i133b91e168a196q1i87c91i11e264a23q1i132a5i5b61i7e72a289q1i50a330b61a40b1i15j12a10j1a10j8"
+  )
+  tab = perform(run, last_tick: 12_361)
+  expect tab.texts(css(".till")) == ["$356"]
+  expect tab.texts(css(".shout")) == ["+$356"] and tab.count(css(".leaving")) == 1
+  expect tab.texts(css(".leaving text")) == ["11½", "11½", "7½", "5½"]
+  change_keys(tab, Controls { left: true, down: true }, Controls {})
+  wait(18s)
+  expect tab.texts(css(".receipt tbody tr")) == [
+    "Loafers 5½ Party of 4 36 5",
+    "Boots 11½ ★ Party of 4 60 25",
+    "Slippers 7½ Party of 4 20 15",
+    "Boots 11½ ★ Party of 4 60 35",
+  ]
+  expect tab.texts(css(".receipt dl div"))
+    == ["4 pairs $176", "Tips $80", "Party bonuses $100", "Total $356"]
+}

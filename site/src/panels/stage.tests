@@ -39,6 +39,16 @@ test "parties stand in groups, and their boxes are marked apart on the wall and 
   expect tab.count(css(".wall-map polygon")) == 12 and tab.count(css(".wall-map circle")) == 4
 }
 
+test "the twins have the same face, at the counter and on their card" {
+  set_time_limit(120s)
+  tab = crowded_counter()
+  for members in [".arriving g:has(> g:nth-child(4) > .coat) > g", ".spot-1 .heads > .head"] {
+    skins =
+      List.filled_by(4, i => tab.attribute(css("{members}:nth-child({i + 1}) circle"), "fill"))
+    expect skins[0] == skins[1] and Set.of(skins).size == 3
+  }
+}
+
 test "on the top rung, a pile of five shows whole" {
   set_time_limit(120s)
   tab = clock_in()
