@@ -41,7 +41,7 @@ view Lessons() {
         class.now={game.current.shop.waiting.any(customer => customer.is_party())}
       >
         <h3>"Parties"</h3>
-        "A party buys all its pairs at once, from boxes lit in gold. Drop none of them, and it pays a bonus of ${bonus_per_pair} a pair."
+        "A party buys all its pairs at once, from boxes lit in gold. Drop none of them, and it pays a bonus of ${bonus_per_pair} a pair. The party of four has twins, who need both boxes of one pair."
       </li>
     </ol>
   </div>

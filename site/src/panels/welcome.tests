@@ -40,6 +40,17 @@ test "the lesson on parties lights up when one comes, and the demonstration serv
   expect becomes_true(30s, () => tab.count(css(".parties.now")) == 0)
 }
 
+test "the lesson on parties mentions the twins, and the demonstration serves them" {
+  set_time_limit(300s)
+  tab = open_muted("/?shift=2")
+  tab.set_frame_rate(4)
+  expect tab.has_text(css(".parties"), "twins, who need both boxes of one pair")
+  wait(87s)
+  expect tab.texts(css(".pair strong")) == ["Boots 10", "Boots 10", "Loafers 6½", "Slippers 8"]
+  expect becomes_true(30s, () => tab.count(css(".party")) == 0)
+  expect tab.texts(css(".leaving text")).join(" ").contains("10 10 6½ 8")
+}
+
 test "an address with no proper shift gets today's" {
   tab = open_muted(each("/", "/?shift=0", "/?shift=soon", "/?shift=100000000"))
   expect tab.value("Shift no.") == "20270301"
