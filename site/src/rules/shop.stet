@@ -2,6 +2,7 @@
 import random
 import ./controls { ticks_per_second }
 import ./customer { Customer, bonus_per_pair, patience }
+import ./handover
 import ./room { FloorX, Point }
 import ./shoes { Pair, Style }
 import ./stock { BoxId, Place, ShoeBox, Stock, is_one_move, is_right_choice }
@@ -194,6 +195,13 @@ fn Shop.choose_party_order(self, size: Int) -> List<Pair>? {
       @stock.has(pair) and not @is_ordered(pair) and styles[..at].has(pair.style)
     }
 
+    invariant can_fill(@stock, order)
+    invariant if size == twins_party_size and order.size > 0 {
+      order.size >= 2 and order[0] == order[1] and are_unalike(order[1..])
+    } else {
+      are_unalike(order)
+    }
+
     prove styles.count(other => other == style) <= 1
     prove not styles[..at].has(style)
     start = Int(style) * room.slots_per_bay + rng.below(room.slots_per_bay)
@@ -371,6 +379,18 @@ spec fn are_fated_sales(before: Shop, sales: [Sale]) -> Bool {
     }
 }
 
+// Whoever can be served has bought as many of these boxes as they want.
+spec fn have_bought_from(before: Shop, sales: [Sale], handed: [BoxId]) -> Bool {
+  every customer in before.waiting {
+    every pair in customer.order {
+      if before.can_serve(customer) {
+        boxes_bought(sales, customer, pair)
+          == min(before.stock.count_among(handed, pair), customer.boxes_wanted(pair))
+      }
+    }
+  }
+}
+
 // Every box of her pile has met its fate, and the buyers have gone. handover.stet shows what
 // follows.
 pub spec fn is_handover(before: Shop, after: Shop) -> Bool {
@@ -379,6 +399,9 @@ pub spec fn is_handover(before: Shop, after: Shop) -> Bool {
     and after.stock.armload == before.stock.armload.filter(id => before.fate(id) == :kept)
     and after.waiting == before.waiting.filter(customer => not before.can_serve(customer))
     and identical(after.let_down, before.let_down)
+    and every customer in before.waiting {
+      if before.can_serve(customer) { has_bought_all(after.sales, customer) }
+    }
 }
 
 // Hands over her pile from the top down, but for the boxes of a party whose order isn't complete.
@@ -393,7 +416,15 @@ pub fn Shop.hand_over(edit self, now: Int) -> List<Handover> {
   // She may stand here for many ticks with nothing to hand over, so those have to be cheap.
   if fates.all(fate => fate == :kept) {
     prove every id in pile { @fate(id) == :kept }
-    prove every customer in @waiting { not @can_serve(customer) }
+    prove every customer in @waiting { not @can_serve(customer) } by {
+      if @can_serve(customer) {
+        handover.top_boxes_are_taken(self, customer, customer.order[0], 0)
+        prove any id in pile {
+          @stock.boxes[id].pair == customer.order[0] and @fate(id) != :sent_back
+        }
+      }
+    }
+
     return []
   }
 
@@ -406,10 +437,12 @@ pub fn Shop.hand_over(edit self, now: Int) -> List<Handover> {
       == pile[..level] + pile[level..].filter(id => (old self).fate(id) == :kept)
     invariant have_met_fates(old self, @stock, pile[level..])
     invariant are_fated_sales(old self, @sales)
+    invariant have_bought_from(old self, @sales, pile[level..])
 
     prove @stock.armload[level] == pile[level]
     prove fate == (old self).fate(pile[level])
     prove not pile[level + 1..].has(pile[level])
+    proof handover.fate_at_level(old self, level)
     match fate {
       :sold_to(customer) => {
         handovers.push(:sold(@sell(level, customer, now, pairs_sold)))
