@@ -21,7 +21,12 @@ pub data Customer { key number: Int, spot: Int, order: List<Pair>, arrived_at: I
 
 pub fn Customer.is_party(self) -> Bool { @order.size > 1 }
 
-pub fn Customer.boxes_wanted(self, pair: Pair) -> Int { @order.count(ordered => ordered == pair) }
+pub fn Customer.boxes_wanted(self, pair: Pair) -> Int {
+  // The claims about handovers count on this.
+  claim result == @order.filter(ordered => ordered == pair).size
+
+  @order.count(ordered => ordered == pair)
+}
 
 pub fn Customer.name(self) -> Text {
   if @is_party() { "Party of {@order.size}" } else { names[@number % names.size] }

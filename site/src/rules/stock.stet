@@ -63,6 +63,8 @@ pub fn Stock.has(self, pair: Pair) -> Bool {
 }
 
 pub fn Stock.boxes_unsold(self, pair: Pair) -> Int {
+  claim result == @boxes.count(box => box.pair == pair and box.place is :shelf | :arms | :floor(_))
+
   @boxes.count(box => box.pair == pair and box.place != :sold)
 }
 
@@ -72,6 +74,7 @@ pub fn Stock.count_among(self, ids: [BoxId], pair: Pair) -> Int {
 }
 
 pub fn Stock.boxes_carried(self, pair: Pair) -> Int {
+  claim result == @armload.count(id => @boxes[id].pair == pair)
   claim (result > 0)
     == any id in 0..room.slot_count { @boxes[id] == ShoeBox { pair, place: :arms } }
 
