@@ -24,8 +24,16 @@ pub proof fn fate_at_level(shop: Shop, level: Int) {
     }
   }
 
-  prove not pile[..level].has(pile[level])
-  prove pile.find(pile[level]) == level
+  is_held_once(shop.stock, level)
+}
+
+proof fn is_held_once(stock: Stock, level: Int) {
+  require 0 <= level < stock.armload.size
+  claim stock.armload.find(stock.armload[level]) == level
+
+  (pile, id) = (stock.armload, stock.armload[level])
+  prove pile.count(held => held == id) == (if stock.boxes[id].place == :arms { 1 } else { 0 })
+  prove not pile[..level].has(id)
 }
 
 // From any level up, as many boxes of a wanted pair are sold or kept as there are, or as are
