@@ -33,7 +33,6 @@ proof fn is_held_once(stock: Stock, level: Int) {
 
   (pile, id) = (stock.armload, stock.armload[level])
   prove pile.count(held => held == id) == (if stock.boxes[id].place == :arms { 1 } else { 0 })
-  prove not pile[..level].has(id)
 }
 
 // From any level up, as many boxes of a wanted pair are sold or kept as there are, or as are
@@ -49,7 +48,6 @@ pub proof fn top_boxes_are_taken(shop: Shop, customer: Customer, pair: Pair, lev
   if level < shop.stock.armload.size {
     top_boxes_are_taken(shop, customer, pair, level + 1)
     fate_at_level(shop, level)
-    prove top == [shop.stock.armload[level]] + shop.stock.armload[level + 1..]
   }
 }
 
