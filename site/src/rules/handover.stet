@@ -78,6 +78,19 @@ spec fn sold_or_kept(ids: [BoxId], pair: Pair, stock: Stock) -> Int {
   ids.count(id => stock.boxes[id].pair == pair and stock.boxes[id].place is :arms | :sold)
 }
 
+// `held` is what was left of the pile after any spill.
+pub proof fn a_spill_sends_nothing_back(
+  waiting: [Customer],
+  pile: [BoxId],
+  held: [BoxId],
+  after: Stock,
+) {
+  require keeps_wanted_pairs(waiting, held, after)
+  require held == pile
+    or (pile.last() is some(top) and held + [top] == pile and after.boxes[top].place is :floor(_))
+  claim keeps_wanted_pairs(waiting, pile, after)
+}
+
 pub proof fn wanted_pairs_are_kept(before: Shop, after: Shop) {
   require is_handover(before, after)
   claim keeps_wanted_pairs(before.waiting, before.stock.armload, after.stock)

@@ -237,7 +237,11 @@ pub fn Shift.advance(edit self, controls: Controls) -> List<Happening> {
 
   @ride(controls, edit news)
   @spill(edit news)
+  spec held = @shop.stock.armload
   @serve(edit news)
+
+  // Without this, the proof needs a long search.
+  proof handover.a_spill_sends_nothing_back(old @shop.waiting, pile, held, @shop.stock)
   @tick += 1
   @mind_the_door(edit news)
   news
