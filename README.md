@@ -61,8 +61,9 @@ pause and mute. A break starts by itself when the tab is hidden or its window lo
   that bay has none. Single customers have their own sequence of orders, which parties don't use up.
 - The twins can order a pair only if both of its boxes are unsold, since they could never be served
   otherwise. So theirs gives way once either box is sold, and anyone else's only once both are.
-- A party buys only if her pile has a box for each member. Until then its boxes stay in her arms, in the
-  same order, and she hands over the rest. Once it has walked out, they're unwanted like any others.
+- A party buys only if her pile has a box for each member. Until then its boxes stay in her arms, in
+  the same order, and she hands over the rest. Once it has walked out, they're unwanted like any
+  others.
 - Of two boxes of one wanted pair, the upper is sold or kept, and the lower goes back. If it's the
   twins' pair, both are sold or kept.
 - The card shows the twins' pair twice, and marks one for each box of it that's in her arms. While she
@@ -84,20 +85,23 @@ The claims take her reach, the rug's length, the tipping point and the ladder's 
 from the code, so those numbers are only tested.
 
 - **Every order is chosen from pairs still in stock,** and stays in stock while its customer waits.
-  A pair counts as in stock if one of its boxes is unsold, even in her arms or on the floor. No two
-  customers wait for the same pair. Whoever comes is let in, if there's a spot and a pair to order.
-  When they come is only tested. (shop.stet)
-- Parties come in order, once each and never early, and a party's pairs are all of different styles.
-  That a party does come when it's due, and that its pairs are the same in any run of the shift, are
-  only tested. (shop.stet)
-- **A party buys all of its pairs in one handover, or none of them.** Nobody who's still waiting has
-  bought anything. (shop.stet, handover.stet, shift.stet)
-- **She never sends back her only box of a pair that someone is waiting for.** If one goes back, a box
-  of that pair from higher in her pile was sold or kept. (handover.stet, shift.stet)
+  A pair counts as in stock if one of its boxes is unsold, even in her arms or on the floor, and the
+  twins' pair always has two that are. No two customers wait for the same pair. Whoever comes is let
+  in, if there's a spot and a pair to order. When they come is only tested. (shop.stet)
+- Parties come in order, once each and never early. The first two of the party of four want the same
+  pair, and no other two members of a party want the same style. That a party does come when it's
+  due, and that its pairs are the same in any run of the shift, are only tested. (shop.stet)
+- **A party buys a box for each member in one handover, or buys nothing.** So the party of four buys
+  all four boxes or none. Nobody who's still waiting has bought anything.
+  (shop.stet, handover.stet, shift.stet)
+- **She never sends back a box that a twin, or anyone else, is waiting for.** If a box of a wanted
+  pair goes back, then for each person who wants that pair, a box of it from higher in her pile was
+  sold or kept. That the wall has just two boxes of each pair, so that none is spare for the twins, is
+  only tested. So are which boxes are lit, and which are marked on a card. (handover.stet, shift.stet)
 - **A bonus is paid once, to a party that's served, and just if none of its pairs fell while it
   waited.** It's on offer from when the party comes until such a box falls. Each sale carries $25 of
-  it if it's still on offer, and nothing otherwise, and nobody is sold a pair twice. Adding the sales
-  up for the till is only tested. (shop.stet, shift.stet)
+  it if it's still on offer, and nothing otherwise, and nobody is sold more boxes of a pair than they
+  ordered. Adding the sales up for the till is only tested. (shop.stet, shift.stet)
 - **Each box is on a shelf, in her arms, on the floor or sold, and never in two places.** There are
   always 180 boxes, and each has one place. Her pile lists just the boxes that are in her arms, and
   the sales list just those that are sold, once each. A box moves only by way of her arms, and a sold
@@ -143,10 +147,11 @@ The rest is only tested:
 - Prices, tips, bonuses, handovers, arrivals, walkouts and the receipt's sums are compared, at every
   tick of whole shifts, with books that are kept apart from the game's. (audit.tests)
 - A ghost replays her shift exactly. Four fixed tapes, which between them have a pile of 17, spills,
-  crashes, and parties that pay a bonus, lose it and walk out, have to play the same throughout an
-  edition, tick for tick. (recordings.tests, ghost.tests)
+  crashes, sales to the twins, and parties that pay a bonus, lose it and walk out, have to play the
+  same throughout an edition, tick for tick. (recordings.tests, ghost.tests)
 - Three of those tapes are typed into the page, which has to draw the same boxes as the rules have,
-  and give the right receipt, link and saved run. (game.tests)
+  and give the right receipt, link and saved run. Two more check the twins' card, boxes and sale.
+  (game.tests)
 - With parties of three and four waiting, the cards are measured in Chromium at five sizes of window.
   So is a pile of five on the top rung, at four. (orders.tests, stage.tests)
 - Links, saving, the controls, the clock's pace and the rest of what's drawn have examples.
