@@ -235,6 +235,7 @@ pub fn Shift.advance(edit self, controls: Controls) -> List<Happening> {
     news.push(if @grab() is some(id) { :grabbed(id) } else { :missed })
   }
 
+  spec grab_news = news
   @ride(controls, edit news)
   @spill(edit news)
   spec held = @shop.stock.armload
@@ -244,6 +245,9 @@ pub fn Shift.advance(edit self, controls: Controls) -> List<Happening> {
   proof handover.a_spill_sends_nothing_back(old @shop.waiting, pile, held, @shop.stock)
   @tick += 1
   @mind_the_door(edit news)
+
+  // Whatever came after it, the grab is still the first of the news.
+  prove if controls.grab { news.first() == grab_news.first() }
   news
 }
 
