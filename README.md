@@ -79,37 +79,41 @@ pause and mute. A break starts by itself when the tab is hidden or its window lo
 
 ## The rules that it keeps
 
-These are proved of the code in site/src/rules, for any call that doesn't panic. Those in bold hold
-for every call of `Shift.advance`, which is how the page plays a tick. Nothing is proved of the page.
-The claims take her reach, the rug's length, the tipping point and the ladder's forces and speeds
-from the code, so those numbers are only tested.
+These are proved of the code in site/src/rules, as long as it doesn't panic. Those in bold are proved
+of every tick of play (`Shift.advance`). A second is 120 ticks.
+
+Two gaps apply to them all. Nothing is proved of what the page shows, such as where the boxes and her
+hand are drawn, which boxes are lit, and which are marked on a card. And the proofs take these numbers
+from the code, so they're only tested: her reach, the rug's length, the tipping point, the ladder's
+forces and speeds, and the length of a shift.
 
 - **Every order is chosen from pairs still in stock,** and stays in stock while its customer waits.
   A pair counts as in stock if one of its boxes is unsold, even in her arms or on the floor, and the
-  twins' pair always has two that are. No two customers wait for the same pair. Whoever comes is let
-  in, if there's a spot and a pair to order. When they come is only tested. (shop.stet)
+  twins' pair always has two unsold boxes. No two customers wait for the same pair. Whoever comes is
+  let in, if there's a spot and a pair to order. When they come is only tested. (shop.stet)
 - Parties come in order, once each and never early. The first two of the party of four want the same
   pair, and no other two members of a party want the same style. That a party does come when it's
-  due, and that its pairs are the same in any run of the shift, are only tested. (shop.stet)
+  due, and which pairs it picks, are only tested. Those can differ between two runs of a shift, as
+  "Parties" explains. (shop.stet)
 - **A party buys a box for each member in one handover, or buys nothing.** So the party of four buys
   all four boxes or none. Nobody who's still waiting has bought anything.
   (shop.stet, handover.stet, shift.stet)
-- **She never sends back a box that a twin, or anyone else, is waiting for.** If a box of a wanted
-  pair goes back, then for each person who wants that pair, a box of it from higher in her pile was
-  sold or kept. That the wall has just two boxes of each pair, so that none is spare for the twins, is
-  only tested. So are which boxes are lit, and which are marked on a card. (handover.stet, shift.stet)
-- **A bonus is paid once, to a party that's served, and just if none of its pairs fell while it
-  waited.** It's on offer from when the party comes until such a box falls. Each sale carries $25 of
-  it if it's still on offer, and nothing otherwise, and nobody is sold more boxes of a pair than they
-  ordered. Adding the sales up for the till is only tested. (shop.stet, shift.stet)
+- **She never sends back a box that a twin, or anyone else, is waiting for.** A box of a wanted
+  pair goes back only if it's spare: everyone who wants that pair has a box of it, sold or kept, from
+  higher in her pile. That the wall has just two boxes of each pair, so that the twins never have a
+  spare, is only tested. (handover.stet, shift.stet)
+- **A party that's served pays a bonus of $25 a box, unless a box of one of its pairs fell while it
+  waited.** Then it pays none. Nobody else pays a bonus, and nobody buys more boxes than they ordered.
+  (shop.stet, shift.stet)
 - **Each box is on a shelf, in her arms, on the floor or sold, and never in two places.** There are
   always 180 boxes, and each has one place. Her pile lists just the boxes that are in her arms, and
   the sales list just those that are sold, once each. A box moves only by way of her arms, and a sold
   box stays sold. Every buyer gets the pair that they ordered. (stock.stet, shop.stet, shift.stet)
 - **A grab takes the reachable box nearest her hand,** and no other, whatever else she's doing. It
-  comes up empty only if none is in reach. A tie goes to the box whose slot is further left, and then
-  lower. The box stays on her pile until it falls or is handed over. That the boxes and her hand are
-  drawn where the grab measures them is only tested. (room.stet, stock.stet, shift.stet)
+  comes up empty only if none is in reach. A tie goes to the box whose place on the wall is further
+  left, and then lower. Of fallen boxes that share a spot, that isn't the one that's drawn in front
+  (see REVIEWS.md). The box stays on her pile until it falls or is handed over.
+  (room.stet, stock.stet, shift.stet)
 - **She can kick and brake only from the bottom rung.** There a brake always works, and so does a
   kick, if her leg is ready and she isn't braking. Above it, the ladder never speeds up, and only
   friction and the bumpers slow it, whatever is pressed. She can't come down faster than a slide. How
@@ -122,25 +126,25 @@ from the code, so those numbers are only tested.
   (sway.stet, shift.stet)
 - **She hands nothing over within a second of a crash,** which is on its own tick and the next 119.
   **At any other time, she hands over her whole pile at the counter, but for part of a party's
-  order,** and sells nowhere else. That's on the bottom rung, over the rug and going slowly. What she
-  keeps stays in the same order. (ladder.stet, handover.stet, shift.stet)
+  order,** and sells nowhere else. She's at the counter when she's on the bottom rung, over the rug
+  and going slowly. What she keeps stays in the same order. (ladder.stet, handover.stet, shift.stet)
 - **A customer goes only with all of their shoes, or after 40 seconds,** and nobody waits longer than that.
   (shop.stet, shift.stet)
 - **The clock moves on by one tick until closing,** and after that nothing changes. (shift.stet)
-- The advice is "Shaken!" just when she's shaken, on the rug and holding boxes. It's to ride back
-  or brake only if something would sell, and to fetch the rest only if nothing would. That it does
-  say so then is only tested. (coach.stet)
+- The advice is "Shaken!" whenever she's shaken, on the rug and holding boxes, and at no other time.
+  She's never told to ride back or brake with nothing to sell, or to fetch the rest while something
+  would sell. Which advice she does get at other times is only tested. (coach.stet)
 - Every slot, and every spot where a box can land, is in reach from some place on the rail and some
   rung. (ladder.stet)
 - A receipt's total is its shoes, tips and bonuses, less $10 for each box on the floor, and is never
-  negative. Adding up those four figures is only tested. (receipt.stet)
+  negative. Working out those four figures, and the till, from the shift is only tested. (receipt.stet)
 - No ghost is made from a tape that doesn't name this edition of the rules. That a whole tape of
   this edition does make one is only tested. Raising the edition is left to whoever changes the rules.
   (ghost.stet)
-- A run is kept just if its ghost takes more than the saved ghost of that shift, or there's none that
-  can be played. Both are replayed to find out. Another shift is forgotten only to stay within 200,
-  and then it's the oldest. The replay itself, handing over the right run and storing the list are
-  only tested. (best_runs.stet)
+- A finished run is kept if it takes more than your saved ghost, or if you have none that can be
+  played. Otherwise nothing changes. Another shift is forgotten only to stay within 200, and then it's
+  the oldest. Finding that shift's saved ghost, recording and replaying the runs, and storing the list
+  are only tested. (best_runs.stet)
 
 The rest is only tested:
 
