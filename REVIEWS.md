@@ -52,3 +52,51 @@ touches.**
   proved rule was broken, and all of the money added up.
 
 Other browsers, real phones and listening to the sounds weren't tried.
+
+## 2027-01-08, of f730b11 (a second look at the same code)
+
+The two bugs above are still open, and aren't repeated here.
+
+### Bugs
+
+**1. On a small phone that's on its side, Climb covers Pause and Mute, and takes their touches.**
+
+- Input: with a touch screen at 800 by 280, clock in for shift 2, and tap the middle of Mute and then
+  of Pause. That window is a screen of 800 by 360, less 80 for the status and address bars.
+- Right answer: the sound goes off, and a break starts. That's what the buttons are labeled to do,
+  and a phone has no P or M.
+- What it did: both taps pressed Climb. The first started the clock, she went up two rungs, the sound
+  stayed on and no break began. Only the tips of the two icons show. Pause fails in the middle of a
+  run too, and at widths of 740 and 667.
+- Each button is 44 high. At a height of 300, Climb leaves 37 of that to touch, at 280 it leaves 17,
+  and at 260 none. At 310 they're clear, and with a mouse Pause works at 280.
+
+### For the owner to decide
+
+- **Should Pause work while a thumb is on Kick?** At 390 by 800, a second finger's tap on Pause does
+  nothing, and the clock runs on. The five buttons that move her do work together.
+- **Should the warning that a run couldn't be saved keep off the controls?** At 390 by 800 it covers
+  the same four buttons as "Link copied" does in the first review's bug 2, and it was still there after
+  eight seconds. It does have a Dismiss. A fix for that bug may well miss it.
+- **Must a race fit a phone that's 320 wide?** With a ghost, and both tills over $1,000, the header is
+  365 wide. Pause then lies beyond the page's edge, and Chromium shrinks the whole game to show it.
+
+### What was tried, and held
+
+All of it was in Chromium, on the built site.
+
+- A bot that sees only the page played 21 whole shifts, from careful to wild, with up to 26 boxes in
+  her arms and 68 on the floor, and took breaks at random. At about 2,600 moments of each, the lit
+  boxes, the cards' marks and the map agreed with the orders and her pile, every order was in stock,
+  and the brackets were at the nearest box to her hand. Each receipt added up, and accounted for all
+  180 boxes. Each saved ghost was then raced, and had its player's place, pile and till at each moment.
+- A race in 20 sizes of window, a turn of the phone with a thumb down, forced colors, reduced motion,
+  and a processor slowed six times, on which the clock kept time.
+- The mouse and keys mixed, a double click on Pause, and four ways out of a break. While the pointer
+  rests on Pause, the first Escape only closes its tooltip, which is usual.
+- Plain http, where there's no clipboard API: the run was saved, and the link was copied whole.
+- A store with 200 long runs, where the oldest made way. One malformed entry makes the whole list
+  unreadable, but its text is kept aside and isn't overwritten.
+- The welcome left running for an hour of its own time, with no growth in its elements or listeners.
+
+Other browsers, real phones and listening to the sounds weren't tried.
