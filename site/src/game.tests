@@ -1,5 +1,5 @@
 import test_tabs { BrowserTab, css, wait }
-import ./helpers { armload, ladder_x, open_muted, position }
+import ./helpers { armload, grab, ladder_x, open_muted, position }
 import ./rules/recordings { Recording, busy, greedy, idle_after, reckless }
 import ./rules/shift { closing_tick }
 import ./rules/tape { Stretch }
@@ -201,4 +201,27 @@ test "the twins' party pays in one sum and leaves with a box each, and each has 
   ]
   expect tab.texts(css(".receipt dl div"))
     == ["4 pairs $176", "Tips $80", "Party bonuses $100", "Total $356"]
+}
+
+// She crashes at the left bumper, spills Sandals 6½ and Sandals 6 on one spot, and stops on the
+// rug.
+fn two_on_one_spot() -> Recording { idle_after(9, "c31e96a400q1a1q1i48b220i200") }
+
+test "of two boxes on one spot, the one in front is the one that Space takes" {
+  set_time_limit(120s)
+  tab = perform(two_on_one_spot(), last_tick: 998)
+  tab.key_up("down")
+
+  // What's drawn last is in front.
+  expect tab.texts(css(".fallen text")) == ["6½", "6"]
+  expect tab.texts(css(".fallen .box:has(.glow) text")) == ["6½"]
+  expect position(tab, ".reach") == position(tab, ".fallen > g:last-child")
+  expect tab.count(css(".reach.is-wanted")) == 0
+
+  tab.set_frame_rate(60)
+  grab(tab)
+  expect tab.texts(css(".returning text")) == ["6"] and tab.texts(css(".fallen text")) == ["6½"]
+  expect tab.count(css(".reach.is-wanted")) == 1 and tab.texts(css(".till")) == ["$0"]
+  grab(tab)
+  expect tab.count(css(".fallen .box")) == 0 and tab.texts(css(".till")) == ["$52"]
 }
