@@ -6,8 +6,8 @@ import ./rules/tape { Stretch }
 
 with test_tabs
 
-// Types a recorded shift on the keyboard, racing its own ghost. Whenever a box has moved, the page
-// has to show what the rules alone give.
+// Types a recorded shift on the keyboard, racing its own ghost. Whenever a box has moved or
+// another is in reach, the page has to show what the rules alone give.
 fn perform(run: Recording, last_tick: Int = closing_tick) -> BrowserTab {
   tab = open_muted(run.link())
   tab.click("Clock in")
@@ -19,9 +19,13 @@ fn perform(run: Recording, last_tick: Int = closing_tick) -> BrowserTab {
     change_keys(tab, held, stretch.controls)
     held = stretch.controls
     wait(time_at(plain.tick + ticks) - time_at(plain.tick))
-    stock_before = copy plain.shop.stock
+    before = (copy plain.shop.stock, plain.box_in_reach())
     for _ in 0..ticks { _ = plain.advance(held) }
-    if plain.shop.stock != stock_before { expect_drawn(tab, plain) }
+    if plain.shop.stock != before.0 {
+      expect_drawn(tab, plain)
+    } else if plain.box_in_reach() != before.1 {
+      expect_floor_drawn(tab, plain)
+    }
   }
 
   tab
@@ -54,8 +58,7 @@ fn expect_drawn(tab: BrowserTab, plain: Shift) {
   expect ladder_x(tab) == x and position(tab, ".specter .ladder").0 == x
   expect tab.count(css(".moving > .ladder .star")) == 3 * Int(plain.ladder.is_shaken())
   expect armload(tab) == stock.armload.map(id => stock.boxes[id].pair.size_label())
-  fallen = stock.boxes.filter(box => box.place is :floor(_))
-  expect tab.texts(css(".fallen text")) == fallen.map(box => box.pair.size_label())
+  expect_floor_drawn(tab, plain)
   expect tab.count(css(".shelved .carton")) == stock.boxes.count(box => box.place == :shelf)
   parties = plain.shop.waiting.filter(customer => customer.is_party())
 
@@ -66,6 +69,23 @@ fn expect_drawn(tab: BrowserTab, plain: Shift) {
   }
 
   expect tab.texts(css(".pair.carried strong")) == marked
+}
+
+// What's drawn last is in front. That's the box in the brackets, which is the one that a grab
+// takes.
+fn expect_floor_drawn(tab: BrowserTab, plain: Shift) {
+  boxes = plain.shop.stock.boxes
+  var behind = List.filled_by(180, id => id).filter(id => boxes[id].place is :floor(_))
+  var in_front = List<Int>()
+  if plain.box_in_reach() is some(taken) and boxes[taken].place is :floor(x) {
+    in_front.push(taken)
+    behind.retain(id => id != taken)
+    expect position(tab, ".reach") == (F64(x) / 1000.0, 672.0)
+    expect position(tab, ".fallen > g:last-child") == position(tab, ".reach")
+  }
+
+  expect tab.texts(css(".fallen text"))
+    == (behind + in_front).map(id => boxes[id].pair.size_label())
 }
 
 test "a busy shift's receipt has all 39 sales" {

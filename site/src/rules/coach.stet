@@ -45,6 +45,6 @@ pub fn advise(shift: Shift, is_kicking: Bool) -> Advice {
 
   if shift.shop.stock.armload.any(id => shift.shop.fate(id) == :kept) { return :fetch_the_rest }
   if has_boxes { return :unwanted }
-  if not shift.shop.stock.on_floor().is_empty() { return :tidy }
+  if shift.shop.stock.boxes.any(box => box.place is :floor(_)) { return :tidy }
   if shift.ladder.speed != 0 { :climb } else if is_aloft { :stalled } else { :kick }
 }

@@ -94,10 +94,25 @@ pub fn Stock.center(self, id: BoxId) -> Point? {
   }
 }
 
-pub fn Stock.on_floor(self) -> List<(BoxId, Point)> {
-  var fallen = List<(BoxId, Point)>()
-  for id, box in @boxes {
-    if box.place is :floor(x) { fallen.push((id, room.floor_center(x))) }
+// The boxes that are on the floor, in the order to draw them. The last is in front of the rest.
+pub fn Stock.fallen_back_to_front(self, hand: Point) -> List<BoxId> {
+  claim every id in 0..room.slot_count {
+    result.count(listed => listed == id) == (if @boxes[id].place is :floor(_) { 1 } else { 0 })
+  }
+
+  // No fallen box hides the one that a grab would take.
+  claim if @nearest(hand) is some(taken) and @boxes[taken].place is :floor(_) {
+    result.last() == taken
+  }
+
+  var fallen = List<BoxId>()
+  for id in 0..room.slot_count {
+    invariant every other in 0..room.slot_count {
+      fallen.count(listed => listed == other)
+        == (if other < id and @boxes[other].place is :floor(_) { 1 } else { 0 })
+    }
+
+    if @boxes[id].place is :floor(_) { fallen.push(id) }
   }
 
   fallen

@@ -27,10 +27,11 @@ pub view ShelvedBoxes(shop: Shop, returning: List<BoxId>) {
 }
 
 pub view FallenBoxes(shop: Shop, hand: Point) {
-  live fallen = shop.stock.on_floor()
+  live fallen = shop.stock.fallen_back_to_front(hand)
 
   <g class="fallen">
-    for (id, center) in @fallen key id {
+    for id in @fallen {
+      center = shop.stock.center(id) else panic("a fallen box is on the floor")
       <Placed at={center} from={Point { ..hand, x: hand.x - 2 * room.hand_offset }}>
         <StockBox shop={shop} id={id}/>
       </Placed>
