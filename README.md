@@ -25,6 +25,8 @@ The buttons under the scene do the same for a finger or a mouse. W, A, S and D g
 and M go by the letter, but where the keys in their places type letters that aren't Latin, those keys
 pause and mute. A break starts by itself when the tab is hidden or its window loses the focus.
 
+- The box that's in brackets is drawn in front of every other fallen box, and the brackets fall with
+  it. A wanted box that's behind it keeps its glow.
 - Wanted boxes are lit. To sell, be on the bottom rung over the rug, and slow down. Any box that
   nobody wants goes back to its shelf from there.
 - Hitting either bumper at a speed of 1000 or more is a crash, with a "Clang!". It leaves her shaken
@@ -111,9 +113,11 @@ forces and speeds, and the length of a shift.
   box stays sold. Every buyer gets the pair that they ordered. (stock.stet, shop.stet, shift.stet)
 - **A grab takes the reachable box nearest her hand,** and no other, whatever else she's doing. It
   comes up empty only if none is in reach. A tie goes to the box whose place on the wall is further
-  left, and then lower. Of fallen boxes that share a spot, that isn't the one that's drawn in front
-  (see REVIEWS.md). The box stays on her pile until it falls or is handed over.
+  left, and then lower. The box stays on her pile until it falls or is handed over.
   (room.stet, stock.stet, shift.stet)
+- The order for drawing fallen boxes has each of them once, and ends with the one that a grab would
+  take, if that's a fallen one. That the page draws them so, with the brackets round that box, is only
+  tested. (stock.stet)
 - **She can kick and brake only from the bottom rung.** There a brake always works, and so does a
   kick, if her leg is ready and she isn't braking. Above it, the ladder never speeds up, and only
   friction and the bumpers slow it, whatever is pressed. She can't come down faster than a slide. How
@@ -154,14 +158,14 @@ The rest is only tested:
   crashes, sales to the twins, and parties that pay a bonus, lose it and walk out, have to play the
   same throughout an edition, tick for tick. (recordings.tests, ghost.tests)
 - Three of those tapes are typed into the page, which has to draw the same boxes as the rules have,
-  and give the right receipt, link and saved run. Two more check the twins' card, boxes and sale.
-  (game.tests)
+  and give the right receipt, link and saved run. Two more check the twins' card, boxes and sale,
+  and one spills two boxes on one spot. (game.tests)
 - With parties of three and four waiting, the cards are measured in Chromium at five sizes of window.
   So is a pile of five on the top rung, at four. (orders.tests, stage.tests)
 - Links, saving, the controls, the clock's pace and the rest of what's drawn have examples.
 - Scripts drive the built page in Chromium, where its window loses the focus, the browser itself
-  refuses to copy a link, and keys come as other layouts send them. What takes the focus is a frame,
-  and not another program. (test/)
+  refuses to copy a link, keys come as other layouts send them, and a box falls in its brackets. What
+  takes the focus is a frame, and not another program. (test/)
 
 A tape from a link or from storage is checked at run time, and makes no ghost unless it's a whole
 shift. The sounds are tested for playing without an error and for not doubling a tone within a tick,

@@ -115,8 +115,8 @@ async function clockIn(send, url) {
   return tab;
 }
 
-// Takes the steps in a new browser, just after clocking in for shift 2.
-export async function atWork(steps) {
+// Takes the steps in a new browser, just after clocking in.
+export async function atWork(steps, { shift = 2 } = {}) {
   const server = await serveSite();
   const profile = await mkdtemp(join(tmpdir(), "ladder-"));
   const browser = startChromium(profile);
@@ -124,7 +124,7 @@ export async function atWork(steps) {
   const closed = once(browser, "close");
   try {
     await Promise.race([
-      clockIn(send, `http://127.0.0.1:${server.address().port}/?shift=2`).then(steps),
+      clockIn(send, `http://127.0.0.1:${server.address().port}/?shift=${shift}`).then(steps),
       closed.then(() => Promise.reject(new Error("Chromium quit before the steps were done."))),
     ]);
   } finally {

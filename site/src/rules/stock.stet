@@ -105,16 +105,18 @@ pub fn Stock.fallen_back_to_front(self, hand: Point) -> List<BoxId> {
     result.last() == taken
   }
 
+  front = @nearest(hand)
   var fallen = List<BoxId>()
   for id in 0..room.slot_count {
     invariant every other in 0..room.slot_count {
       fallen.count(listed => listed == other)
-        == (if other < id and @boxes[other].place is :floor(_) { 1 } else { 0 })
+        == (if other < id and other != front and @boxes[other].place is :floor(_) { 1 } else { 0 })
     }
 
-    if @boxes[id].place is :floor(_) { fallen.push(id) }
+    if id != front and @boxes[id].place is :floor(_) { fallen.push(id) }
   }
 
+  if front is some(id) and @boxes[id].place is :floor(_) { fallen.push(id) }
   fallen
 }
 

@@ -7,7 +7,7 @@
 .reach.is-wanted { stroke: #6dff8f; stroke-width: 7; }
 
 @media (prefers-reduced-motion: no-preference) {
-  .fallen .box { animation: tumble 0.45s cubic-bezier(0.4, 0, 0.9, 0.6); }
+  .falling > * { animation: tumble 0.45s cubic-bezier(0.4, 0, 0.9, 0.6) var(--delay); }
   .returning .box { animation: tumble 0.6s ease-out; }
 }
 

@@ -24,8 +24,8 @@ pub view Scene(shift: Shift, ghost: Shift?, recent: List<News>) {
       <Counter waiting={@shop.waiting} recent={recent} now={shift.tick}/>
       if ghost is some(haunting) { <g class="specter"><Rider shift={haunting}/></g> }
       <Rider shift={shift}/>
-      <FallenBoxes shop={@shop} hand={shift.ladder.hand()}/>
-      <Reach shift={shift}/>
+      <FallenBoxes shift={shift} recent={recent}/>
+      <Reach shift={shift} recent={recent}/>
       <Flourishes recent={recent} shop={@shop}/>
     </svg>
   </div>
