@@ -81,3 +81,17 @@ pub fn rung(tab: BrowserTab) -> F64 { (674.0 - position(tab, ".moving > .ladder 
 
 // The sizes on the boxes in her arms, from the bottom up.
 pub fn armload(tab: BrowserTab) -> List<Text> { tab.texts(css(".moving > .ladder .armload text")) }
+
+pub const seven_buttons: List<Text> =
+  ["Kick left", "Kick right", "Climb", "Slide, brake", "Snatch", "Mute", "Pause"]
+
+// Opens shift 2 on a touch screen, with the sound on.
+pub fn open_on_phone(width: Int, height: Int) -> BrowserTab {
+  tab = open_blank_tab()
+  tab.add_touch_screen()
+  tab.resize(width, height)
+  tab.visit("/?shift=2")
+  tab
+}
+
+pub fn is_muted(tab: BrowserTab) -> Bool { tab.attribute("Mute", "aria-pressed") == "true" }

@@ -1,5 +1,8 @@
-import test_tabs { BoundingBox, css, wait }
-import ../helpers { climb, clock_in, grab, hold, open_muted, sell_two_pairs, wait_for_closing }
+import test_tabs { BoundingBox, BrowserTab, css, wait }
+import ../helpers {
+  climb, clock_in, grab, hold, is_muted, ladder_x, open_muted, open_on_phone, sell_two_pairs,
+  seven_buttons, wait_for_closing,
+}
 
 with test_tabs
 
@@ -146,4 +149,50 @@ test "in a window of any shape, the receipt shows its figures and its buttons ca
 
   tab.click("Pick another shift")
   expect tab.is_visible("Clock in")
+}
+
+fn idle_until_closing(tab: BrowserTab) {
+  tab.press("down")
+  wait_for_closing(tab)
+}
+
+// Pointing at a spot fails if anything else would take a touch there, except for Stet's own
+// notices.
+fn expect_uncovered(tab: BrowserTab, target: Str) {
+  box = tab.bounding_box(target)
+  if tab.is_visible(css("#notices")) { expect not tab.bounding_box(css("#notices")).overlaps(box) }
+  for across in [0.1, 0.5, 0.9] {
+    for down in [0.1, 0.5, 0.9] { tab.point_at(target, across * box.width, down * box.height) }
+  }
+}
+
+test "just after a link is copied, every button of the next race takes its own touch" {
+  set_time_limit(300s)
+  (width, height) = each((390, 800), (800, 390), (1280, 800))
+  tab = open_on_phone(width, height)
+  tab.tap("Clock in")
+  idle_until_closing(tab)
+  tab.tap("Challenge a friend")
+  expect tab.screen().contains("Link copied.")
+  wait(1s)
+  tab.tap("Race your ghost")
+  for button in seven_buttons { expect_uncovered(tab, button) }
+  tab.tap("Kick right")
+  wait(1500ms)
+  expect tab.texts(css(".clock")) == ["1:59"] and ladder_x(tab) > 380.0
+}
+
+test "with storage full, the receipt says so, and nothing covers a button of the next race" {
+  set_time_limit(300s)
+  (width, height) = each((390, 800), (800, 390), (1280, 800))
+  tab = open_on_phone(width, height)
+  tab.set_storage_full(true)
+  tab.tap("Clock in")
+  idle_until_closing(tab)
+  expect tab.screen().contains("couldn't be saved")
+  tab.tap("Race your ghost")
+  for button in seven_buttons { expect_uncovered(tab, button) }
+  tab.tap("Mute")
+  expect is_muted(tab)
+  for button in seven_buttons { expect_uncovered(tab, button) }
 }
