@@ -1,5 +1,5 @@
-import test_tabs { css, wait }
-import ./helpers { armload, climb, clock_in, grab, hold, ladder_x, position, rung }
+import test_tabs { BrowserTab, css, wait }
+import ./helpers { armload, climb, clock_in, grab, hold, ladder_x, open_muted, position, rung }
 
 with test_tabs
 
@@ -79,6 +79,43 @@ test "with two keys down for one move, letting go of one doesn't stop it" {
   hold(tab, "up", 100ms)
   wait(3s)
   expect rung(tab) == 11.0
+}
+
+// These three each have their own part of the window, so any other words would lie over them.
+fn expect_only_the_game(tab: BrowserTab) {
+  expect tab.texts(css("body")) == [tab.texts(css("main > :is(header, .stage, footer)")).join(" ")]
+}
+
+// After whatever brought her here, she changes the sound and begins.
+fn start_work(tab: BrowserTab) {
+  expect_only_the_game(tab)
+  tab.tap("Mute")
+  expect_only_the_game(tab)
+  tab.tap("Slide, brake")
+  wait(1s)
+  expect_only_the_game(tab)
+}
+
+test "however she comes to be at work, and whatever she was told before, nothing else shows" {
+  set_time_limit(300s)
+  tab = open_muted("/?shift=2#ghost=3.a144")
+  tab.set_frame_rate(4)
+  tab.set_storage_full(each(false, true))
+  tab.tap("Mute")
+  tab.tap("Clock in")
+  start_work(tab)
+  for way_back in ["Back to work", "Start over"] {
+    tab.tap("Pause")
+    tab.tap(way_back)
+    start_work(tab)
+  }
+
+  for way_back in [["Race your ghost"][..], ["Pick another shift", "Clock in"][..]] {
+    wait(122s)
+    tab.tap("Challenge a friend")
+    for button in way_back { tab.tap(button) }
+    start_work(tab)
+  }
 }
 
 test "clicking and typing at random breaks nothing" {
