@@ -42,6 +42,8 @@ pause and mute. A break starts by itself when the tab is hidden or its window lo
 - A shift's number is its seed, and the first that's offered is today's date. The browser keeps your
   best run of each shift, for the 200 shifts on which you most lately set one. A run that isn't
   finished isn't kept, so Back and reload ask first. A run's link is offered only on its receipt.
+- No notice shows while she's at work. The receipt says if the link was copied or the run couldn't be
+  saved, and the welcome says if the choice of sound couldn't be.
 - The ghost has her own stock and customers, so she never takes yours. If the address has a friend's
   ghost, you race that one until you dismiss it. Once the clock has started, the ghost stays the same.
 - A ghost does exactly what her player did, or there's no ghost. So a saved run and a link say which
@@ -162,6 +164,8 @@ The rest is only tested:
   and one spills two boxes on one spot. (game.tests)
 - With parties of three and four waiting, the cards are measured in Chromium at five sizes of window.
   So is a pile of five on the top rung, at four. (orders.tests, stage.tests)
+- Nothing but the game shows at work, by each way of getting there, with storage full or not.
+  (app.tests, closing.tests)
 - Links, saving, the controls, the clock's pace and the rest of what's drawn have examples.
 - Scripts drive the built page in Chromium, where its window loses the focus, the browser itself
   refuses to copy a link, keys come as other layouts send them, and a box falls in its brackets. What
@@ -182,7 +186,8 @@ All of it is in site/src, apart from the scripts in test/.
   state, and copier.stet puts the clipboard behind a port.
 - scene/ draws the shop in SVG, and panels/ has the HTML round it.
 
-It uses Stet's look, icons, dialog, toasts, tooltips and shortcuts, and extra/data_table for the
-receipt. The keys that move her don't go through shortcuts, which hears a press but not how long it's
+It uses Stet's look, icons, dialog, tooltips and shortcuts, and extra/data_table for the receipt. It
+doesn't use toasts, or storage's own notice, since those outlast the receipt and lie over the buttons.
+The keys that move her don't go through shortcuts, which hears a press but not how long it's
 held. The view on a phone doesn't use extra/zoomable, since it has to follow the ladder by itself,
 and that part takes drags and the arrow keys for panning.

@@ -1,6 +1,5 @@
 // A game in which a shoe clerk coasts along a wall of boxes on a rolling ladder.
 import icons { Icon }
-import widgets/toasts
 import widgets/tooltips
 import ./copier { Copier, ToClipboard }
 import ./game
@@ -43,7 +42,6 @@ view Page() {
     if game.phase == :paused { <PauseDialog/> }
     if game.phase == :closed { <ClosingDialog/> }
     <tooltips.Tooltips/>
-    <toasts.ToastList/>
   </main>
 }
 

@@ -82,8 +82,9 @@ pub fn rung(tab: BrowserTab) -> F64 { (674.0 - position(tab, ".moving > .ladder 
 // The sizes on the boxes in her arms, from the bottom up.
 pub fn armload(tab: BrowserTab) -> List<Text> { tab.texts(css(".moving > .ladder .armload text")) }
 
-pub const seven_buttons: List<Text> =
-  ["Kick left", "Kick right", "Climb", "Slide, brake", "Snatch", "Mute", "Pause"]
+pub const seven_buttons: List<Text> = [
+  "Kick left", "Kick right", "Climb", "Slide, brake", "Snatch", "Mute", "Pause",
+]
 
 // Opens shift 2 on a touch screen, with the sound on.
 pub fn open_on_phone(width: Int, height: Int) -> BrowserTab {

@@ -12,8 +12,9 @@ pub fn Rival.name(self) -> Text {
   if @is_friend { "your friend's ghost" } else { "your ghost" }
 }
 
-// The newest is last.
-live best_runs = storage.slot("best-runs", List<BestRun>())
+// The newest is last. Stet's notice of a failed save would cover the buttons, so the receipt tells.
+live best_runs = storage.slot("best-runs", List<BestRun>(), shows_notice: false)
+pub live is_unsaved = @best_runs.has_failed
 
 live own_ghost = saved_ghost(@best_runs.value, address.seed)
 live friends_ghost = summon(address.linked_seed, address.tape)

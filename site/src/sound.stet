@@ -4,8 +4,10 @@ import storage
 import ./rules/ladder { top_speed }
 import ./rules/shift { Happening }
 
-live muted = storage.slot("muted", false)
+// Stet's notice of a failed save would cover the buttons, so the welcome tells.
+live muted = storage.slot("muted", false, shows_notice: false)
 pub live is_muted = @muted.value
+pub live is_unsaved = @muted.has_failed
 
 var audio: AudioContext? = none
 

@@ -55,3 +55,12 @@ test "a party comes in to a sound of its own" {
   expect for_parties.size == 3
   expect for_parties.all(tones => not tones.is_empty() and not for_others.has(tones))
 }
+
+test "with storage full, Mute still works, and the welcome says that it won't be remembered" {
+  tab = open_tab("/?shift=2")
+  tab.set_storage_full(true)
+  expect tab.count(css("[role=alert]")) == 0
+  tab.click("Mute")
+  expect tab.attribute("Mute", "aria-pressed") == "true"
+  expect tab.texts(css("[role=alert]")) == ["Your choice of sound couldn't be saved."]
+}

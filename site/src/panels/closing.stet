@@ -1,6 +1,5 @@
 // The end of a shift.
 import widgets/dialog
-import widgets/toasts
 import ../address
 import ../copier { Copier }
 import ../game
@@ -32,6 +31,9 @@ pub view ClosingDialog() {
       total = Receipt(game.current.shop).total()
       <h2>"You took ${total.with_commas()}"</h2>
       <p class="verdict">{verdict(total, game.rival)}</p>
+      if rivals.is_unsaved {
+        <p class="unsaved" role="alert">"This run couldn't be saved."</p>
+      }
       <button type="button" class="primary" on.click={game.start_over()}>
         if rivals.next is some(next) { "Race {next.name()}" } else { "Work it again" }
       </button>
@@ -50,22 +52,24 @@ fn verdict(total: Int, raced: Rival?) -> Text {
 
 // If the browser won't copy the link, it's shown for the player to copy.
 view Challenge() {
+  var is_copied = false
   var uncopied: Text? = none
 
   action copy_link() {
     skip if running
 
     link = address.challenge_link(game.recording.to_text())
-    if await Copier.put(link) is :copied {
-      toasts.show("Link copied. Whoever opens it will race this run.", kind: :success)
-    } else {
-      @uncopied = link
-    }
+    if await Copier.put(link) is :copied { @is_copied = true } else { @uncopied = link }
   }
 
   if @uncopied is some(link) {
     <label>"Send this link" <input readonly autofocus value={link}/></label>
   } else {
-    <button type="button" on.click={copy_link()}>"Challenge a friend"</button>
+    <div>
+      <button type="button" on.click={copy_link()}>"Challenge a friend"</button>
+      <p class="copied" role="status">
+        if @is_copied { "Link copied. Whoever opens it will race this run." }
+      </p>
+    </div>
   }
 }

@@ -196,3 +196,35 @@ test "with storage full, the receipt says so, and nothing covers a button of the
   expect is_muted(tab)
   for button in seven_buttons { expect_uncovered(tab, button) }
 }
+
+test "on a phone either way up, the receipt's notices show without scrolling" {
+  set_time_limit(300s)
+  tab = open_on_phone(390, 800)
+  tab.set_storage_full(true)
+  tab.tap("Clock in")
+  sell_two_pairs(tab)
+  wait_for_closing(tab)
+  tab.tap("Challenge a friend")
+  expect tab.texts(css(".closing :is([role=alert], [role=status])"))
+    == ["This run couldn't be saved.", "Link copied. Whoever opens it will race this run."]
+  for (width, height) in [(390, 800), (320, 568), (800, 390), (740, 360), (568, 320), (640, 280)] {
+    tab.resize(width, height)
+    frame = tab.bounding_box(css(".closing"))
+    for line in tab.bounding_boxes(css(".next :is(h2, p)")) { expect is_within(line, frame) }
+  }
+}
+
+test "a receipt's notices are about its own run, and don't come back with the next" {
+  set_time_limit(180s)
+  tab = clock_in()
+  tab.set_storage_full(true)
+  idle_until_closing(tab)
+  tab.click("Challenge a friend")
+  expect tab.screen().contains("couldn't be saved") and tab.screen().contains("Link copied.")
+  tab.set_storage_full(false)
+  tab.click("Race your ghost")
+  idle_until_closing(tab)
+  expect not tab.screen().contains("couldn't be saved")
+  expect not tab.screen().contains("Link copied.")
+  expect tab.stored(:local, "best-runs") is not none
+}

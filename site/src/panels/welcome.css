@@ -51,7 +51,9 @@ form { display: grid; gap: 0.6rem; margin: 0; max-width: none; }
 .choice { display: flex; align-items: end; gap: 0.25rem; }
 label { flex: 1; min-width: 0; }
 .note { min-height: 2.1rem; }
-.rival { margin: 0; color: var(--ghost); font-size: 0.8rem; line-height: 1.3; text-align: center; }
+.note p { margin: 0; font-size: 0.8rem; line-height: 1.3; text-align: center; }
+.rival { color: var(--ghost); }
+.unsaved { color: #ffb3a0; }
 .primary { width: 100%; min-height: 3rem; font: 700 1.3rem var(--font-heading); }
 
 @media (max-width: 62rem) {

@@ -5,6 +5,7 @@ import ../game
 import ../rivals
 import ../rules/customer { bonus_per_pair }
 import ../rules/shift { Seed }
+import ../sound
 
 pub view Welcome() {
   <section class="welcome">
@@ -74,6 +75,9 @@ view TimeCard() {
     <button class="primary" autofocus>"Clock in"</button>
     <div class="note">
       if @number == address.seed { <RivalNote/> }
+      if sound.is_unsaved {
+        <p class="unsaved" role="alert">"Your choice of sound couldn't be saved."</p>
+      }
     </div>
   </form>
 }
