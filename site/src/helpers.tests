@@ -96,3 +96,10 @@ pub fn open_on_phone(width: Int, height: Int) -> BrowserTab {
 }
 
 pub fn is_muted(tab: BrowserTab) -> Bool { tab.attribute("Mute", "aria-pressed") == "true" }
+
+// A plain `tap` looks for a part of its button that isn't covered.
+pub fn tap_middle(tab: BrowserTab, button: Str, finger: Int = 1) {
+  box = tab.bounding_box(button)
+  tab.finger_down(button, box.width / 2.0, box.height / 2.0, finger: finger)
+  tab.finger_up(finger: finger)
+}

@@ -1,5 +1,7 @@
 import test_tabs { BrowserTab, css, wait }
-import ../helpers { armload, climb, clock_in, grab, hold, ladder_x, rung }
+import ../helpers {
+  armload, climb, clock_in, grab, hold, is_muted, ladder_x, open_on_phone, rung, tap_middle,
+}
 
 with test_tabs
 
@@ -57,4 +59,34 @@ test "a press that slips off its button still ends" {
   expect tab.count(css(".held")) == 1
   tab.pointer_up()
   expect tab.count(css(".held")) == 0
+}
+
+test "on a small phone that's on its side, Mute and Pause work, and no card is over a button" {
+  set_time_limit(300s)
+  widths = [800, 667, 640]
+  tab = open_on_phone(800, 280)
+  tab.tap("Clock in")
+  for width in widths {
+    tab.resize(width, 280)
+    was_muted = is_muted(tab)
+    tap_middle(tab, "Mute")
+    tap_middle(tab, "Pause")
+    wait(2s)
+    expect is_muted(tab) != was_muted and tab.texts(css(".clock")) == ["2:00"]
+    tab.tap("Back to work")
+  }
+
+  tab.set_frame_rate(4)
+  tab.press("down")
+  wait(84s)
+  expect tab.texts(css(".party small")) == ["Party of 3", "Party of 4"]
+  for width in widths {
+    tab.resize(width, 280)
+    expect tab.texts(css(".orders strong")).size == 9
+    expect not tab.overflows_horizontally(css(".orders, .bubble, .pair"))
+    buttons = tab.bounding_boxes(css("button"))
+    for card in tab.bounding_boxes(css(".orders li")) {
+      expect card.x >= 0.0 and buttons.all(button => not button.overlaps(card))
+    }
+  }
 }
