@@ -2,6 +2,7 @@ import test_tabs { BrowserTab, css, wait }
 import ../helpers {
   armload, climb, clock_in, grab, hold, is_muted, ladder_x, open_on_phone, rung, tap_middle,
 }
+import ../rules/recordings { careful }
 
 with test_tabs
 
@@ -89,4 +90,49 @@ test "on a small phone that's on its side, Mute and Pause work, and no card is o
       expect card.x >= 0.0 and buttons.all(button => not button.overlaps(card))
     }
   }
+}
+
+// What's wrong with the buttons in a window of this size.
+fn faults_at(tab: BrowserTab, width: Int, height: Int) -> List<Text> {
+  tab.resize(width, height)
+  buttons = tab.bounding_boxes(css("button"))
+  cards = tab.bounding_boxes(css(".orders li"))
+  expect buttons.size == 7 and cards.size == 4
+  var faults = Set<Text>()
+  for button in buttons {
+    is_inside = 0.0 <= button.x <= F64(width) - button.width
+      and 0.0 <= button.y <= F64(height) - button.height
+    if not is_inside { faults.add("outside") }
+    if button.width < 44.0 or button.height < 44.0 { faults.add("small") }
+    if buttons.count(other => other.overlaps(button)) > 1 { faults.add("on a button") }
+    if cards.any(card => card.overlaps(button)) { faults.add("on a card") }
+  }
+
+  var described = List<Text>()
+  for fault in faults { described.push("{width} by {height}: {fault}") }
+  described
+}
+
+test "on a touch screen of any size, each button is in the window, large enough and clear" {
+  set_time_limit(300s)
+  tab = open_on_phone(1280, 800)
+  tab.visit(careful.link())
+  tab.tap("Clock in")
+  tab.set_frame_rate(4)
+  tab.press("down")
+  wait(84s)
+
+  // The layout changes past a width of 736, and past a height of 480.
+  var faults = List<Text>()
+  for width in [640, 667, 736, 737, 800, 1280] {
+    for height in [280, 300, 320, 340, 360, 480, 481, 640, 800] {
+      faults.append(faults_at(tab, width, height))
+    }
+  }
+
+  for width in [375, 390, 480] {
+    for height in [480, 568, 800] { faults.append(faults_at(tab, width, height)) }
+  }
+
+  expect faults == []
 }
