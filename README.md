@@ -25,6 +25,10 @@ The buttons under the scene do the same for a finger or a mouse. W, A, S and D g
 and M go by the letter, but where the keys in their places type letters that aren't Latin, those keys
 pause and mute. A break starts by itself when the tab is hidden or its window loses the focus.
 
+On a touch screen, in a window as small as 640 by 280, all seven buttons are wholly in the window, at
+least 44 by 44, and clear of the cards and of each other. Upright, that holds from a width of 375, and
+in a narrower window a race may shrink to fit.
+
 - The box that's in brackets is drawn in front of every other fallen box, and the brackets fall with
   it. A wanted box that's behind it keeps its glow.
 - Wanted boxes are lit. To sell, be on the bottom rung over the rug, and slow down. Any box that
@@ -164,6 +168,7 @@ The rest is only tested:
   and one spills two boxes on one spot. (game.tests)
 - With parties of three and four waiting, the cards are measured in Chromium at five sizes of window.
   So is a pile of five on the top rung, at four. (orders.tests, stage.tests)
+- The seven buttons are measured on a touch screen, in 63 sizes of window. (pad.tests)
 - Nothing but the game shows at work, by each way of getting there, with storage full or not.
   (app.tests, closing.tests)
 - Links, saving, the controls, the clock's pace and the rest of what's drawn have examples.

@@ -38,7 +38,7 @@ button {
 button.held { background: var(--brass); color: var(--ink); }
 
 @media (pointer: coarse) {
-  button { min-height: 4.5rem; }
+  button { min-width: 2.75rem; min-height: min(4.5rem, var(--room, 4.5rem)); }
 }
 
 @media (max-width: 46rem), (max-height: 30rem) {
@@ -59,11 +59,13 @@ button.held { background: var(--brass); color: var(--ink); }
   button { height: 100%; min-height: 0; }
 }
 
-/* On a phone that's on its side, the buttons go to the left and right of the scene. */
+/* On a phone that's on its side, the buttons go to the left and right of the scene. Each is no taller
+   than its --room: the kicks stay below the cards, which leave the scene's lowest 27%, and the three
+   moves share what's below the header. */
 @media (max-height: 30rem) and (orientation: landscape) {
   footer { display: block; padding: 0; }
   .advice { height: 1.6em; font-size: 0.95rem; }
   .kicks, .moves { position: fixed; bottom: 1.8rem; grid-auto-columns: 1fr; }
-  .kicks { left: 0.3rem; width: 7rem; }
-  .moves { right: 0.3rem; width: 5rem; grid-auto-flow: row; }
+  .kicks { left: 0.3rem; width: 7rem; --room: calc(27dvh - 1.7rem); }
+  .moves { right: 0.3rem; width: 5rem; grid-auto-flow: row; --room: calc((100dvh - 6rem) / 3); }
 }
