@@ -1,5 +1,8 @@
 import test_tabs { css, wait }
-import ../helpers { armload, climb, clock_in, grab, hold, ladder_x, open_muted, rung }
+import ../helpers {
+  armload, climb, clock_in, grab, hold, is_muted, ladder_x, open_muted, open_on_phone, rung,
+  tap_middle,
+}
 
 with test_tabs
 
@@ -91,4 +94,21 @@ test "Back and reload ask before they throw away a run, but not before its first
 
   // A test's browser says no to going back, and yes to reloading.
   expect tab.is_visible("Clock in") == not (has_begun and goes_back)
+}
+
+test "with a thumb on Kick, a second finger mutes and pauses, and lifting them leaves the break alone" {
+  set_time_limit(120s)
+  tab = open_on_phone(390, 800)
+  tab.tap("Clock in")
+  tab.finger_down("Kick right", 40.0, 40.0)
+  wait(200ms)
+  tap_middle(tab, "Mute", finger: 2)
+  expect is_muted(tab) and tab.texts(css(".pad-right.held")) == ["Kick"]
+  tap_middle(tab, "Pause", finger: 2)
+  expect tab.is_visible("Back to work")
+  tab.finger_up()
+  wait(1s)
+  expect tab.is_visible("Back to work") and is_muted(tab)
+  tab.tap("Back to work")
+  expect not tab.is_visible("Back to work") and tab.count(css(".held")) == 0
 }
