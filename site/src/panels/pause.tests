@@ -1,4 +1,4 @@
-import test_tabs { css, wait }
+import test_tabs { BrowserTab, css, wait }
 import ../helpers {
   armload, climb, clock_in, grab, hold, is_muted, ladder_x, open_muted, open_on_phone, rung,
   tap_middle,
@@ -111,4 +111,38 @@ test "with a thumb on Kick, a second finger mutes and pauses, and lifting them l
   expect tab.is_visible("Back to work") and is_muted(tab)
   tab.tap("Back to work")
   expect not tab.is_visible("Back to work") and tab.count(css(".held")) == 0
+}
+
+// How the touch of another finger falls round a tap.
+type Overlap = not_at_all | throughout | until_midway | from_midway | only_midway
+
+// Returns whether the other finger is still down.
+fn tap_beside(tab: BrowserTab, button: Str, other: Str, overlap: Overlap) -> Bool {
+  if overlap is :throughout | :until_midway { tab.finger_down(other, 20.0, 20.0, finger: 2) }
+  tab.finger_down(button, 22.0, 22.0)
+  if overlap is :from_midway | :only_midway { tab.finger_down(other, 20.0, 20.0, finger: 2) }
+  if overlap is :until_midway | :only_midway { tab.finger_up(finger: 2) }
+  tab.finger_up()
+  overlap is :throughout | :from_midway
+}
+
+test "each button acts once for a tap, wherever another finger is and whenever it comes and goes" {
+  set_time_limit(300s)
+  other = each<Text>("Kick right", "Snatch", css(".window"), css(".scoreboard"))
+  tab = open_on_phone(390, 800)
+  tab.set_frame_rate(4)
+  tab.tap("Clock in")
+  for overlap in Overlap.all {
+    for button in ["Climb", "Mute", "Pause"] {
+      (was_muted, rung_before) = (is_muted(tab), rung(tab))
+      if tap_beside(tab, button, other, overlap) { tab.finger_up(finger: 2) }
+      wait(1s)
+      expect rung(tab) - rung_before == if button == "Climb" { 1.0 } else { 0.0 }
+      expect (is_muted(tab) != was_muted) == (button == "Mute")
+      expect tab.is_visible("Back to work") == (button == "Pause")
+    }
+
+    tab.tap("Back to work")
+    expect tab.count(css(".held")) == 0
+  }
 }
