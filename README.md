@@ -21,9 +21,10 @@ It's written in Stet, whose pages are experimental. This one has been tried only
 | Space | Snatches the box that's in brackets. |
 | P or Esc, and M | Pause, and mute. |
 
-The buttons under the scene do the same for a finger or a mouse. W, A, S and D go by their places. P
-and M go by the letter, but where the keys in their places type letters that aren't Latin, those keys
-pause and mute. A break starts by itself when the tab is hidden or its window loses the focus.
+The buttons do the same for a finger or a mouse, and all seven work whatever else is held. Pause and
+Mute act as the finger lifts, unless it has slid off. W, A, S and D go by their places. P and M go by
+the letter, but where the keys in their places type letters that aren't Latin, those keys pause and
+mute. A break starts by itself when the tab is hidden or its window loses the focus.
 
 On a touch screen, in a window as small as 640 by 280, all seven buttons are wholly in the window, at
 least 44 by 44, and clear of the cards and of each other. Upright, that holds from a width of 375, and
@@ -168,7 +169,8 @@ The rest is only tested:
   and one spills two boxes on one spot. (game.tests)
 - With parties of three and four waiting, the cards are measured in Chromium at five sizes of window.
   So is a pile of five on the top rung, at four. (orders.tests, stage.tests)
-- The seven buttons are measured on a touch screen, in 63 sizes of window. (pad.tests)
+- The seven buttons are measured on a touch screen, in 63 sizes of window. Taps are tried with a
+  second finger coming and going. (pad.tests, pause.tests)
 - Nothing but the game shows at work, by each way of getting there, with storage full or not.
   (app.tests, closing.tests)
 - Links, saving, the controls, the clock's pace and the rest of what's drawn have examples.

@@ -146,3 +146,14 @@ test "each button acts once for a tap, wherever another finger is and whenever i
     expect tab.count(css(".held")) == 0
   }
 }
+
+test "a finger that rolls just off Pause starts a break, and one that slides away doesn't" {
+  set_time_limit(120s)
+  (y, is_on_break) = each((48.0, true), (100.0, false))
+  tab = open_on_phone(390, 800)
+  tab.tap("Clock in")
+  tab.finger_down("Pause", 22.0, 40.0)
+  tab.finger_move("Pause", 22.0, y)
+  tab.finger_up()
+  expect tab.is_visible("Back to work") == is_on_break
+}
