@@ -245,3 +245,10 @@ test "of two boxes on one spot, the one in front is the one that Space takes" {
   grab(tab)
   expect tab.count(css(".fallen .box")) == 0 and tab.texts(css(".till")) == ["$52"]
 }
+
+test "with no sales, two boxes on the floor are still $20, and she's let off" {
+  set_time_limit(120s)
+  tab = perform(two_on_one_spot())
+  expect tab.texts(css(".receipt dl div"))
+    == ["0 pairs $0", "Tips $0", "2 boxes on the floor −$20", "Let off $20", "Total $0"]
+}
