@@ -64,8 +64,8 @@ view Tools() {
   </div>
 }
 
-// A browser makes no click of a tap while another finger is down. So a touch acts as it ends, if it's
-// still on the button, and any click that it would have made is prevented.
+// A browser makes no click of a tap while another finger is down. So a touch acts as it ends, if
+// it's still on the button, and any click that it would have made is prevented.
 view Tool(on.press, children: view(), ...button) {
   var is_lifted_here = false
 

@@ -1,7 +1,7 @@
 // The printed receipt.
 import fields
 import extra/data_table { column }
-import ../rules/receipt { Receipt }
+import ../rules/receipt { Item, Receipt }
 import ../rules/room
 import ../rules/shop { Sale, Shop }
 
@@ -20,17 +20,10 @@ pub view TillRoll(shop: Shop) {
       <SalesTable sales={shop.sales}/>
     }
     <dl>
-      <div>
-        <dt>{@sums.pairs.with_noun("pair", "pairs")}</dt><dd>"${@sums.shoes.with_commas()}"</dd>
-      </div>
-      <div><dt>"Tips"</dt><dd>"${@sums.tips.with_commas()}"</dd></div>
-      if @sums.bonuses > 0 {
-        <div><dt>"Party bonuses"</dt><dd>"${@sums.bonuses.with_commas()}"</dd></div>
-      }
-      if @sums.boxes_on_floor > 0 {
+      for line in @sums.lines() {
         <div>
-          <dt>"{@sums.boxes_on_floor.with_noun("box", "boxes")} on the floor"</dt>
-          <dd>"−${@sums.fines().with_commas()}"</dd>
+          <dt>{heading(line.item, @sums)}</dt>
+          <dd>"{if line.dollars < 0 { "−" } else { "" }}${line.dollars.abs().with_commas()}"</dd>
         </div>
       }
       <div class="total"><dt>"Total"</dt><dd>"${@sums.total().with_commas()}"</dd></div>
@@ -40,6 +33,16 @@ pub view TillRoll(shop: Shop) {
       <p class="stamp">{receipt.rank(@sums.total())}</p>
     </footer>
   </article>
+}
+
+fn heading(item: Item, sums: Receipt) -> Text {
+  match item {
+    :shoes => sums.pairs.with_noun("pair", "pairs")
+    :tips => "Tips"
+    :bonuses => "Party bonuses"
+    :fines => "{sums.boxes_on_floor.with_noun("box", "boxes")} on the floor"
+    :let_off => "Let off"
+  }
 }
 
 data Line { box: Int, shoes: Text, buyer: Text, price: Int, tip: Int }

@@ -28,6 +28,40 @@ pub fn Receipt.total(self) -> Int {
   @takings() - @fines()
 }
 
+pub type Item = shoes | tips | bonuses | fines | let_off
+
+// What's taken off is negative.
+pub data Entry { key item: Item, dollars: Int }
+
+// The lines that are printed above the total.
+pub fn Receipt.lines(self) -> List<Entry> {
+  require @shoes >= 0 and @tips >= 0 and @bonuses >= 0 and @boxes_on_floor >= 0
+  spec fine = 10 * @boxes_on_floor
+  spec took = @shoes + @tips + @bonuses
+  claim result.sum(line => line.dollars) == @total()
+
+  // Each box on the floor shows as $10, and she's let off just what she couldn't pay.
+  claim result.count(line => line.item == :fines) == (if fine > 0 { 1 } else { 0 })
+  claim result.count(line => line.item == :let_off) == (if fine > took { 1 } else { 0 })
+  claim every line in result {
+    match line.item {
+      :shoes => line.dollars == @shoes
+      :tips => line.dollars == @tips
+      :bonuses => line.dollars == @bonuses
+      :fines => line.dollars == -fine
+      :let_off => line.dollars == fine - took
+    }
+  }
+
+  var lines: List<Entry> = [
+    Entry { item: :shoes, dollars: @shoes },
+    Entry { item: :tips, dollars: @tips },
+  ]
+  if @bonuses > 0 { lines.push(Entry { item: :bonuses, dollars: @bonuses }) }
+  if @boxes_on_floor > 0 { lines.push(Entry { item: :fines, dollars: -@fines() }) }
+  lines
+}
+
 // The autopilot takes about $2,200.
 pub table rank(total: Int) -> Str {
   ..=199      => "Saturday help"
