@@ -43,7 +43,8 @@ in a narrower window a race may shrink to fit.
 - She may grab at a standstill, but that earns no flying tip.
 - Customers come until two seconds before closing. Any that she doesn't serve cost her nothing.
 - Kicks, brakes and crashes rock her pile, and if it leans too far, the top box falls. She can pick
-  that up from the bottom rung. Each box that's on the floor at closing costs $10.
+  that up from the bottom rung. Each box that's on the floor at closing costs $10. If that's more
+  than she took, the receipt has a line "Let off" with the difference.
 - A shift's number is its seed, and the first that's offered is today's date. The browser keeps your
   best run of each shift, for the 200 shifts on which you most lately set one. A run that isn't
   finished isn't kept, so Back and reload ask first. A run's link is offered only on its receipt.
@@ -148,7 +149,9 @@ forces and speeds, and the length of a shift.
 - Every slot, and every spot where a box can land, is in reach from some place on the rail and some
   rung. (ladder.stet)
 - A receipt's total is its shoes, tips and bonuses, less $10 for each box on the floor, and is never
-  negative. Working out those four figures, and the till, from the shift is only tested. (receipt.stet)
+  negative. Its lines add up to that total. They show $10 for each box on the floor, and let her off
+  just when that's more than she took, by the difference. Working out those four figures, and the
+  till, from the shift is only tested, and so are the lines' words and order. (receipt.stet)
 - No ghost is made from a tape that doesn't name this edition of the rules. That a whole tape of
   this edition does make one is only tested. Raising the edition is left to whoever changes the rules.
   (ghost.stet)

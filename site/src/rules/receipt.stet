@@ -18,14 +18,17 @@ pub fn Receipt.new(shop: Shop) -> Receipt {
 // What's in the till while the shop is open.
 pub fn Receipt.takings(self) -> Int { @shoes + @tips + @bonuses }
 
-// Each box that's on the floor at closing time is fined, but she never owes the shop money.
-pub fn Receipt.fines(self) -> Int { min(@boxes_on_floor * floor_fine, @takings()) }
+// Each box that's on the floor at closing time is fined.
+fn Receipt.fines(self) -> Int { @boxes_on_floor * floor_fine }
+
+// She never owes the shop money.
+fn Receipt.let_off(self) -> Int { max(@fines() - @takings(), 0) }
 
 pub fn Receipt.total(self) -> Int {
   claim result >= 0
   claim result == max(@shoes + @tips + @bonuses - 10 * @boxes_on_floor, 0)
 
-  @takings() - @fines()
+  @takings() - @fines() + @let_off()
 }
 
 pub type Item = shoes | tips | bonuses | fines | let_off
@@ -59,6 +62,7 @@ pub fn Receipt.lines(self) -> List<Entry> {
   ]
   if @bonuses > 0 { lines.push(Entry { item: :bonuses, dollars: @bonuses }) }
   if @boxes_on_floor > 0 { lines.push(Entry { item: :fines, dollars: -@fines() }) }
+  if @let_off() > 0 { lines.push(Entry { item: :let_off, dollars: @let_off() }) }
   lines
 }
 
@@ -73,8 +77,18 @@ pub table rank(total: Int) -> Str {
 }
 
 expect Receipt { pairs: 2, shoes: 80, tips: 17, boxes_on_floor: 3 }.total() == 67
-expect Receipt { pairs: 1, shoes: 20, tips: 4, boxes_on_floor: 3 }.fines() == 24
 expect Receipt { pairs: 2, shoes: 48, tips: 2, bonuses: 50, boxes_on_floor: 6 }.total() == 40
+
+test "three boxes on the floor are $30, and she's let off only what she didn't take" {
+  (tips, last_lines, total) = each<(Int, List<(Item, Int)>, Int)>(
+    (4, [(:fines, -30), (:let_off, 6)], 0),
+    (10, [(:fines, -30)], 0),
+    (77, [(:fines, -30)], 67),
+  )
+  sums = Receipt { pairs: 1, shoes: 20, tips, boxes_on_floor: 3 }
+  expect sums.lines()[2..].map(line => (line.item, line.dollars)) == last_lines
+  expect sums.total() == total
+}
 
 test "each rank begins at its round number" {
   (from, title) = each(
