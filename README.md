@@ -174,8 +174,8 @@ The rest is only tested:
   So is a pile of five on the top rung, at four. (orders.tests, stage.tests)
 - The seven buttons are measured on a touch screen, in 63 sizes of window. Taps are tried with a
   second finger coming and going. (pad.tests, pause.tests)
-- Nothing but the game shows at work, by each way of getting there, with storage full or not.
-  (app.tests, closing.tests)
+- No notice shows at work, by each way of getting there, with storage full or not. With a mouse or
+  keys, the tooltips of Mute and Pause still can. (app.tests, closing.tests)
 - Links, saving, the controls, the clock's pace and the rest of what's drawn have examples.
 - Scripts drive the built page in Chromium, where its window loses the focus, the browser itself
   refuses to copy a link, keys come as other layouts send them, and a box falls in its brackets. What
@@ -198,6 +198,6 @@ All of it is in site/src, apart from the scripts in test/.
 
 It uses Stet's look, icons, dialog, tooltips and shortcuts, and extra/data_table for the receipt. It
 doesn't use toasts, or storage's own notice, since those outlast the receipt and lie over the buttons.
-The keys that move her don't go through shortcuts, which hears a press but not how long it's
-held. The view on a phone doesn't use extra/zoomable, since it has to follow the ladder by itself,
-and that part takes drags and the arrow keys for panning.
+The keys that move her don't go through shortcuts, which hears a press but not how long it's held.
+The view on a phone doesn't use extra/zoomable, since it has to follow the ladder by itself, and that
+part takes drags and the arrow keys for panning.
