@@ -3,6 +3,8 @@ import ../helpers {
   climb, clock_in, grab, hold, is_muted, ladder_x, open_muted, open_on_phone, sell_two_pairs,
   seven_buttons, wait_for_closing,
 }
+import ../performer { perform }
+import ../rules/recordings { greedy, reckless }
 
 with test_tabs
 
@@ -227,4 +229,30 @@ test "a receipt's notices are about its own run, and don't come back with the ne
   expect not tab.screen().contains("couldn't be saved")
   expect not tab.screen().contains("Link copied.")
   expect tab.stored(:local, "best-runs") is not none
+}
+
+test "a greedy shift's receipt has all 13 sales, and its link has every key that was pressed" {
+  set_time_limit(600s)
+  tab = perform(greedy)
+  expect tab.count(css(".receipt tbody tr")) == 13
+  expect tab.texts(css(".receipt dl div")) == [
+    "13 pairs $532",
+    "Tips $269",
+    "Party bonuses $50",
+    "8 boxes on the floor −$80",
+    "Total $771",
+  ]
+  wait(1s)
+  tab.click("Challenge a friend")
+  expect (tab.copied() else panic("nothing was copied")).ends_with(greedy.link())
+}
+
+test "a reckless shift's fines count in its receipt, in the race and in what's saved" {
+  set_time_limit(600s)
+  tab = perform(reckless)
+  expect tab.texts(css(".receipt dl div"))
+    == ["18 pairs $640", "Tips $281", "17 boxes on the floor −$170", "Total $751"]
+  expect tab.texts(css(".verdict")) == ["You tied with your friend's ghost."]
+  expect tab.stored(:local, "best-runs")
+    == `[{"seed":20270108,"total":751,"tape":"` + reckless.text() + `"}]`
 }

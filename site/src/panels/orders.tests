@@ -1,5 +1,7 @@
 import test_tabs { css, wait }
 import ../helpers { climb, clock_in, crowded_counter, grab, hold }
+import ../performer { perform }
+import ../rules/recordings { after_the_twins_come, busy }
 
 with test_tabs
 
@@ -65,4 +67,44 @@ test "with two parties and two single customers, all nine pairs can be read on a
     expect tab.bounding_boxes(css(".orders strong")).all(line => line.height >= least_line)
     expect not tab.overflows_horizontally(css(".orders, .bubble, .pair"))
   }
+}
+
+test "a party's card marks what she holds, and shows at once that its bonus is lost" {
+  set_time_limit(300s)
+  (tick, marked, bonus) = each<(Int, List<Text>, Text)>(
+    (10_009, ["Loafers 5", "Sandals 6"], "$100 bonus"),
+    (10_010, ["Loafers 5"], "Bonus lost"),
+  )
+  tab = perform(busy, last_tick: tick)
+  expect tab.texts(css(".pair strong")) == ["Loafers 5", "Loafers 5", "Sandals 6", "Slippers 8"]
+  expect tab.texts(css(".pair.carried strong")) == marked and tab.texts(css(".bonus")) == [bonus]
+}
+
+test "the twins' card marks a line for each of their boxes that she holds, and any other is wanted" {
+  set_time_limit(300s)
+  (tick, marked, on_wall, on_floor, bonus) = each<(Int, Int, Int, List<Text>, Text)>(
+    (9840, 0, 2, [], "$100 bonus"),
+    (10_749, 1, 1, [], "$100 bonus"),
+    (10_750, 2, 0, [], "$100 bonus"),
+    (11_377, 1, 0, ["11½"], "Bonus lost"),
+  )
+
+  // She takes one box of their boots and then the other, and crashes.
+  run = after_the_twins_come("c61i3e264a179q1i142b1i5e253q1i127b121c372b7")
+  tab = perform(run, last_tick: tick)
+  expect tab.texts(css(".spot-1 .pair strong"))
+    == ["Boots 11½", "Boots 11½", "Slippers 7½", "Loafers 5½"]
+  expect tab.texts(css(".pair.carried strong")) == List.filled(marked, "Boots 11½")
+  expect tab.texts(css(".spot-1 .bonus")) == [bonus]
+  expect tab.count(css(".shelved .for-party .style-boots text", text: "11½")) == on_wall
+  expect tab.texts(css(".fallen .for-party text")) == on_floor
+  expect tab.count(css(".wanted .style-sneakers text", text: "5")) == 0
+
+  // While she holds just one, the other is in brackets, even where it has fallen.
+  expect tab.count(css(".reach.is-wanted")) == Int(marked == 1)
+  expect (tab.texts(css(".advice")) == ["That's the one. Snatch it!"]) == (marked == 1)
+
+  // The two parties' other five pairs have ten boxes.
+  tab.resize(390, 800)
+  expect tab.count(css(".wall-map polygon")) == 10 + on_wall + on_floor.size
 }

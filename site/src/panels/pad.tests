@@ -2,7 +2,8 @@ import test_tabs { BrowserTab, css, wait }
 import ../helpers {
   armload, climb, clock_in, grab, hold, is_muted, ladder_x, open_on_phone, rung, tap_middle,
 }
-import ../rules/recordings { careful }
+import ../performer { perform }
+import ../rules/recordings { busy, careful, idle_after }
 
 with test_tabs
 
@@ -33,6 +34,28 @@ test "a wrong box and a spill each get their advice" {
   expect advice(tab) == "Nobody's waiting for that. Stop on the rug to send it back."
   wait(1s)
   expect advice(tab) == "Grab fallen boxes from the bottom rung, or they're $10 each at closing."
+}
+
+test "with part of a party's order and nothing to sell, she's told to fetch the rest" {
+  set_time_limit(120s)
+  tab = perform(busy, last_tick: 6500)
+  expect tab.texts(css(".advice")) == ["A party buys all its pairs at once. Fetch the rest."]
+}
+
+test "for a second after she crashes at the counter, she sees stars and is told why there's no sale" {
+  set_time_limit(120s)
+  shaken = "Shaken! Brake before the bumper to sell at once."
+  (tick, stars, advice, shouts, till) = each(
+    (929, 0, "Slide down and brake on the rug to sell.", "", "$0"),
+    (930, 3, shaken, "Clang!", "$0"),
+    (1049, 3, shaken, "Clang!", "$0"),
+    (1050, 0, "Climb while you coast.", "Clang! +$83", "$83"),
+  )
+  tab = perform(idle_after(77, "c61e96a320q1i66b91"), last_tick: tick)
+  expect tab.texts(css(".advice, .till")) == [till, advice]
+  expect tab.texts(css(".shout")).join(" ") == shouts
+  expect tab.count(css(".moving > .ladder .star")) == stars
+    and tab.count(css(".specter .star")) == stars
 }
 
 test "two thumbs can kick, climb and snatch, and an interrupted touch lets go" {

@@ -27,6 +27,13 @@ pub fn Recording.ticks(self) -> List<Controls> {
   @tape().stretches.flat_map(stretch => List.filled(stretch.ticks, stretch.controls))
 }
 
+// In shift 77 she waits for the party of four, which comes on tick 9840, and then presses these.
+pub fn after_the_twins_come(keys: Str) -> Recording { idle_after(77, "i1a9839{keys}") }
+
+// She crashes at the left bumper, spills Sandals 6½ and Sandals 6 on one spot, and stops on the
+// rug.
+pub fn two_on_one_spot() -> Recording { idle_after(9, "c31e96a400q1a1q1i48b220i200") }
+
 // She fetches a few boxes at a time, drops none, and earns every party's bonus, the twins' too.
 pub const careful = Recording {
   seed: 2,

@@ -1,5 +1,7 @@
 import test_tabs { css, wait }
 import ../helpers { climb, clock_in, grab, hold }
+import ../performer { perform }
+import ../rules/recordings { busy }
 
 with test_tabs
 
@@ -34,4 +36,15 @@ test "a grab as the brackets turn green snatches the order on the fly" {
   grab(tab)
   expect tab.texts(css(".shout")) == ["On the fly!"]
   expect tab.texts(css("li:has(.carried) strong")) == ["Boots 7½!"]
+}
+
+test "a party pays in one sum, and leaves together with a box each" {
+  set_time_limit(120s)
+  tab = perform(busy, last_tick: 2794)
+
+  // That's $44 and $52, tips of $10 and $30, and a bonus of $50. Two others are served with them.
+  expect tab.texts(css(".shout")).filter(words => words.starts_with("+"))
+    == ["+$186", "+$93", "+$83"]
+  expect tab.count(css(".leaving")) == 3
+    and tab.texts(css(".leaving text")) == ["7½", "5½", "11", "7"]
 }
