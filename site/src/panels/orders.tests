@@ -1,7 +1,7 @@
 import test_tabs { css, wait }
 import ../helpers { climb, clock_in, crowded_counter, grab, hold }
 import ../performer { perform }
-import ../rules/recordings { after_the_twins_come, busy }
+import ../rules/recordings { after_the_twins_come, busy, idle_after }
 
 with test_tabs
 
@@ -78,6 +78,18 @@ test "a party's card marks what she holds, and shows at once that its bonus is l
   tab = perform(busy, last_tick: tick)
   expect tab.texts(css(".pair strong")) == ["Loafers 5", "Loafers 5", "Sandals 6", "Slippers 8"]
   expect tab.texts(css(".pair.carried strong")) == marked and tab.texts(css(".bonus")) == [bonus]
+}
+
+test "on the tick that a party's only marked box falls, its card marks nothing and offers no bonus" {
+  set_time_limit(300s)
+  (tick, marked, bonus) =
+    each<(Int, List<Text>, Text)>((5173, ["Sneakers 6½"], "$50 bonus"), (5174, [], "Bonus lost"))
+
+  // She waits for the party of two, takes its sneakers, and kicks until she crashes.
+  tab = perform(idle_after(2, "i1a4799c31e72a2q1i36c232"), last_tick: tick)
+  expect tab.texts(css(".pair strong")) == ["Sneakers 6½", "Heels 12"]
+  expect tab.texts(css(".pair.carried strong")) == marked and tab.texts(css(".bonus")) == [bonus]
+  expect tab.count(css(".fallen .box")) == 1 - marked.size
 }
 
 test "the twins' card marks a line for each of their boxes that she holds, and any other is wanted" {

@@ -36,6 +36,27 @@ test "a wrong box and a spill each get their advice" {
   expect advice(tab) == "Grab fallen boxes from the bottom rung, or they're $10 each at closing."
 }
 
+test "far from the rug with a box that would sell, she's calmly told to ride back" {
+  set_time_limit(120s)
+  tab = perform(idle_after(77, "c61e96a320q1i66"), last_tick: 544)
+  expect armload(tab) == ["8"] and rung(tab) == 0.0
+  expect tab.texts(css("li:has(.carried) :is(small, strong)")) == ["Mr. Okafor", "Boots 8!"]
+  expect advice(tab) == "Ride back to the rug to sell, or risk another box."
+  expect tab.count(css(".advice.alarm")) == 0
+}
+
+test "she's warned to steady her pile for just as long as it's about to go" {
+  set_time_limit(120s)
+  unwanted = "Nobody's waiting for that. Stop on the rug to send it back."
+  steady = "Steady! The pile is about to go."
+  (tick, words) = each((736, unwanted), (737, steady), (751, steady), (752, unwanted))
+
+  // She takes six boxes that nobody wants, and kicks once.
+  tab = perform(idle_after(2, "c1e96a240q1a1q1a1q1e72q1a1q1a1q1i300c1"), last_tick: tick)
+  expect armload(tab).size == 6 and advice(tab) == words
+  expect tab.count(css(".advice.alarm")) == Int(words == steady)
+}
+
 test "with part of a party's order and nothing to sell, she's told to fetch the rest" {
   set_time_limit(120s)
   tab = perform(busy, last_tick: 6500)

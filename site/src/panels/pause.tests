@@ -1,7 +1,7 @@
 import test_tabs { BrowserTab, css, wait }
 import ../helpers {
   armload, climb, clock_in, grab, hold, is_muted, ladder_x, open_muted, open_on_phone, rung,
-  tap_middle,
+  sell_one_pair, tap_middle,
 }
 
 with test_tabs
@@ -40,6 +40,17 @@ test "starting over puts everything back, and waits for a move even after anothe
   tab.click("Back to work")
   wait(2s)
   expect rung(tab) == 0.0 and armload(tab).is_empty() and tab.texts(css(".clock")) == ["2:00"]
+}
+
+test "leaving a shift goes back to its welcome, and saves no run" {
+  tab = clock_in()
+  sell_one_pair(tab)
+  expect tab.texts(css(".till")) == ["$30"]
+  tab.click("Pause")
+  tab.click("Leave the shift")
+  expect tab.is_visible("Clock in") and tab.value("Shift no.") == "2"
+  expect tab.texts(css(".rival")) == ["Finish this shift, and you can race its ghost."]
+  expect tab.stored(:local, "best-runs") is none
 }
 
 test "Space grabs, and doesn't press the Pause button that has the focus" {

@@ -1,5 +1,7 @@
 import test_tabs { BrowserTab, css, wait }
 import ../helpers { armload, climb, clock_in, grab, hold, position }
+import ../performer { perform }
+import ../rules/recordings { idle_after }
 
 with test_tabs
 
@@ -19,6 +21,13 @@ test "the clock runs as fast on any screen, but doesn't rush to make up for a st
   tab.press("down")
   wait(4100ms)
   expect tab.texts(css(".clock")) == [clock]
+}
+
+test "the clock turns red for the last ten seconds" {
+  set_time_limit(120s)
+  (tick, clock, is_red) = each((13_199, "0:11", false), (13_200, "0:10", true))
+  tab = perform(idle_after(2, "i1"), last_tick: tick)
+  expect tab.texts(css(".clock")) == [clock] and tab.count(css(".urgent .clock")) == Int(is_red)
 }
 
 // She rolls off the rug, loads up at a standstill, and then gives one kick to the right.

@@ -1,7 +1,7 @@
 import test_tabs { css, wait }
 import ../performer { change_keys, perform }
 import ../rules/controls { Controls }
-import ../rules/recordings { after_the_twins_come, busy, two_on_one_spot }
+import ../rules/recordings { after_the_twins_come, busy, idle_after, two_on_one_spot }
 
 with test_tabs
 
@@ -43,4 +43,15 @@ test "with no sales, two boxes on the floor are still $20, and she's let off" {
   tab = perform(two_on_one_spot())
   expect tab.texts(css(".receipt dl div"))
     == ["0 pairs $0", "Tips $0", "2 boxes on the floor −$20", "Let off $20", "Total $0"]
+}
+
+test "a sale stays on the receipt when the fine takes it all, and she's let off the rest" {
+  set_time_limit(120s)
+
+  // She sells one pair, takes four more boxes, and crashes.
+  tab = perform(idle_after(2, "e96q1i60c1e96a240q1a1q1a1q1a1q1i60c240"))
+  expect tab.texts(css(".receipt tbody tr")) == ["Slippers 6½ Mr. Okafor 20 10"]
+  expect tab.texts(css(".receipt dl div"))
+    == ["1 pair $20", "Tips $10", "4 boxes on the floor −$40", "Let off $10", "Total $0"]
+  expect tab.texts(css(".closing h2")) == ["You took $0"]
 }

@@ -1,5 +1,5 @@
 import test_tabs { becomes_true, css, open_blank_tab, wait }
-import ../helpers { ladder_x, open_muted, wait_for_closing }
+import ../helpers { ladder_x, open_muted, sell_one_pair, wait_for_closing }
 
 with test_tabs
 
@@ -20,6 +20,18 @@ test "at closing time the demonstration starts again, and leaves no ghost" {
   wait_for_closing(tab)
   expect tab.is_visible("Clock in") and tab.texts(css(".till")) == ["$0"]
   expect tab.stored(:local, "best-runs") is none
+}
+
+test "in a browser that asks for reduced motion there's no demonstration, but the game plays" {
+  set_time_limit(120s)
+  tab = open_blank_tab()
+  tab.set_reduced_motion(true)
+  tab.visit("/?shift=2")
+  wait(12s)
+  expect tab.texts(css(".clock, .till")) == ["2:00", "$0"] and ladder_x(tab) == 380.0
+  tab.click("Clock in")
+  sell_one_pair(tab)
+  expect tab.texts(css(".till")) == ["$30"]
 }
 
 test "the braking lesson warns of crashes" {

@@ -1,7 +1,7 @@
 import test_tabs { css, wait }
 import ../helpers { climb, clock_in, grab, hold }
 import ../performer { perform }
-import ../rules/recordings { busy }
+import ../rules/recordings { busy, idle_after }
 
 with test_tabs
 
@@ -47,4 +47,11 @@ test "a party pays in one sum, and leaves together with a box each" {
     == ["+$186", "+$93", "+$83"]
   expect tab.count(css(".leaving")) == 3
     and tab.texts(css(".leaving text")) == ["7½", "5½", "11", "7"]
+}
+
+test "each customer who walks out says so, on that very tick" {
+  set_time_limit(120s)
+  (tick, walkouts) = each((4799, 0), (4800, 3))
+  tab = perform(idle_after(2, "i1"), last_tick: tick)
+  expect tab.texts(css(".shout")) == List.filled(walkouts, "Hmph!")
 }
