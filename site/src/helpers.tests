@@ -9,6 +9,13 @@ pub fn open_muted(address: Str, browser: Str = "tab") -> BrowserTab {
   tab
 }
 
+// Opens a copied link in a browser that has nothing saved. A test's address has no site in it.
+pub fn open_as_friend(link: Str) -> BrowserTab {
+  expect link.starts_with("http")
+  (_, some(query)) = link.cut('?') else panic("the link names no shift")
+  open_muted("/?{query}", browser: "friend")
+}
+
 // In shift 2, two of the first orders are straight above where her hand starts: Slippers 6½ at rung
 // 4, and Slippers 12 at rung 11.
 pub fn clock_in() -> BrowserTab {
@@ -17,14 +24,19 @@ pub fn clock_in() -> BrowserTab {
   tab
 }
 
-// In shift 165 she does nothing, until parties of three and four and two single customers are
-// waiting. Some of their pairs have the longest names that there are.
-pub fn crowded_counter() -> BrowserTab {
-  tab = open_muted("/?shift=165")
-  tab.click("Clock in")
+// She starts the clock and does nothing, until parties of three and four and two single customers
+// are waiting.
+pub fn wait_for_a_crowd(tab: BrowserTab) {
   tab.set_frame_rate(4)
   tab.press("down")
   wait(83s)
+}
+
+// In shift 165, some of that crowd's pairs have the longest names that there are.
+pub fn crowded_counter() -> BrowserTab {
+  tab = open_muted("/?shift=165")
+  tab.click("Clock in")
+  wait_for_a_crowd(tab)
   tab
 }
 

@@ -1,6 +1,8 @@
 import json
 import test_tabs { BrowserTab, css, wait }
-import ./helpers { clock_in, open_muted, position, sell_one_pair, sell_two_pairs, wait_for_closing }
+import ./helpers {
+  clock_in, open_as_friend, open_muted, position, sell_one_pair, sell_two_pairs, wait_for_closing,
+}
 import ./rules/recordings {
   busy, careful, careful_before_twins, formerly_careful, greedy, reckless,
 }
@@ -53,11 +55,8 @@ test "a friend who opens the copied link races that run" {
   wait_for_closing(tab)
   tab.click("Challenge a friend")
   expect tab.screen().contains("Link copied.") and not tab.is_visible("Send this link")
-  link = tab.copied() else panic("nothing was copied")
-  (_, some(query)) = link.cut('?') else panic("the link names no shift")
-  expect link.starts_with("http")
 
-  friend = open_muted("/?{query}", browser: "friend")
+  friend = open_as_friend(tab.copied() else panic("nothing was copied"))
   expect friend.texts(css(".rival")) == ["You'll race your friend's ghost, who took $65. Dismiss"]
   friend.click("Clock in")
   sell_one_pair(friend)
@@ -117,7 +116,7 @@ test "a link and a saved run from earlier rules make no ghost, and keep no new r
   expect tab.count(css(".specter, .ghost-till")) == 0
   expect verdict(tab) == ["You took $0", "Next time, your ghost will work this shift beside you."]
   tab.click("Challenge a friend")
-  (_, some(query)) = (tab.copied() else "").cut('?') else panic("no link was copied")
+  link = tab.copied() else panic("nothing was copied")
 
   // The old link is still in the address, and now there's a ghost of their own to race.
   tab.reload()
@@ -125,7 +124,7 @@ test "a link and a saved run from earlier rules make no ghost, and keep no new r
   tab.click("Clock in")
   expect tab.count(css(".specter, .ghost-till")) == 2
 
-  friend = open_muted("/?{query}", browser: "friend")
+  friend = open_as_friend(link)
   expect friend.texts(css(".rival")) == ["You'll race your friend's ghost, who took $0. Dismiss"]
 }
 

@@ -1,6 +1,6 @@
 import test_tabs { BoundingBox, BrowserTab, css, wait }
 import ../helpers {
-  climb, clock_in, grab, hold, is_muted, ladder_x, open_muted, open_on_phone, sell_two_pairs,
+  climb, clock_in, grab, hold, is_muted, ladder_x, open_as_friend, open_on_phone, sell_two_pairs,
   seven_buttons, wait_for_closing,
 }
 import ../performer { perform }
@@ -42,12 +42,18 @@ test "the receipt lists each sale, and fines a box that's left on the floor" {
   expect tab.texts(css(".rival")) == ["You'll race your ghost, who took $138."]
 }
 
+// The receipt prints for the second after closing, and ignores keys meanwhile. This waits from her
+// first move until partway through that, with room on either side for a frame of 250 ms.
+fn wait_until_printing(tab: BrowserTab) {
+  tab.set_frame_rate(4)
+  wait(2m + 600ms)
+}
+
 test "a shift with no sales says so, and a late jab doesn't close its receipt" {
   set_time_limit(120s)
   tab = clock_in()
   tab.key_down("right")
-  tab.set_frame_rate(4)
-  wait(120.6s)
+  wait_until_printing(tab)
   expect tab.is_disabled("Pick another shift")
   wait(1s)
   tab.press("space")
@@ -72,11 +78,8 @@ test "if the browser won't copy the link, a field shows one that works" with Cop
   expect tab.is_focused("Send this link")
     and tab.attribute("Send this link", "readonly") is not none
   expect not tab.screen().contains("Link copied.")
-  link = tab.value("Send this link")
-  (_, some(query)) = link.cut('?') else panic("the link names no shift")
-  expect link.starts_with("http")
 
-  friend = open_muted("/?{query}", browser: "friend")
+  friend = open_as_friend(tab.value("Send this link"))
   expect friend.texts(css(".rival")) == ["You'll race your friend's ghost, who took $65. Dismiss"]
 }
 
@@ -84,8 +87,7 @@ test "an Escape that comes too late for a break doesn't throw the receipt away" 
   set_time_limit(120s)
   tab = clock_in()
   tab.press("down")
-  tab.set_frame_rate(4)
-  wait(120.6s)
+  wait_until_printing(tab)
   tab.key_down("escape")
   expect tab.count(css(".receipt")) == 1
   wait(1s)
@@ -103,8 +105,7 @@ test "none of the game's keys closes the receipt, if it's pressed at closing tim
   keys = ["left", "right", "up", "down", "w", "a", "s", "d", "space", "p", "escape", "m"]
   tab = clock_in()
   tab.press("down")
-  tab.set_frame_rate(4)
-  wait(120.6s)
+  wait_until_printing(tab)
   for key in keys { tab.key_down(key) }
   wait(1s)
   for key in keys {

@@ -1,6 +1,7 @@
 import test_tabs { BrowserTab, css, wait }
 import ../helpers {
   armload, climb, clock_in, grab, hold, is_muted, ladder_x, open_on_phone, rung, tap_middle,
+  wait_for_a_crowd,
 }
 import ../performer { perform }
 import ../rules/recordings { busy, careful, idle_after }
@@ -121,9 +122,7 @@ test "on a small phone that's on its side, Mute and Pause work, and no card is o
     tab.tap("Back to work")
   }
 
-  tab.set_frame_rate(4)
-  tab.press("down")
-  wait(84s)
+  wait_for_a_crowd(tab)
   expect tab.texts(css(".party small")) == ["Party of 3", "Party of 4"]
   for width in widths {
     tab.resize(width, 280)
@@ -162,9 +161,7 @@ test "on a touch screen of any size, each button is in the window, large enough 
   tab = open_on_phone(1280, 800)
   tab.visit(careful.link())
   tab.tap("Clock in")
-  tab.set_frame_rate(4)
-  tab.press("down")
-  wait(84s)
+  wait_for_a_crowd(tab)
 
   // The layout changes past a width of 736, and past a height of 480.
   var faults = List<Text>()
