@@ -4,13 +4,16 @@ import ./helpers {
   clock_in, open_as_friend, open_muted, position, sell_one_pair, sell_two_pairs, wait_for_closing,
 }
 import ./rules/recordings {
-  busy, careful, careful_before_twins, formerly_careful, greedy, reckless,
+  busy, careful, careful_in_edition_1, careful_in_edition_2, greedy, one_sale, reckless,
 }
 
 with test_tabs
 
-// She climbs four rungs, grabs, slides down, and sells for $30.
-const one_sale_link = "/?shift=2#ghost=3.e96q1i14303"
+// What a browser holds after $30 runs of these shifts, oldest first.
+fn saved_runs(seeds: [Int]) -> Text {
+  runs = seeds.map(seed => `{"seed":` + "{seed}" + `,"total":30,"tape":"` + one_sale.text() + `"}`)
+  "[{runs.join(",")}]"
+}
 
 fn verdict(tab: BrowserTab) -> List<Text> {
   wait_for_closing(tab)
@@ -75,7 +78,7 @@ test "the fixed tapes' links come to the same totals in a browser" {
 }
 
 test "the ghost keeps to the player's clock, and leaves their boxes alone" {
-  tab = open_muted(one_sale_link)
+  tab = open_muted(one_sale.link())
   tab.click("Clock in")
   wait(2s)
   tab.press("down")
@@ -92,7 +95,7 @@ test "the ghost keeps to the player's clock, and leaves their boxes alone" {
 }
 
 test "a friend's ghost can be dismissed, and a damaged one is explained" {
-  tab = open_muted(one_sale_link)
+  tab = open_muted(one_sale.link())
   tab.click("Dismiss")
   expect tab.texts(css(".rival")) == ["Finish this shift, and you can race its ghost."]
   tab.visit("/?shift=2#ghost=3.e96q1i14")
@@ -104,8 +107,10 @@ const no_ghost = "Finish this shift, and you can race its ghost."
 
 test "a link and a saved run from earlier rules make no ghost, and keep no new run out" {
   set_time_limit(180s)
+
+  // The first of these is from before a tape named its edition.
   old_tape =
-    each(formerly_careful.keys, "1.{formerly_careful.keys}", "2.{careful_before_twins.keys}")
+    each(careful_in_edition_1.keys, careful_in_edition_1.text(), careful_in_edition_2.text())
   tab = open_muted("/?shift=2#ghost={old_tape}")
   tab.store(:local, "best-runs", `[{"seed":2,"total":1839,"tape":"` + old_tape + `"}]`)
   tab.reload()
@@ -160,7 +165,7 @@ test "a full list of runs from other rules has room for a new one, however much 
 
 test "typing the number of a shift that has a ghost brings her too" {
   tab = open_muted("/")
-  tab.store(:local, "best-runs", `[{"seed":2,"total":30,"tape":"3.e96q1i14303"}]`)
+  tab.store(:local, "best-runs", saved_runs([2]))
   tab.type("Shift no.", "2")
   tab.click("Clock in")
   expect tab.count(css(".specter, .ghost-till")) == 2
@@ -172,12 +177,6 @@ test "a friend's ghost comes before the player's own, who's back once she's dism
   expect tab.texts(css(".rival")) == ["You'll race your friend's ghost, who took $2,351. Dismiss"]
   tab.click("Dismiss")
   expect tab.texts(css(".rival")) == ["You'll race your ghost, who took $30."]
-}
-
-// What a browser holds after $30 runs of these shifts, oldest first.
-fn saved_runs(seeds: [Int]) -> Text {
-  runs = seeds.map(seed => `{"seed":` + "{seed}" + `,"total":30,"tape":"3.e96q1i14303"}`)
-  "[{runs.join(",")}]"
 }
 
 test "with 200 shifts saved, a new one pushes out the oldest, and a better run pushes out none" {
@@ -207,7 +206,7 @@ test "with no room to save, there's still a ghost to race" {
 test "a new run has to beat the saved ghost, and not the total that was saved beside her" {
   set_time_limit(180s)
   (saved, best) = each(
-    (BestRun { seed: 2, total: 900, tape: "3.e96q1i14303" }, "65"),
+    (BestRun { seed: 2, total: 900, tape: one_sale.text() }, "65"),
     (BestRun { seed: 2, total: 900, tape: "3.e96q1i14" }, "65"),
     (BestRun { seed: 2, total: 30, tape: careful.text() }, "2,351"),
   )
@@ -222,7 +221,7 @@ test "a new run has to beat the saved ghost, and not the total that was saved be
 // Just the fragment changes, so the page isn't loaded again.
 test "a friend's link to the shift that the player has clocked in for brings her ghost" {
   tab = clock_in()
-  tab.visit(one_sale_link)
+  tab.visit(one_sale.link())
   expect tab.count(css(".specter")) == 1
 }
 
@@ -234,13 +233,13 @@ test "a link that has lost its shift's number has no ghost" {
 test "the ghost that's raced is the one in the address at the first move, whatever came before" {
   set_time_limit(300s)
   idle_link = "/?shift=2#ghost=3.a14400"
-  tab = open_muted(each("/", "/?shift=2", one_sale_link))
+  tab = open_muted(each("/", "/?shift=2", one_sale.link()))
   tab.click("Clock in")
   if each(false, true) { tab.press("p") }
 
   (link, ghost_till) = each(
     ("/?shift=2", ""),
-    (one_sale_link, "$30"),
+    (one_sale.link(), "$30"),
     (idle_link, "$0"),
     ("/?shift=2#ghost=3.e96", ""),
     ("/?shift=2#ghost=a14400", ""),
@@ -261,7 +260,7 @@ test "the ghost that's raced is the one in the address at the first move, whatev
 test "a link that comes in the middle of its shift leaves the run alone, and is raced next" {
   tab = clock_in()
   sell_one_pair(tab)
-  tab.visit(one_sale_link)
+  tab.visit(one_sale.link())
   expect tab.texts(css(".till, .ghost-till")) == ["$30"]
   tab.click("Pause")
   tab.click("Start over")

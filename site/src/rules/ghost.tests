@@ -1,6 +1,6 @@
 import ./autopilot
 import ./recordings {
-  Recording, busy, careful, careful_before_twins, formerly_careful, greedy, reckless,
+  Recording, busy, careful, careful_in_edition_1, careful_in_edition_2, greedy, one_sale, reckless,
 }
 import ./shift { Happening }
 
@@ -163,14 +163,15 @@ test "a busy shift's tape plays as it always has in this edition" {
 }
 
 test "until the first party is due, a shift plays as it did in the first edition" {
-  expect story_of(formerly_careful, last_tick: 2399).fingerprint == 57441387
+  expect story_of(careful_in_edition_1, last_tick: 2399).fingerprint == 57441387
 }
 
 test "until the party of four comes, a shift plays as it did in the second edition" {
-  expect story_of(careful_before_twins, last_tick: 10_319).fingerprint == 835453366
+  expect story_of(careful_in_edition_2, last_tick: 10_319).fingerprint == 835453366
 }
 
 test "a tape of part of a shift makes no ghost" {
-  expect Ghost.summon(2, "3.e96q1i14303")?.total == 30
-  expect Ghost.summon(2, "3.e96q1i1430") is none
+  whole = one_sale.text()
+  expect Ghost.summon(2, whole)?.total == 30
+  expect Ghost.summon(2, whole[..whole.size - 1]) is none
 }

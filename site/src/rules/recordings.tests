@@ -5,27 +5,32 @@ import ./controls { Controls }
 import ./shift { Seed, closing_tick }
 import ./tape { Tape }
 
-pub data Recording { seed: Seed, keys: Text }
+// `edition` is that of the rules that it was played under.
+pub data Recording { edition: Int, seed: Seed, keys: Text }
 
-// They're runs of the third edition.
-pub fn Recording.text(self) -> Text { "3.{@keys}" }
+// Its tape, as it's saved and sent.
+pub fn Recording.text(self) -> Text { "{@edition}.{@keys}" }
 
 // The keys, in a tape's letters, and then none until closing.
 pub fn idle_after(seed: Seed, keys: Str) -> Recording {
   ticks = unicode.split_where(keys, unicode.is_letter).filter_map(digits => digits.to_int()).sum()
-  Recording { seed, keys: "{keys}a{closing_tick - ticks}" }
+  Recording { edition: tape.edition, seed, keys: "{keys}a{closing_tick - ticks}" }
 }
 
 pub fn Recording.link(self) -> Text { "/?shift={@seed}#ghost={@text()}" }
 
+// Its keys, to be played under today's rules whatever its own were.
 pub fn Recording.tape(self) -> Tape {
-  Tape.from_text(@text(), closing_tick) else panic("the tape was refused")
+  Tape.from_text("{tape.edition}.{@keys}", closing_tick) else panic("the tape was refused")
 }
 
 // What was asked for at each tick.
 pub fn Recording.ticks(self) -> List<Controls> {
   @tape().stretches.flat_map(stretch => List.filled(stretch.ticks, stretch.controls))
 }
+
+// She climbs four rungs, grabs, slides down, and sells for $30.
+pub const one_sale = Recording { edition: 3, seed: 2, keys: "e96q1i14303" }
 
 // In shift 77 she waits for the party of four, which comes on tick 9840, and then presses these.
 pub fn after_the_twins_come(keys: Str) -> Recording { idle_after(77, "i1a9839{keys}") }
@@ -36,6 +41,7 @@ pub fn two_on_one_spot() -> Recording { idle_after(9, "c31e96a400q1a1q1i48b220i2
 
 // She fetches a few boxes at a time, drops none, and earns every party's bonus, the twins' too.
 pub const careful = Recording {
+  edition: 3,
   seed: 2,
   keys: [
     "c31e216a140q1i73m35i5b61e72a135q1j137c1i4e253q1i44m83c61e168a194q1i43q1j40b121a248b1i15j15b1",
@@ -53,6 +59,7 @@ pub const careful = Recording {
 // She serves the party of two, and then loses her way. From then on she has mostly the wrong boxes,
 // and the other parties walk out.
 pub const greedy = Recording {
+  edition: 3,
   seed: 99_999_999,
   keys: [
     "c31e120a95q1a140q1e9q1m65c1e144a53q1j72b91a144b1a47i12j4b1i11j15a11i6q1j122c61e214q1e25a41q1",
@@ -69,6 +76,7 @@ pub const greedy = Recording {
 // She piles up boxes that nobody wants, grabs as she slides, and keeps crashing at the counter.
 // Some of those boxes are parties', so she's left holding them.
 pub const reckless = Recording {
+  edition: 3,
   seed: 20_270_108,
   keys: [
     "e18q1m12c66e96a36q1i18m30i36b66e72a18i23r1e17d14j28x1q1m6i24c36i31y1B1F1k9f13q1m12i12c6e72",
@@ -89,6 +97,7 @@ pub const reckless = Recording {
 // last bonus. She crashes into both bumpers, and waits at the counter until she's steady enough to
 // sell to the twins.
 pub const busy = Recording {
+  edition: 3,
   seed: 232,
   keys: [
     "c1e182m91i2e229q1i32m83c61e168a116q1i7a29q1e61q1j103b61a64b1a222i4j159c61e179i12q1e125a49q1",
@@ -106,7 +115,8 @@ pub const busy = Recording {
 }
 
 // These were the keys of `careful` in the first edition, which had no parties.
-pub const formerly_careful = Recording {
+pub const careful_in_edition_1 = Recording {
+  edition: 1,
   seed: 2,
   keys: [
     "c31e216a140q1i73m35i5b61e72a135q1j36c1i11e253q1i44m83c61e168a195q1a67i61m23b1e48a4q1j24b31",
@@ -122,7 +132,8 @@ pub const formerly_careful = Recording {
 }
 
 // These were its keys in the second edition, which had no twins.
-pub const careful_before_twins = Recording {
+pub const careful_in_edition_2 = Recording {
+  edition: 2,
   seed: 2,
   keys: [
     "c31e216a140q1i73m35i5b61e72a135q1j137c1i4e253q1i44m83c61e168a194q1i43q1j40b121a248b1i15j15b1",

@@ -1,7 +1,7 @@
 import ./coach { advise }
 import ./ladder { nearing }
 import ./receipt { Receipt }
-import ./recordings { formerly_careful, idle_after }
+import ./recordings { careful_in_edition_1, idle_after }
 import ./shoes { Pair }
 import ./shop { shop_with }
 
@@ -367,7 +367,7 @@ test "in an idle shift, each party comes as soon as it's due and there's a spot"
 
 test "a party takes a customer's place, and orders the same however the shift has gone" {
   var shift = Shift(2), idle = Shift(2)
-  ticks = formerly_careful.ticks()
+  ticks = careful_in_edition_1.ticks()
   party = shift.arrivals(ticks[..2400]).last() else panic("nobody came")
   expect party.arrived_at == 2400 and party.order.size == 2
   expect Receipt(shift.shop).pairs == 5 and Receipt(shift.shop).takings() == 292
