@@ -3,7 +3,8 @@ import fields
 import extra/data_table { column }
 import ../rules/receipt { Item, Receipt }
 import ../rules/room
-import ../rules/shop { Sale, Shop }
+import ../rules/sale { Sale }
+import ../rules/shop { Shop }
 
 pub view TillRoll(shop: Shop) {
   live sums = Receipt(shop)

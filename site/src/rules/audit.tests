@@ -6,9 +6,10 @@ import ./customer { Customer }
 import ./ladder { Ladder }
 import ./receipt { Receipt }
 import ./recordings { busy, careful, greedy, reckless }
+import ./sale { Sale }
 import ./shift { Happening, Seed, Shift, closing_tick }
 import ./shoes { Pair }
-import ./shop { Sale, Shop }
+import ./shop { Shop }
 import ./stock { BoxId, Place }
 
 data Carried { id: BoxId, is_snatched: Bool }

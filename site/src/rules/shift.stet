@@ -1,12 +1,14 @@
 // One shift, from opening to closing. Its seed and the controls at each tick decide all of it.
 import ./controls { Controls, ticks_per_second }
 import ./customer { Customer, patience }
-import ./handover { holds_only_part_orders, keeps_wanted_pairs, pays_offered_bonuses }
 import ./ladder {
   Ladder, climb_speed, friction, has_coasted, has_used_feet, slide_speed, will_crash,
 }
 import ./room { Point }
-import ./shop { Sale, Shop, has_bought_all, has_bought_nothing, is_waiting_or_served }
+import ./sale { Sale, has_bought_all, has_bought_nothing }
+import ./shop {
+  Shop, holds_only_part_orders, is_waiting_or_served, keeps_wanted_pairs, pays_offered_bonuses,
+}
 import ./stock { BoxId, Stock, is_one_move, is_right_choice }
 import ./sway { Sway, tipping_lean }
 
@@ -242,7 +244,7 @@ pub fn Shift.advance(edit self, controls: Controls) -> List<Happening> {
   @serve(edit news)
 
   // Without this, the proof needs a long search.
-  proof handover.a_spill_sends_nothing_back(old @shop.waiting, pile, held, @shop.stock)
+  proof shop.a_spill_sends_nothing_back(old @shop.waiting, pile, held, @shop.stock)
   @tick += 1
   @mind_the_door(edit news)
 
@@ -335,10 +337,10 @@ fn Shift.serve(edit self, edit news: List<Happening>) {
   if not @is_on_rug() or not @ladder.is_on_bottom_rung() or @is_flying() { return }
   if @ladder.is_shaken() { return }
   handovers = @shop.hand_over(@tick)
-  proof handover.wanted_pairs_are_kept(old @shop, @shop)
-  proof handover.only_part_orders_are_kept(old @shop, @shop)
+  proof shop.wanted_pairs_are_kept(old @shop, @shop)
+  proof shop.only_part_orders_are_kept(old @shop, @shop)
   prove every customer in old @shop.waiting { is_waiting_or_served(@shop, customer) } by {
-    handover.orders_are_bought_whole(old @shop, @shop, customer)
+    shop.orders_are_bought_whole(old @shop, @shop, customer)
   }
 
   for handed in handovers {

@@ -2,8 +2,9 @@
 import ../rules/customer { Customer }
 import ../rules/ladder { crash_speed }
 import ../rules/room { Point, pixel }
+import ../rules/sale { Sale }
 import ../rules/shift { Happening }
-import ../rules/shop { Sale, Shop }
+import ../rules/shop { Shop }
 import ./counter { spot_x }
 import ./drawing { move_to }
 

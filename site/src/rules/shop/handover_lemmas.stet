@@ -1,11 +1,8 @@
-// What a handover at the counter means for the customers. Nothing here runs.
-import ./customer { Customer }
-import ./shoes { Pair }
-import ./shop { Fate, Sale, Shop, has_bought_all, has_bought_nothing, is_handover }
-import ./stock { BoxId, Stock }
+// The steps that the proofs about a handover need. What they prove is in handover.stet.
+part of shop
 
 // A box goes back just if nobody wants its pair, or there are enough of that pair above it.
-pub proof fn fate_at_level(shop: Shop, level: Int) {
+proof fn fate_at_level(shop: Shop, level: Int) {
   require 0 <= level < shop.stock.armload.size
 
   spec pile = shop.stock.armload
@@ -37,7 +34,7 @@ proof fn is_held_once(stock: Stock, level: Int) {
 
 // From any level up, as many boxes of a wanted pair are sold or kept as there are, or as are
 // wanted.
-pub proof fn top_boxes_are_taken(shop: Shop, customer: Customer, pair: Pair, level: Int) {
+proof fn top_boxes_are_taken(shop: Shop, customer: Customer, pair: Pair, level: Int) {
   require shop.waiting.has(customer) and customer.order.has(pair)
   require 0 <= level <= shop.stock.armload.size
 
@@ -59,23 +56,6 @@ pub proof fn orders_are_bought_whole(before: Shop, after: Shop, customer: Custom
   } else {
     after.waiting.has(customer)
   }
-}
-
-// A box of this pile went back only if, for each person who wanted its pair, one above it was sold
-// or kept.
-pub spec fn keeps_wanted_pairs(waiting: [Customer], pile: [BoxId], after: Stock) -> Bool {
-  every level, id in pile {
-    pair = after.boxes[id].pair
-    if after.boxes[id].place == :shelf {
-      every customer in waiting {
-        sold_or_kept(pile[level + 1..], pair, after) >= customer.boxes_wanted(pair)
-      }
-    }
-  }
-}
-
-spec fn sold_or_kept(ids: [BoxId], pair: Pair, stock: Stock) -> Int {
-  ids.count(id => stock.boxes[id].pair == pair and stock.boxes[id].place is :arms | :sold)
 }
 
 // `held` is what was left of the pile after any spill.
@@ -135,16 +115,6 @@ proof fn only_a_spare_goes_back(before: Shop, after: Shop, level: Int) {
   }
 }
 
-// Each box in her arms is for someone who wants another box that she doesn't have.
-pub spec fn holds_only_part_orders(waiting: [Customer], stock: Stock) -> Bool {
-  every id in stock.armload {
-    any customer in waiting {
-      customer.order.has(stock.boxes[id].pair)
-        and not customer.order.all(pair => stock.boxes_carried(pair) >= customer.boxes_wanted(pair))
-    }
-  }
-}
-
 pub proof fn only_part_orders_are_kept(before: Shop, after: Shop) {
   require is_handover(before, after)
   claim holds_only_part_orders(before.waiting, after.stock)
@@ -159,15 +129,4 @@ pub proof fn only_part_orders_are_kept(before: Shop, after: Shop) {
   prove every id in before.stock.armload {
     (before.fate(id) == :kept) == (after.stock.boxes[id].place == :arms)
   }
-}
-
-// The earlier sales stand. Each new one is to someone who was waiting, and has a bonus of $25 just
-// if theirs was on offer.
-pub spec fn pays_offered_bonuses(before: Shop, sales: [Sale]) -> Bool {
-  before.sales.size <= sales.size
-    and sales[..before.sales.size] == before.sales
-    and every i in before.sales.size..sales.size {
-      before.waiting.has(sales[i].customer)
-        and sales[i].bonus == (if before.offers_bonus(sales[i].customer) { 25 } else { 0 })
-    }
 }
