@@ -1,7 +1,7 @@
 test "every order can be filled, down to the last box, and then nobody comes" {
   var shop = Shop(each(1, 2))
   for _ in 0..180 {
-    _ = shop.fetch(shop.let_in().order[0])
+    _ = fetch(edit shop, shop.let_in().order[0])
     expect shop.hand_over(0) is [:sold(_)]
   }
 
@@ -66,7 +66,7 @@ test "the twins' pair gives way once either of its boxes is sold" (seed: u32) {
 test "the twins' pair doesn't give way for a box that's in her arms or on the floor" (seed: u32) {
   var shop = Shop(seed)
   wished = shop.order_of_four()
-  for _ in 0..2 { _ = shop.fetch(wished[0]) }
+  for _ in 0..2 { _ = fetch(edit shop, wished[0]) }
   _ = shop.drop_top(700_000)
   expect shop.order_of_four() == wished
 }
