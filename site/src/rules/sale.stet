@@ -1,5 +1,6 @@
 // A box that has been sold, and what a list of those says about a customer.
 import ./customer { Customer }
+import ./party
 import ./shoes { Pair }
 import ./stock { BoxId }
 
@@ -14,6 +15,12 @@ pub data Sale {
 }
 
 pub fn Sale.paid(self) -> Int { @pair.style.price + @tip + @bonus }
+
+// A party's boxes are all sold on one tick, but it pays and leaves just once. This picks the one
+// sale that shows it doing so.
+pub fn Sale.stands_for_order(self) -> Bool {
+  @pair == @customer.order[party.payer(@customer.order.size)]
+}
 
 pub spec fn has_bought_nothing(sales: [Sale], customer: Customer) -> Bool {
   every sale in sales { sale.customer != customer }

@@ -5,6 +5,7 @@ part shop/orders, shop/door, shop/wanted, shop/handover, shop/handover_lemmas
 import random
 import ./controls { ticks_per_second }
 import ./customer { Customer, bonus_per_pair, patience }
+import ./party
 import ./room { FloorX, Point }
 import ./sale { Sale, boxes_bought, has_bought_all, has_bought_nothing }
 import ./shoes { Pair, Style }

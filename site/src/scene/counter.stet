@@ -2,14 +2,14 @@
 import ../rules/customer { Customer }
 import ./carton { Carton }
 import ./face { Face, Mood, coat_color, looks }
-import ./flourishes { News, stands_for_order }
+import ./flourishes { News }
 
 pub fn spot_x(spot: Int) -> Int { 194 - 54 * spot }
 
 pub view Counter(waiting: List<Customer>, recent: List<News>, now: Int) {
   for news in recent {
     match news.happening {
-      :sold(sale) if stands_for_order(sale) => <g class="leaving">
+      :sold(sale) if sale.stands_for_order() => <g class="leaving">
         <Shopper customer={sale.customer} mood={:pleased}/>
       </g>
       :walked_out(leaver) => <g class="leaving"><Shopper customer={leaver} mood={:cross}/></g>

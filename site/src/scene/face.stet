@@ -1,5 +1,6 @@
 // A customer's looks, which come from their number.
 import ../rules/customer { Customer }
+import ../rules/party
 
 pub type Mood = calm | cross | pleased
 
@@ -26,11 +27,9 @@ table mouth(mood: Mood) -> Literal {
 
 pub fn coat_color(number: Int) -> Literal { coats[number % coats.size] }
 
-// The number that a member of a party gets their looks from. Someone who's alone is member 0, and
-// the second twin takes after the first.
+// The number that a member of a party gets their looks from. Twins both take the first one's.
 pub fn looks(customer: Customer, member: Int) -> Int {
-  is_second_twin = member == 1 and customer.order[1] == customer.order[0]
-  customer.number + 3 * (if is_second_twin { 0 } else { member })
+  customer.number + 3 * party.alike(customer.order.size, member)[0]
 }
 
 // The head is 34 across, round its origin.

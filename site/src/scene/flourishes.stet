@@ -2,7 +2,6 @@
 import ../rules/customer { Customer }
 import ../rules/ladder { crash_speed }
 import ../rules/room { Point, pixel }
-import ../rules/sale { Sale }
 import ../rules/shift { Happening }
 import ../rules/shop { Shop }
 import ./counter { spot_x }
@@ -10,10 +9,6 @@ import ./drawing { move_to }
 
 // Something that has just happened, and where her hand was then.
 pub data News { key id: Int, happening: Happening, tick: Int, hand: Point }
-
-// A party's pairs are all sold on one tick, and it pays and leaves just once. Its first pair may be
-// the twins', which is sold twice, so this goes by its last.
-pub fn stands_for_order(sale: Sale) -> Bool { sale.customer.order.last() == sale.pair }
 
 fn paid_by(buyer: Customer, shop: Shop) -> Int {
   shop.sales.filter(sale => sale.customer == buyer).sum(sale => sale.paid())
@@ -26,7 +21,7 @@ pub view Flourishes(recent: List<News>, shop: Shop) {
       y: min(news.hand.y + 64 * pixel, 645 * pixel),
     }
     match news.happening {
-      :sold(sale) if stands_for_order(sale) => <Shout
+      :sold(sale) if sale.stands_for_order() => <Shout
         at={on_counter(sale.customer.spot)}
         words="+${paid_by(sale.customer, shop)}"
       />

@@ -3,18 +3,6 @@ part of shop
 
 pub const counter_spots = 4
 
-// The parties, in the order that they come, and how many seconds into the shift each is due.
-data Booking { size: Int, second: Int }
-
-const bookings: List<Booking> = [
-  Booking { size: 2, second: 20 },
-  Booking { size: 3, second: 50 },
-  Booking { size: 4, second: 80 },
-]
-
-// The first two members of the party of this size are twins.
-const twins_party_size = 4
-
 // Lets the next customer in, if there's room at the counter and something left to order. That's a
 // party, if one is due and its order can be filled.
 pub fn Shop.admit(edit self, now: Int) -> Customer? {
@@ -25,12 +13,12 @@ pub fn Shop.admit(edit self, now: Int) -> Customer? {
   claim identical(@stock, old @stock)
 
   // Parties come in order, once each and never early, and each starts with its bonus on offer.
-  claim if result is some(party) and party.order.size > 1 {
-    party.order.size == 2 + old @parties
-      and party.order.size <= 4
+  claim if result is some(newcomer) and newcomer.order.size > 1 {
+    newcomer.order.size == 2 + old @parties
+      and newcomer.order.size <= 4
       and now >= (20 + 30 * old @parties) * ticks_per_second
       and @parties == old @parties + 1
-      and @offers_bonus(party)
+      and @offers_bonus(newcomer)
   } else {
     @parties == old @parties
   }
@@ -68,7 +56,7 @@ fn Shop.next_order(self, now: Int) -> List<Pair>? {
 
 // The size of the next party, if it's due.
 fn Shop.party_due(self, now: Int) -> Int? {
-  next = try bookings.get(@parties)
+  next = try party.bookings.get(@parties)
   if now >= next.second * ticks_per_second { next.size } else { none }
 }
 

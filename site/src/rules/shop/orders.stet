@@ -22,8 +22,8 @@ fn Shop.can_be_ordered(self, box: ShoeBox) -> Bool {
 }
 
 // The seed and the party's size put the styles in an order, and point at a box in each one's bay.
-// The party takes a pair from each of the first bays that have one to offer. Twins both want the
-// first, so that one needs both of its boxes.
+// The party takes a pair from each of the first bays that have one to offer, which needs a box
+// for each member who'll want it.
 fn Shop.choose_party_order(self, size: Int) -> List<Pair>? {
   claim if result is some(pairs) {
     pairs.size == size
@@ -42,7 +42,7 @@ fn Shop.choose_party_order(self, size: Int) -> List<Pair>? {
     }
 
     invariant can_fill(@stock, order)
-    invariant if size == twins_party_size and order.size > 0 {
+    invariant if size == 4 and order.size > 0 {
       order.size >= 2 and order[0] == order[1] and are_unalike(order[1..])
     } else {
       are_unalike(order)
@@ -51,7 +51,7 @@ fn Shop.choose_party_order(self, size: Int) -> List<Pair>? {
     prove styles.count(other => other == style) <= 1
     prove not styles[..at].has(style)
     start = Int(style) * room.slots_per_bay + rng.below(room.slots_per_bay)
-    boxes = if size == twins_party_size and order.is_empty() { 2 } else { 1 }
+    boxes = party.alike(size, order.size).size
     if @choose_in_style(style, start, boxes) is some(pair) { order.grow_by(boxes, pair) }
     if order.size == size { return order }
   }
