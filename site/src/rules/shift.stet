@@ -1,4 +1,6 @@
 // One shift, from opening to closing. Its seed and the controls at each tick decide all of it.
+part tick_rules
+
 import ./controls { Controls, ticks_per_second }
 import ./customer { Customer, patience }
 import ./ladder {
@@ -80,155 +82,21 @@ pub fn Shift.box_in_reach(self) -> BoxId? {
   @shop.stock.nearest(@ladder.hand())
 }
 
-// Her pile, once any grab that's asked for has been made.
-spec fn pile_after_grab(before: Shift, controls: Controls) -> [BoxId] {
-  pile = before.shop.stock.armload
-  if controls.grab and before.box_in_reach() is some(id) { pile + [id] } else { pile }
-}
-
-spec fn rocked(before: Sway, tug: Int, jolt: Int) -> Sway {
-  var after = Sway { ..before, speed: before.speed - tug }
-  after.advance(jolt)
-  after
-}
-
-// She's on the bottom rung, over the rug, and has slowed down.
-spec fn is_at_counter(ladder: Ladder) -> Bool {
-  ladder.height == 0 and ladder.x <= room.rug_end and -flying_speed < ladder.speed < flying_speed
-}
-
-spec fn can_hand_over(ladder: Ladder) -> Bool { is_at_counter(ladder) and ladder.shaken_for == 0 }
-
-// Their bonus was on offer, and the box that's falling from this pile, if any is, isn't one of
-// theirs.
-spec fn keeps_bonus(shop: Shop, customer: Customer, pile: [BoxId], sway: Sway) -> Bool {
-  is_theirs = pile.last() is some(top) and customer.order.has(shop.stock.boxes[top].pair)
-  shop.offers_bonus(customer) and not (is_theirs and sway.topples(pile.size))
-}
-
 // Plays one tick.
 pub fn Shift.advance(edit self, controls: Controls) -> List<Happening> {
-  spec is_open = old @tick < closing_tick
+  // Each of these is a rule of README.md's, which tick_rules.stet spells out.
+  claim clock_rule(old self, self)
+  claim kicks_and_brakes_rule(old self, controls, self)
+  claim grabs_rule(old self, controls, self, result)
+  claim sway_rule(old self, controls, self)
+  claim crashes_rule(old self, controls, self)
+  claim handovers_rule(old self, controls, self)
+  claim whole_orders_rule(old self, self)
+  claim wanted_boxes_rule(old self, controls, self)
+  claim bonuses_rule(old self, controls, self)
+  claim patience_rule(old self, self)
+
   spec pile = pile_after_grab(old self, controls)
-  spec is_aloft = old @ladder.height > 0
-  claim if is_open { @tick == old @tick + 1 } else { identical(self, old self) }
-
-  // She can kick and brake from the bottom rung, and from nowhere else.
-  claim if is_open and is_aloft { has_coasted(old @ladder, @ladder) }
-  claim if is_open and not is_aloft { has_used_feet(old @ladder, @ladder, controls) }
-
-  // So once she's up, she can't go faster, can't stop short of a bumper, and can't jump down.
-  claim if is_aloft { @ladder.speed.abs() <= (old @ladder.speed).abs() }
-  claim if is_aloft and room.left_bumper < @ladder.x < room.right_bumper {
-    (@ladder.speed - old @ladder.speed).abs() <= friction
-  }
-
-  claim -slide_speed <= @ladder.height - old @ladder.height <= climb_speed
-
-  // Whatever else she's doing, a grab takes the reachable box that's nearest her hand.
-  claim if is_open and controls.grab {
-    match result.first() {
-      some(:grabbed(id)) =>
-        is_right_choice(old @shop.stock, (old @ladder).hand(), id) and pile.last() == id
-      some(:missed) => is_right_choice(old @shop.stock, (old @ladder).hand(), none)
-      else => false
-    }
-  }
-
-  // It stays on top of her pile, unless that topples or she hands it over.
-  claim if is_open and not @sway.topples(pile.size) and not can_hand_over(@ladder) {
-    @shop.stock.armload == pile
-  }
-
-  // No other box leaves its shelf, the floor or its buyer.
-  claim every id, box in old @shop.stock.boxes {
-    box.place == :arms or pile.last() == id or @shop.stock.boxes[id] == box
-  }
-
-  // She's rocked by each change of speed and by a grab's tug, and it doesn't matter what she holds.
-  spec tug = if pile.size > (old @shop.stock.armload).size { (old @ladder.speed) / 4 } else { 0 }
-  claim if is_open {
-    @sway == rocked(old @sway, tug, @ladder.speed - old @ladder.speed)
-  }
-
-  // Her whole pile is measured. If it leans too far, its top box falls, and no other box ever does.
-  claim if is_open and @sway.topples(pile.size) {
-    @shop.stock.boxes[pile[pile.size - 1]].place is :floor(_)
-      and (can_hand_over(@ladder) or @shop.stock.armload == pile[..pile.size - 1])
-  }
-
-  claim every id, box in @shop.stock.boxes {
-    if box.place is :floor(_) and box != (old @shop.stock.boxes)[id] {
-      pile.last() == id and @sway.topples(pile.size)
-    }
-  }
-
-  // A crash leaves her shaken for its own tick and the next 119, and nothing else shakes her.
-  spec has_crashed = will_crash(old @ladder, controls)
-  claim if is_open {
-    @ladder.shaken_for == if has_crashed { 120 } else { max(old @ladder.shaken_for - 1, 0) }
-  }
-
-  // Unless she's shaken, she hands over her pile at the counter, but for what she's keeping for a
-  // party. She sells at no other time.
-  claim if is_open and can_hand_over(@ladder) {
-    holds_only_part_orders(old @shop.waiting, @shop.stock)
-  }
-
-  claim if not can_hand_over(@ladder) { @shop.sales == old @shop.sales }
-
-  // What's left of her pile is in the order that it was.
-  claim if is_open {
-    @shop.stock.armload == pile.filter(id => @shop.stock.boxes[id].place == :arms)
-  }
-
-  // A party buys a box for each of its members in one handover, or buys nothing.
-  claim every customer in old @shop.waiting {
-    has_bought_all(@shop.sales, customer) or has_bought_nothing(@shop.sales, customer)
-  }
-
-  // She never sends back a box that someone is waiting for, and so neither of the twins'.
-  claim if is_open { keeps_wanted_pairs(old @shop.waiting, pile, @shop.stock) }
-
-  // A party comes with its bonus on offer, and loses that just when a box of one of its pairs
-  // falls.
-  claim if is_open {
-    every customer in @shop.waiting {
-      @shop.offers_bonus(customer)
-        == if (old @shop.waiting).has(customer) {
-          keeps_bonus(old @shop, customer, pile, @sway)
-        } else {
-          customer.order.size > 1
-        }
-    }
-  }
-
-  // If it's still on offer when they're served, they pay $25 with each pair. Nobody else pays any.
-  spec earlier = (old @shop.sales).size
-  claim earlier <= @shop.sales.size and @shop.sales[..earlier] == old @shop.sales
-  claim every i in earlier..@shop.sales.size {
-    buyer = @shop.sales[i].customer
-    (old @shop.waiting).has(buyer)
-      and @shop.sales[i].bonus == (if keeps_bonus(old @shop, buyer, pile, @sway) { 25 } else { 0 })
-  }
-
-  // Within a second of a crash, no box gets to a buyer, or back to its shelf.
-  claim if has_crashed or old @ladder.shaken_for > 1 {
-    every id, box in @shop.stock.boxes {
-      if box.place is :sold | :shelf { box == (old @shop.stock.boxes)[id] }
-    }
-  }
-
-  // A customer goes only with their shoes, or once they've waited 40 seconds.
-  claim every customer in old @shop.waiting {
-    is_waiting_or_served(@shop, customer) or @tick >= customer.arrived_at + 40 * ticks_per_second
-  }
-
-  // Nobody waits longer than that.
-  claim if is_open {
-    every customer in @shop.waiting { @tick < customer.arrived_at + 40 * ticks_per_second }
-  }
-
   var news = List<Happening>()
   if @is_over() { return news }
 
@@ -239,11 +107,12 @@ pub fn Shift.advance(edit self, controls: Controls) -> List<Happening> {
 
   spec grab_news = news
   @ride(controls, edit news)
+
+  // This step and the next spare the proof a long search.
+  prove @ladder.is_shaken() == (will_crash(old @ladder, controls) or old @ladder.shaken_for > 1)
   @spill(edit news)
   spec held = @shop.stock.armload
   @serve(edit news)
-
-  // Without this, the proof needs a long search.
   proof shop.a_spill_sends_nothing_back(old @shop.waiting, pile, held, @shop.stock)
   @tick += 1
   @mind_the_door(edit news)
