@@ -24,11 +24,15 @@ pub fn keep_if_best(edit runs: List<BestRun>, latest: BestRun) {
   spec to_beat = worth(saved_ghost(old runs, latest.seed))
   spec is_best = worth(latest.ghost()) > to_beat
   spec others = (old runs).filter(run => run.seed != latest.seed)
+
+  // Best runs: nothing changes unless this one takes more.
   claim if not is_best { runs == old runs }
 
   // Another shift is forgotten only to make room, and then it's the oldest.
   claim if is_best and others.size < 200 { runs == others + [latest] }
   claim if is_best and others.size >= 200 { runs == others[1..] + [latest] }
+
+  // Those cover this one, which stays so that no new way of making room can let the list grow.
   claim runs.size <= max((old runs).size, 200)
 
   // The ghost that they'll race is the better of the one they had and the one they've just made.

@@ -21,7 +21,7 @@ pub table Advice | words: Str {
 
 // `is_kicking` is whether the player is trying to kick.
 pub fn advise(shift: Shift, is_kicking: Bool) -> Advice {
-  // She's told why she can't sell, whatever else there is to say.
+  // Advice: she's told why she can't sell, whatever else there is to say.
   claim (result == :shaken)
     == (shift.ladder.shaken_for > 0
       and shift.ladder.x <= room.rug_end

@@ -17,7 +17,7 @@ pub type Ghost {
 pub fn Ghost.summon(seed: Seed, text: Str) -> Ghost? {
   claim if result is some(ghost) { ghost.total >= 0 }
 
-  // Every ghost is made here, and none from a tape that doesn't name this edition.
+  // Editions: every ghost is made here, and none from a tape that doesn't name this edition.
   claim if result is not none { text.starts_with("{edition}.") }
 
   fresh = Ghost { shift: Shift(seed), tape: try Tape.from_text(text, closing_tick) }

@@ -96,10 +96,16 @@ pub spec fn will_crash(ladder: Ladder, controls: Controls) -> Bool {
 
 // Plays one tick.
 pub fn Ladder.advance(edit self, controls: Controls) -> Knock? {
-  // Above the bottom rung she can't kick, and nothing that she does makes the ladder faster.
-  claim if old @height > 0 { result != some(:kick) and @speed.abs() <= (old @speed).abs() }
+  // Kicks and brakes: she uses her feet on the bottom rung, and only coasts above it.
+  claim if old @height > 0 {
+    has_coasted(old self, self)
+  } else {
+    has_used_feet(old self, self, controls)
+  }
 
-  // Nor can she brake there, so only friction and the bumpers slow it.
+  // That says nothing of the result, which the page shows and sounds, so these three do. Up there
+  // she never kicks, and unless there's a bump to report, only friction slows the ladder.
+  claim if old @height > 0 { result != some(:kick) }
   claim if old @height > 0 and result is none { (@speed - old @speed).abs() <= friction }
 
   // On the bottom rung, a kick with a rested leg always happens.
@@ -107,13 +113,7 @@ pub fn Ladder.advance(edit self, controls: Controls) -> Knock? {
     controls.left == controls.right or result is not none
   }
 
-  claim if old @height > 0 {
-    has_coasted(old self, self)
-  } else {
-    has_used_feet(old self, self, controls)
-  }
-
-  // She's shaken by just those bumps that the page calls a crash.
+  // Crashes: she's shaken by just those bumps that the page calls a crash.
   claim will_crash(old self, controls) == (result is some(:bump(speed)) and speed >= crash_speed)
   claim @shaken_for
     == if will_crash(old self, controls) { 120 } else { max(old @shaken_for - 1, 0) }
@@ -174,8 +174,8 @@ fn Ladder.climb(edit self, controls: Controls) {
   }
 }
 
-// Wherever a box is, on the wall or on the floor, there's a place on the rail and a rung from which
-// it's in reach. That doesn't say that she can get there in time.
+// Reach: wherever a box is, on the wall or on the floor, there's a place on the rail and a rung
+// from which it's in reach. That doesn't say that she can get there in time.
 pub proof fn every_box_can_be_reached(slot: Int, floor_x: room.FloorX) {
   require 0 <= slot < room.slot_count
   claim can_be_reached(room.slot_center(slot)) and can_be_reached(room.floor_center(floor_x))

@@ -25,8 +25,11 @@ fn Receipt.fines(self) -> Int { @boxes_on_floor * floor_fine }
 fn Receipt.let_off(self) -> Int { max(@fines() - @takings(), 0) }
 
 pub fn Receipt.total(self) -> Int {
-  claim result >= 0
+  // Receipts: the total is what she took, less the fines.
   claim result == max(@shoes + @tips + @bonuses - 10 * @boxes_on_floor, 0)
+
+  // That covers this one, which stays so that no new formula can leave her owing the shop money.
+  claim result >= 0
 
   @takings() - @fines() + @let_off()
 }
@@ -41,6 +44,8 @@ pub fn Receipt.lines(self) -> List<Entry> {
   require @shoes >= 0 and @tips >= 0 and @bonuses >= 0 and @boxes_on_floor >= 0
   spec fine = 10 * @boxes_on_floor
   spec took = @shoes + @tips + @bonuses
+
+  // Receipts: the lines add up to the total.
   claim result.sum(line => line.dollars) == @total()
 
   // Each box on the floor shows as $10, and she's let off just what she couldn't pay.

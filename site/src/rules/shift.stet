@@ -61,13 +61,13 @@ pub fn Shift.is_flying(self) -> Bool { @ladder.speed.abs() >= flying_speed }
 pub fn Shift.is_on_rug(self) -> Bool { @ladder.x <= room.rug_end }
 
 pub fn Shift.lean(self) -> Int {
-  // What the player sees is a true warning of a spill.
+  // Sway: what the player sees is a true warning of a spill.
   claim (result.abs() > tipping_lean) == @sway.topples(@shop.stock.armload.size)
 
   @sway.lean(@shop.stock.armload.size)
 }
 
-// Of two clerks who are equally off balance, the one with more boxes has the pile that leans
+// Sway: of two clerks who are equally off balance, the one with more boxes has the pile that leans
 // further.
 pub proof fn a_taller_pile_leans_further(light: Shift, laden: Shift) {
   require laden.sway.offset == light.sway.offset and light.sway.offset != 0
@@ -131,6 +131,7 @@ spec fn is_added_to(before: [Happening], after: [Happening]) -> Bool {
 }
 
 fn Shift.grab(edit self) -> BoxId? {
+  // Grabs: these pass on what `Shop.grab` claims.
   claim is_right_choice(old @shop.stock, @ladder.hand(), result)
   claim result == old @box_in_reach()
 

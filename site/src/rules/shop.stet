@@ -25,36 +25,38 @@ pub type Shop {
   // The numbers of the customers who have seen a box of their order fall.
   let_down: Set<Int> = Set(),
 }
-  // An order stays in stock for as long as its customer waits.
-  claim every customer in @waiting { customer.order.all(pair => @stock.has(pair)) }
-  // It has an unsold box for each member, so twins never wait for a pair that has only one left.
+  // Orders in stock: for as long as a customer waits, there's an unsold box for each member.
   claim every customer in @waiting { can_fill(@stock, customer.order) }
   // No two customers wait for the same pair, so one can't buy the last box from under the other.
   claim every later in 0..@waiting.size {
     every earlier in 0..later { are_apart(@waiting[earlier], @waiting[later]) }
   }
-  // Each sold box is in the sales once, and no other box is there at all.
+
+  // Parties: every order is for something, and its pairs differ in style, but for the twins'.
+  claim every customer in @waiting { customer.order.size > 0 and is_well_formed(customer.order) }
+  // No party is skipped or comes again, since only letting one in moves their count.
+  claim every method except [admit] { @parties == old @parties }
+
+  // One place: each sold box is in the sales once, and no other box is there at all.
   claim every id in 0..room.slot_count {
     @sales.count(sale => sale.box == id) == (if @stock.boxes[id].place == :sold { 1 } else { 0 })
   }
+
+  // Whole orders: nobody who's waiting has bought anything, so no order takes two handovers.
+  claim every customer in @waiting { has_bought_nothing(@sales, customer) }
   // Nobody leaves with the wrong shoes.
   claim every sale in @sales {
     @stock.boxes[sale.box].pair == sale.pair and sale.customer.order.has(sale.pair)
   }
-  // Every order is for something, and a party's pairs are of different styles, but for the twins'.
-  claim every customer in @waiting { customer.order.size > 0 and is_well_formed(customer.order) }
-  // Nobody who's waiting has bought anything, so an order is never filled over two handovers.
-  claim every customer in @waiting { has_bought_nothing(@sales, customer) }
   // Nobody buys more boxes of a pair than they ordered, or pays a bonus on more.
   claim every sale in @sales {
     boxes_bought(@sales, sale.customer, sale.pair) <= sale.customer.boxes_wanted(sale.pair)
   }
-  // A newcomer's number has never been used.
+
+  // The proofs of those rules need to know that a newcomer's number has never been used.
   claim every customer in @waiting { customer.number < @admitted }
   claim every sale in @sales { sale.customer.number < @admitted }
   claim every number in @let_down { number < @admitted }
-  // No party is skipped or comes again, since only letting one in moves their count.
-  claim every method except [admit] { @parties == old @parties }
 
 spec fn are_apart(one: Customer, other: Customer) -> Bool {
   one.number != other.number and every pair in one.order { not other.order.has(pair) }
@@ -84,6 +86,7 @@ spec fn can_fill(stock: Stock, order: [Pair]) -> Bool {
 pub fn Shop.new(seed: Int) -> Shop { Shop { seed, stock: Stock(seed) } }
 
 pub fn Shop.grab(edit self, hand: Point, is_flying: Bool) -> BoxId? {
+  // Grabs: these pass on what `Stock.grab` claims.
   claim is_right_choice(old @stock, hand, result)
   claim result == (old @stock).nearest(hand)
   claim if result is some(id) { is_one_move(old @stock, @stock, id, :arms) }
@@ -100,6 +103,8 @@ pub fn Shop.drop_top(edit self, x: FloorX) -> BoxId? {
   claim result == (old @stock.armload).last()
   claim if result is some(id) { is_one_move(old @stock, @stock, id, :floor(x)) }
   claim if result is some(id) { @stock.armload + [id] == old @stock.armload }
+
+  // Bonuses: a fall costs the bonus of whoever waits for that pair, and nobody else's.
   claim every customer in @waiting {
     @offers_bonus(customer)
       == (old @offers_bonus(customer)

@@ -16,7 +16,7 @@ pub type Stock {
   // The order of the pile in her arms, from the bottom up.
   pub readonly armload: List<BoxId>,
 }
-  // No box is ever added or lost.
+  // One place: no box is ever added or lost.
   claim @boxes.size == room.slot_count
   // The pile has each box that's in her arms once, and has no box that's anywhere else.
   claim every id in 0..room.slot_count {
@@ -96,6 +96,7 @@ pub fn Stock.center(self, id: BoxId) -> Point? {
 
 // The boxes that are on the floor, in the order to draw them. The last is in front of the rest.
 pub fn Stock.fallen_back_to_front(self, hand: Point) -> List<BoxId> {
+  // Fallen boxes: each is listed once.
   claim every id in 0..room.slot_count {
     result.count(listed => listed == id) == (if @boxes[id].place is :floor(_) { 1 } else { 0 })
   }
@@ -133,8 +134,8 @@ spec fn is_preferred(stock: Stock, hand: Point, chosen: BoxId, other: BoxId) -> 
   to_chosen < to_other or (to_chosen == to_other and chosen <= other)
 }
 
-// The rule for a grab: it gets a reachable box that no other is nearer than, if there is one. A tie
-// goes to the box with the lower number.
+// Grabs: a grab gets a reachable box that no other is nearer than, if there is one. A tie goes
+// to the box with the lower number.
 pub spec fn is_right_choice(stock: Stock, hand: Point, choice: BoxId?) -> Bool {
   match choice {
     none => every id in 0..room.slot_count { not is_reachable(stock, id, hand) }
@@ -180,6 +181,8 @@ pub spec fn is_one_move(before: Stock, after: Stock, moved: BoxId, place: Place)
 
 // Puts the reachable box that's nearest her hand on top of her armload.
 pub fn Stock.grab(edit self, hand: Point) -> BoxId? {
+  // Grabs: she takes the right box, which is the one that the page marks. The second claim covers
+  // the first only while `nearest` keeps its own, so both stay.
   claim is_right_choice(old self, hand, result)
   claim result == old @nearest(hand)
   claim match result {

@@ -23,7 +23,8 @@ pub fn Sway.lean(self, boxes: Int) -> Int {
 
 pub fn Sway.topples(self, boxes: Int) -> Bool { @lean(boxes).abs() > tipping_lean }
 
-// However she's rocking, one more box leans further, and never saves a pile that would topple.
+// Sway: however she's rocking, one more box leans further, and never saves a pile that would
+// topple.
 pub proof fn each_box_sways_more(sway: Sway, boxes: Size) {
   claim if sway.offset != 0 { sway.lean(boxes + 1).abs() > sway.lean(boxes).abs() }
   claim if sway.topples(boxes) { sway.topples(boxes + 1) }

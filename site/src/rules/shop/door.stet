@@ -6,22 +6,13 @@ pub const counter_spots = 4
 // Lets the next customer in, if there's room at the counter and something left to order. That's a
 // party, if one is due and its order can be filled.
 pub fn Shop.admit(edit self, now: Int) -> Customer? {
+  // Orders in stock: a newcomer's is. The shop's own claim covers that, but this is where SPEC.md
+  // asks for it, at the moment of choosing.
   claim if result is some(customer) {
     customer.order.all(pair => @stock.has(pair)) and @waiting == old @waiting + [customer]
   }
 
   claim identical(@stock, old @stock)
-
-  // Parties come in order, once each and never early, and each starts with its bonus on offer.
-  claim if result is some(newcomer) and newcomer.order.size > 1 {
-    newcomer.order.size == 2 + old @parties
-      and newcomer.order.size <= 4
-      and now >= (20 + 30 * old @parties) * ticks_per_second
-      and @parties == old @parties + 1
-      and @offers_bonus(newcomer)
-  } else {
-    @parties == old @parties
-  }
 
   // Nobody is kept out while there's a spot for them and a pair that they could order.
   claim if result is none {
@@ -31,6 +22,17 @@ pub fn Shop.admit(edit self, now: Int) -> Customer? {
       or (every box in @stock.boxes {
         box.place == :sold or any customer in @waiting { customer.order.has(box.pair) }
       })
+  }
+
+  // Parties: they come in order, once each and never early, and each with its bonus on offer.
+  claim if result is some(newcomer) and newcomer.order.size > 1 {
+    newcomer.order.size == 2 + old @parties
+      and newcomer.order.size <= 4
+      and now >= (20 + 30 * old @parties) * ticks_per_second
+      and @parties == old @parties + 1
+      and @offers_bonus(newcomer)
+  } else {
+    @parties == old @parties
   }
 
   spot = try @free_spot()
@@ -62,6 +64,7 @@ fn Shop.party_due(self, now: Int) -> Int? {
 
 // Sends away a customer whose patience has run out, if there is one.
 pub fn Shop.lose_impatient(edit self, now: Int) -> Customer? {
+  // Patience: it's someone whose time is up, and everyone else stays.
   claim match result {
     some(leaver) => now >= leaver.arrived_at + patience
     none => every customer in @waiting { now < customer.arrived_at + patience }

@@ -154,8 +154,8 @@ pub spec fn is_waiting_or_served(shop: Shop, customer: Customer) -> Bool {
   shop.waiting.has(customer) or has_bought_all(shop.sales, customer)
 }
 
-// A box of this pile went back only if, for each person who wanted its pair, one above it was sold
-// or kept.
+// Wanted boxes: a box of this pile went back only if, for each person who wanted its pair, one
+// above it was sold or kept.
 pub spec fn keeps_wanted_pairs(waiting: [Customer], pile: [BoxId], after: Stock) -> Bool {
   every level, id in pile {
     pair = after.boxes[id].pair
@@ -171,7 +171,7 @@ spec fn sold_or_kept(ids: [BoxId], pair: Pair, stock: Stock) -> Int {
   ids.count(id => stock.boxes[id].pair == pair and stock.boxes[id].place is :arms | :sold)
 }
 
-// Each box in her arms is for someone who wants another box that she doesn't have.
+// Handovers: each box in her arms is for someone who wants another box that she doesn't have.
 pub spec fn holds_only_part_orders(waiting: [Customer], stock: Stock) -> Bool {
   every id in stock.armload {
     any customer in waiting {
@@ -181,8 +181,8 @@ pub spec fn holds_only_part_orders(waiting: [Customer], stock: Stock) -> Bool {
   }
 }
 
-// The earlier sales stand. Each new one is to someone who was waiting, and has a bonus of $25 just
-// if theirs was on offer.
+// Bonuses: the earlier sales stand. Each new one is to someone who was waiting, and has a bonus of
+// $25 just if theirs was on offer.
 pub spec fn pays_offered_bonuses(before: Shop, sales: [Sale]) -> Bool {
   before.sales.size <= sales.size
     and sales[..before.sales.size] == before.sales

@@ -5,6 +5,7 @@ part of shop
 // next one that can is chosen, so two runs of a shift get mostly the same orders however
 // differently they're played.
 fn Shop.choose_order(self) -> Pair? {
+  // Orders in stock: it finds a pair that can be ordered, if there is one.
   claim if result is some(pair) {
     @stock.has(pair) and @waiting.all(other => not other.order.has(pair))
   }
@@ -25,11 +26,12 @@ fn Shop.can_be_ordered(self, box: ShoeBox) -> Bool {
 // The party takes a pair from each of the first bays that have one to offer, which needs a box
 // for each member who'll want it.
 fn Shop.choose_party_order(self, size: Int) -> List<Pair>? {
+  // Parties: the order has a pair for each member, and can be filled.
   claim if result is some(pairs) {
     pairs.size == size
       and is_well_formed(pairs)
       and can_fill(@stock, pairs)
-      and every pair in pairs { @stock.has(pair) and not @is_ordered(pair) }
+      and every pair in pairs { not @is_ordered(pair) }
   }
 
   // The streams above 0 are the single customers'.
@@ -37,9 +39,7 @@ fn Shop.choose_party_order(self, size: Int) -> List<Pair>? {
   prove every style: Style { styles.count(other => other == style) == 1 }
   rng.shuffle(edit styles)
   for at, style in styles {
-    invariant every pair in order {
-      @stock.has(pair) and not @is_ordered(pair) and styles[..at].has(pair.style)
-    }
+    invariant every pair in order { not @is_ordered(pair) and styles[..at].has(pair.style) }
 
     invariant can_fill(@stock, order)
     invariant if size == 4 and order.size > 0 {
