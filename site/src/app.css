@@ -24,9 +24,6 @@ header {
 
 h1 { margin: 0; color: var(--brass); font: italic 700 1.4rem / 1.1 var(--font-heading); }
 
-.tools { display: flex; justify-content: end; }
-.tools button { touch-action: none; }
-
 @media (orientation: portrait) {
   .welcoming { grid-template-rows: auto minmax(25rem, 1fr) auto; }
 }

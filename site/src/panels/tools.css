@@ -1,0 +1,2 @@
+.tools { display: flex; justify-content: end; }
+.tools button { touch-action: none; }
