@@ -2,13 +2,13 @@
 import router
 import ./address
 import ./input { Button }
+import ./news { News }
 import ./rivals { Rival }
 import ./rules/autopilot
 import ./rules/controls { Controls, ticks_per_second }
 import ./rules/receipt { Receipt }
 import ./rules/shift { Seed, Shift }
 import ./rules/tape { Tape }
-import ./scene/flourishes { News }
 import ./sound
 
 const tick_ms = 1000.0 / F64(ticks_per_second)

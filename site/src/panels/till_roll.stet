@@ -46,12 +46,12 @@ fn heading(item: Item, sums: Receipt) -> Text {
   }
 }
 
-data Line { box: Int, shoes: Text, buyer: Text, price: Int, tip: Int }
-Line is fields.Fields
+data SaleRow { box: Int, shoes: Text, buyer: Text, price: Int, tip: Int }
+SaleRow is fields.Fields
 
-fn line_for(sale: Sale) -> Line {
+fn row_for(sale: Sale) -> SaleRow {
   shoes = if sale.was_flying { "{sale.pair.label()} ★" } else { sale.pair.label() }
-  Line {
+  SaleRow {
     box: sale.box,
     shoes,
     buyer: sale.customer.name(),
@@ -69,12 +69,9 @@ view SalesTable(sales: List<Sale>) {
   ]
 
   // One page has room for every box in the shop.
-  live table = data_table.table(
-    sales.map(line_for),
-    line => "{line.box}",
-    @columns,
-    data_table.Query { page_size: room.slot_count },
-  )
+  live table = data_table.table(sales.map(row_for), row => "{row.box}", @columns, data_table.Query {
+    page_size: room.slot_count,
+  })
 
   <data_table.Table table={@table} label="Sales" cards={false} class="sales"/>
 }

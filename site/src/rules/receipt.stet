@@ -36,11 +36,11 @@ pub fn Receipt.total(self) -> Int {
 
 pub type Item = shoes | tips | bonuses | fines | let_off
 
-// What's taken off is negative.
-pub data Entry { key item: Item, dollars: Int }
+// One of the sums that are printed on a receipt. What's taken off is negative.
+pub data Line { key item: Item, dollars: Int }
 
 // The lines that are printed above the total.
-pub fn Receipt.lines(self) -> List<Entry> {
+pub fn Receipt.lines(self) -> List<Line> {
   require @shoes >= 0 and @tips >= 0 and @bonuses >= 0 and @boxes_on_floor >= 0
   spec fine = 10 * @boxes_on_floor
   spec took = @shoes + @tips + @bonuses
@@ -61,13 +61,13 @@ pub fn Receipt.lines(self) -> List<Entry> {
     }
   }
 
-  var lines: List<Entry> = [
-    Entry { item: :shoes, dollars: @shoes },
-    Entry { item: :tips, dollars: @tips },
+  var lines: List<Line> = [
+    Line { item: :shoes, dollars: @shoes },
+    Line { item: :tips, dollars: @tips },
   ]
-  if @bonuses > 0 { lines.push(Entry { item: :bonuses, dollars: @bonuses }) }
-  if @boxes_on_floor > 0 { lines.push(Entry { item: :fines, dollars: -@fines() }) }
-  if @let_off() > 0 { lines.push(Entry { item: :let_off, dollars: @let_off() }) }
+  if @bonuses > 0 { lines.push(Line { item: :bonuses, dollars: @bonuses }) }
+  if @boxes_on_floor > 0 { lines.push(Line { item: :fines, dollars: -@fines() }) }
+  if @let_off() > 0 { lines.push(Line { item: :let_off, dollars: @let_off() }) }
   lines
 }
 

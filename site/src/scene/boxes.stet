@@ -1,4 +1,5 @@
 // The boxes that are on the wall and on the floor.
+import ../news { News }
 import ../rules/controls { ticks_per_second }
 import ../rules/room { Point }
 import ../rules/shift { Shift }
@@ -7,7 +8,6 @@ import ../rules/stock { BoxId }
 import ./carton { Carton }
 import ./drawing { move_to, pixels }
 import ./face { Heads }
-import ./flourishes { News }
 
 const counter_top = Point { x: 230 * room.pixel, y: 80 * room.pixel }
 
@@ -16,13 +16,13 @@ pub view ShelvedBoxes(shop: Shop, returning: List<BoxId>) {
   <g class="shelved">
     for id in 0..room.slot_count {
       if shop.stock.boxes[id].place == :shelf {
-        <Placed
+        <FlyIn
           at={room.slot_center(id)}
           from={counter_top}
           class.returning={returning.any(tossed => tossed == id)}
         >
           <StockBox shop={shop} id={id}/>
-        </Placed>
+        </FlyIn>
       }
     }
   </g>
@@ -36,30 +36,38 @@ pub view FallenBoxes(shift: Shift, recent: List<News>) {
   <g class="fallen">
     // Moving an element restarts its animation, so a box that changes places gets a new one.
     for id in @fallen key (id, id == @in_reach) {
-      <AtBox id={id} shift={shift} recent={recent}><StockBox shop={@shop} id={id}/></AtBox>
+      <FollowBox id={id} shift={shift} recent={recent}><StockBox shop={@shop} id={id}/></FollowBox>
     }
   </g>
 }
 
-// Draws its children where a box is. If it's still falling, they fall the rest of the way with it.
-view AtBox(id: BoxId, shift: Shift, recent: List<News>, children: view(), ...g) {
+// Keeps its children on a box, wherever that is. If it's still falling from her pile, they fall the
+// rest of the way with it.
+view FollowBox(id: BoxId, shift: Shift, recent: List<News>, children: view(), ...g) {
   live fall = recent.last_where(news => news.happening == :dropped(id))
 
   center = shift.shop.stock.center(id) else return
-  <Placed
+  <FlyIn
     key={@fall?.id}
     at={center}
-    from={@fall.map(it => Point { ..it.hand, x: it.hand.x - 2 * room.hand_offset }) else center}
+    from={@fall.map(it => pile_beside(it.hand)) else center}
     ticks_ago={@fall.map(it => shift.tick - it.tick) else 0}
     class.falling={@fall is not none}
     ...
   >
     children()
-  </Placed>
+  </FlyIn>
 }
 
-// The style sheet animates a box's flight to its place, so that it's only ever drawn once.
-view Placed(at: Point, from: Point, ticks_ago: Int = 0, children: view(), ...g) {
+// Her pile is on one side of the ladder, and her free hand is on the other.
+fn pile_beside(hand: Point) -> Point {
+  ladder_x = hand.x - room.hand_offset
+  Point { x: ladder_x + drawing.pile_offset, y: hand.y }
+}
+
+// Puts its children at a point, and tells the style sheet where they came from and when. That
+// animates their flight, so they're only ever drawn once.
+view FlyIn(at: Point, from: Point, ticks_ago: Int = 0, children: view(), ...g) {
   // This is a var so that it keeps its first value.
   var ms_flown = ticks_ago * 1000 / ticks_per_second
 
@@ -96,7 +104,7 @@ view StockBox(shop: Shop, id: BoxId) {
 pub view Reach(shift: Shift, recent: List<News>) {
   id = shift.box_in_reach() else return
 
-  <AtBox
+  <FollowBox
     id={id}
     shift={shift}
     recent={recent}
@@ -104,5 +112,5 @@ pub view Reach(shift: Shift, recent: List<News>) {
     class.is-wanted={shift.shop.wanted_by(id) is not none}
   >
     <path d="M-33-11v-14h14M33-11v-14H19M-33 11v14h14M33 11v14H19"/>
-  </AtBox>
+  </FollowBox>
 }

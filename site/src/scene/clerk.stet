@@ -144,7 +144,7 @@ view Stars(turn: F64) {
 view Armload(pile: List<Pair>, tilt: F64) {
   <g class="armload">
     for i, pair in pile key i {
-      x = -46.0 + tilt * F64((i + 1) * (i + 8))
+      x = pixels(drawing.pile_offset) + tilt * F64((i + 1) * (i + 8))
       <g transform="translate({x} {-61 - 31 * i}) rotate({tilt * F64(14 + 5 * i)}) scale(0.82)">
         <rect class="outline" x="-28" y="-20" width="56" height="40" rx="3"/>
         <Carton pair={pair}/>

@@ -1,8 +1,8 @@
 // The counter, and the customers behind it.
+import ../news { News }
 import ../rules/customer { Customer }
 import ./carton { Carton }
 import ./face { Face, Mood, coat_color, looks }
-import ./flourishes { News }
 
 pub fn spot_x(spot: Int) -> Int { 194 - 54 * spot }
 

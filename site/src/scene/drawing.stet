@@ -8,6 +8,9 @@ pub const height = 740
 pub const headroom = 70
 pub const floor_line = 690.0
 
+// She carries her pile as far to the left of the ladder as her free hand is to the right.
+pub const pile_offset = -room.hand_offset
+
 pub fn pixels(length: Int) -> F64 { F64(length) / F64(room.pixel) }
 
 pub fn top(height_above_floor: Int) -> F64 { floor_line - pixels(height_above_floor) }

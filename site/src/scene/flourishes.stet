@@ -1,14 +1,11 @@
 // Words that float up for a moment after something happens.
+import ../news { News }
 import ../rules/customer { Customer }
 import ../rules/ladder { crash_speed }
 import ../rules/room { Point, pixel }
-import ../rules/shift { Happening }
 import ../rules/shop { Shop }
 import ./counter { spot_x }
 import ./drawing { move_to }
-
-// Something that has just happened, and where her hand was then.
-pub data News { key id: Int, happening: Happening, tick: Int, hand: Point }
 
 fn paid_by(buyer: Customer, shop: Shop) -> Int {
   shop.sales.filter(sale => sale.customer == buyer).sum(sale => sale.paid())

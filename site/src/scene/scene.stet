@@ -1,11 +1,12 @@
 // The picture of a shift.
+import ../news { News }
 import ../rules/shift { Shift }
 import ./backdrop { Backdrop }
 import ./boxes { FallenBoxes, Reach, ShelvedBoxes }
 import ./clerk { Rider }
 import ./counter { Counter }
 import ./drawing
-import ./flourishes { Flourishes, News }
+import ./flourishes { Flourishes }
 
 const view_box = "0 -{drawing.headroom} {drawing.width} {drawing.headroom + drawing.height}"
 
