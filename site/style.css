@@ -12,6 +12,17 @@
   --red: #c8452f;
   --ghost: #b9f1ff;
   --party: #ffc81e;
+  --alarm: #ffb3a0;
+  --edge: #2a5c53;
+
+  /* The drawing's width over its height, as in scene/drawing.stet. */
+  --scene-shape: 1440 / 810;
+
+  /* The cards leave this many percent of the scene's height clear, at its foot. On a phone that's on
+     its side the kicks have to fit in that, and the buttons take these widths beside the scene. */
+  --below-cards: 27;
+  --kicks-width: 7rem;
+  --moves-width: 5rem;
 }
 
 body { background: var(--night); }
@@ -24,4 +35,4 @@ body { background: var(--night); }
 .style-heels { --style: #b9a0de; }
 .style-boots { --style: #e8946a; }
 
-dialog { border: 1px solid #2a5c53; background: var(--night); color: var(--paper); }
+dialog { border: 1px solid var(--edge); background: var(--night); color: var(--paper); }

@@ -23,7 +23,7 @@
 h2 { color: var(--brass); font: italic 700 2rem / 1.1 var(--font-heading); }
 button { width: 100%; }
 .unsaved, .copied { margin: 0; font-size: 0.85rem; line-height: 1.2; }
-.unsaved { color: #ffb3a0; font-weight: 700; }
+.unsaved { color: var(--alarm); font-weight: 700; }
 .copied { color: var(--ghost); text-align: center; }
 .copied:not(:empty) { margin-top: 0.3rem; }
 

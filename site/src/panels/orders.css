@@ -1,7 +1,7 @@
 /* The bubbles hang over the counter, and scale with the scene. Each keeps its place as others go. */
 .orders {
   position: absolute;
-  inset: 20% auto 27% 0.7%;
+  inset: 20% auto calc(var(--below-cards) * 1%) 0.7%;
   z-index: 1;
   display: grid;
   grid-template: "d" 1fr "c" 1fr "b" 1fr "a" 1fr / minmax(0, 1fr);
@@ -132,8 +132,8 @@ progress::-moz-progress-bar { background: var(--bar); }
 /* On a phone that's on its side the scene is small, so they spread over the margin above the kicks. */
 @media (max-height: 30rem) and (orientation: landscape) {
   .orders {
-    inset: calc(50% - 50cqh) auto 27% -7rem;
-    width: calc(7rem + 16.5cqw);
+    inset: calc(50% - 50cqh) auto calc(var(--below-cards) * 1%) calc(-1 * var(--kicks-width));
+    width: calc(var(--kicks-width) + 16.5cqw);
     font-size: min(3.45cqh, 0.44rem + 1cqw);
   }
 }

@@ -23,12 +23,12 @@ footer {
   text-align: center;
 }
 
-.alarm { color: #ffb3a0; font-weight: 700; }
+.alarm { color: var(--alarm); font-weight: 700; }
 
 button {
   width: 100%;
   min-height: 2.6rem;
-  border: 1px solid #2a5c53;
+  border: 1px solid var(--edge);
   background: #173833;
   color: var(--paper);
   touch-action: none;
@@ -60,12 +60,23 @@ button.held { background: var(--brass); color: var(--ink); }
 }
 
 /* On a phone that's on its side, the buttons go to the left and right of the scene. Each is no taller
-   than its --room: the kicks stay below the cards, which leave the scene's lowest 27%, and the three
-   moves share what's below the header. */
+   than its --room: the kicks stay below the cards, and the three moves share what's below the
+   header. */
 @media (max-height: 30rem) and (orientation: landscape) {
   footer { display: block; padding: 0; }
   .advice { height: 1.6em; font-size: 0.95rem; }
   .kicks, .moves { position: fixed; bottom: 1.8rem; grid-auto-columns: 1fr; }
-  .kicks { left: 0.3rem; width: 7rem; --room: calc(27dvh - 1.7rem); }
-  .moves { right: 0.3rem; width: 5rem; grid-auto-flow: row; --room: calc((100dvh - 6rem) / 3); }
+
+  .kicks {
+    --room: calc(var(--below-cards) * 1dvh - 1.7rem);
+    left: 0.3rem;
+    width: var(--kicks-width);
+  }
+
+  .moves {
+    --room: calc((100dvh - 6rem) / 3);
+    right: 0.3rem;
+    width: var(--moves-width);
+    grid-auto-flow: row;
+  }
 }

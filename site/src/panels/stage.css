@@ -3,7 +3,7 @@
 .frame {
   container-type: inline-size;
   position: relative;
-  width: min(100cqw, 100cqh * 1440 / 810);
+  width: min(100cqw, 100cqh * var(--scene-shape));
 }
 
 @media (orientation: landscape) {
@@ -13,10 +13,10 @@
 @media (orientation: portrait) {
   .frame { display: grid; grid-template: auto 1fr auto / 100%; width: 100cqw; height: 100cqh; }
   .window { container-type: size; overflow: clip; }
-  .camera { width: calc(100cqh * 1440 / 810); will-change: translate; }
+  .camera { width: calc(100cqh * var(--scene-shape)); will-change: translate; }
 }
 
 /* This leaves room for the buttons on either side. */
 @media (max-height: 30rem) and (orientation: landscape) {
-  .stage { padding-inline: 7.4rem 5.4rem; }
+  .stage { padding-inline: calc(var(--kicks-width) + 0.4rem) calc(var(--moves-width) + 0.4rem); }
 }

@@ -16,7 +16,7 @@ ol { display: grid; grid-template-columns: repeat(4, 1fr); gap: 0.5rem; margin: 
 li {
   margin: 0;
   padding: 0.55rem 0.7rem;
-  border: 1px solid #2a5c53;
+  border: 1px solid var(--edge);
   border-radius: 0.5rem;
   color: #c3d8d1;
   font-size: 0.85rem;
@@ -53,7 +53,7 @@ label { flex: 1; min-width: 0; }
 .note { min-height: 2.1rem; }
 .note p { margin: 0; font-size: 0.8rem; line-height: 1.3; text-align: center; }
 .rival { color: var(--ghost); }
-.unsaved { color: #ffb3a0; }
+.unsaved { color: var(--alarm); }
 .primary { width: 100%; min-height: 3rem; font: 700 1.3rem var(--font-heading); }
 
 @media (max-width: 62rem) {

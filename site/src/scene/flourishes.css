@@ -8,7 +8,7 @@
   text-anchor: middle;
 }
 
-.bad { fill: #ffb3a0; font-size: 24px; }
+.bad { fill: var(--alarm); font-size: 24px; }
 
 @media (prefers-reduced-motion: no-preference) {
   .shout { animation: float-up 1.4s ease-out forwards; }

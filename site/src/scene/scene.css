@@ -1,4 +1,4 @@
-.scene { position: relative; aspect-ratio: 1440 / 810; }
+.scene { position: relative; aspect-ratio: var(--scene-shape); }
 svg { position: absolute; inset: 0; width: 100%; height: 100%; overflow: visible; contain: size layout; }
 .moving { will-change: transform; }
 
