@@ -6,8 +6,8 @@ pub const counter_spots = 4
 // Lets the next customer in, if there's room at the counter and something left to order. That's a
 // party, if one is due and its order can be filled.
 pub fn Shop.admit(edit self, now: Int) -> Customer? {
-  // Orders in stock: a newcomer's is. The shop's own claim covers that, but this is where SPEC.md
-  // asks for it, at the moment of choosing.
+  // Orders in stock: a newcomer joins the queue with pairs that are in stock. The shop's own claim
+  // covers the stock, but this says so where SPEC.md does, at the moment of choosing.
   claim if result is some(customer) {
     customer.order.all(pair => @stock.has(pair)) and @waiting == old @waiting + [customer]
   }
